@@ -1,0 +1,32 @@
+// Short ways to build the values that the rules' tests need.
+import ./essay { Essay, EssayId, Mark, MarkId }
+import ./points { Amount }
+import ./rubric { Category, CategoryId, Comment, CommentId, Effect, Worth }
+
+pub fn category_worth(id: Int, worth: Worth) -> Category {
+  Category { id: CategoryId(id), name: "Category {id}", worth, color: :blue }
+}
+
+pub fn mistake(id: Int, category: Int, each_time: Amount, cap: Amount) -> Comment {
+  Comment {
+    id: CommentId(id),
+    category: CategoryId(category),
+    kind: :mistake,
+    title: "Comment {id}",
+    advice: "",
+    effect: Effect { points: each_time, cap },
+  }
+}
+
+pub fn strength(id: Int, category: Int, each_time: Amount, cap: Amount) -> Comment {
+  Comment { ..mistake(id, category, each_time, cap), kind: :praise }
+}
+
+// An essay with a mark for each of these comments.
+pub fn marked_with(comments: [Int]) -> Essay {
+  marks = List.filled_by(comments.size, i => {
+    Mark { id: MarkId(i), comment: CommentId(comments[i]), passage: none }
+  })
+
+  Essay { id: EssayId(0), student: "Ada", text: "Words.", marks }
+}

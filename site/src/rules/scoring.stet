@@ -1,0 +1,149 @@
+// Scores one essay in one category of the rubric.
+import ./essay { Essay }
+import ./points { Points }
+import ./rubric { Category, CategoryId, Comment, Kind }
+
+// All the uses of one comment in one essay, and the points that they really took or won back.
+pub data Group { comment: Comment, count: Int, points: Points }
+
+pub data Score { category: Category, mistakes: List<Group>, praise: List<Group>, earned: Points }
+
+// What a comment is worth when it's used `count` times, if its category has the points to spare.
+pub fn capped(comment: Comment, count: Int) -> Points {
+  min(comment.effect.points * count, comment.effect.cap)
+}
+
+pub fn score(category: Category, bank: [Comment], essay: Essay) -> Score {
+  claim result.category == category
+
+  // No category falls below zero, or rises above what it's worth.
+  claim 0 <= result.earned <= category.worth
+
+  // A repeated mistake never costs more than its cap, and praise is capped in the same way.
+  claim every group in result.mistakes { is_fair(group, category.id, :mistake, bank, essay) }
+  claim every group in result.praise { is_fair(group, category.id, :praise, bank, essay) }
+
+  // A mistake costs all of its capped points, unless its category has run out. Then the largest
+  // mistakes are charged first.
+  claim hundredths(result.mistakes) == category.worth.units or result.mistakes.all(is_in_full)
+  claim is_largest_first(result.mistakes)
+
+  // The score is exactly what the bank says, in hundredths of a point.
+  spec left = max(category.worth.units - asked(category.id, :mistake, bank, essay), 0)
+  spec won_back = asked(category.id, :praise, bank, essay)
+  claim result.earned.units == min(left + won_back, category.worth.units)
+
+  // Every mistake that was marked is listed, and the lists account for every point.
+  claim every comment in bank {
+    if comment.category == category.id and comment.kind == :mistake and essay.uses(comment.id) > 0 {
+      result.mistakes.any(group => group.comment == comment)
+    }
+  }
+
+  spec lost = hundredths(result.mistakes) - hundredths(result.praise)
+  claim result.earned.units == category.worth.units - lost
+
+  mistakes = within(category.worth, groups(category.id, :mistake, bank, essay))
+  praise = within(total(mistakes), groups(category.id, :praise, bank, essay))
+  Score { category, mistakes, praise, earned: category.worth - total(mistakes) + total(praise) }
+}
+
+// The group counts every mark of a comment as the bank has it now, and comes to no more than the
+// comment's cap, or than its points for each mark.
+pub spec fn is_fair(
+  group: Group,
+  category: CategoryId,
+  kind: Kind,
+  bank: [Comment],
+  essay: Essay,
+) -> Bool {
+  comment = group.comment
+  bank.has(comment)
+    and comment.category == category
+    and comment.kind == kind
+    and group.count == essay.marks.count(mark => mark.comment == comment.id)
+    and group.count > 0
+    and 0 <= group.points <= comment.effect.cap
+    and group.points.units <= comment.effect.points.units * group.count
+}
+
+// What a category's mistakes, or its praise, add up to once each comment has been capped.
+spec fn asked(category: CategoryId, kind: Kind, bank: [Comment], essay: Essay) -> Int {
+  bank.sum(comment => {
+    count = essay.marks.count(mark => mark.comment == comment.id)
+    if comment.category != category or comment.kind != kind { return 0 }
+    min(comment.effect.points.units * count, comment.effect.cap.units)
+  })
+}
+
+spec fn is_in_full(group: Group) -> Bool { group.points == capped(group.comment, group.count) }
+
+spec fn is_largest_first(found: [Group]) -> Bool {
+  every i in 1..found.size {
+    (larger, smaller) = (found[i - 1], found[i])
+    capped(larger.comment, larger.count) >= capped(smaller.comment, smaller.count)
+      and (is_in_full(larger) or smaller.points == 0)
+  }
+}
+
+// A claim adds up in hundredths of a point, where nothing can overflow.
+spec fn hundredths(found: [Group]) -> Int { found.sum(group => group.points.units) }
+
+fn total(found: [Group]) -> Points {
+  claim result.units == hundredths(found)
+
+  found.sum(group => group.points)
+}
+
+// Gathers repeated marks into capped groups, with the largest first.
+fn groups(category: CategoryId, kind: Kind, bank: [Comment], essay: Essay) -> List<Group> {
+  claim every group in result {
+    is_fair(group, category, kind, bank, essay) and is_in_full(group)
+  }
+
+  claim every i in 1..result.size { result[i - 1].points >= result[i].points }
+  claim hundredths(result) == asked(category, kind, bank, essay)
+  claim every comment in bank {
+    if comment.category == category and comment.kind == kind and essay.uses(comment.id) > 0 {
+      result.any(group => group.comment == comment)
+    }
+  }
+
+  var found = List<Group>()
+  for comment in bank {
+    count = essay.uses(comment.id)
+    if comment.category == category and comment.kind == kind and count > 0 {
+      found.push(Group { comment, count, points: capped(comment, count) })
+    }
+  }
+
+  found.sort_by(group => -group.points.units)
+  found
+}
+
+// Gives each group its points in turn, until the budget runs out.
+fn within(budget: Points, wanted: [Group]) -> List<Group> {
+  proved require budget >= 0 and wanted.all(group => group.points >= 0)
+  claim result.size == wanted.size
+  claim every i, group in result { is_part_of(group, wanted[i]) }
+  claim every i in 1..result.size { result[i - 1] == wanted[i - 1] or result[i].points == 0 }
+  claim hundredths(result) == min(hundredths(wanted), budget.units)
+  claim hundredths(result) == budget.units or result == wanted
+
+  var left = budget, given = List<Group>()
+  for at, group in wanted {
+    invariant hundredths(given) == min(hundredths(wanted[..at]), budget.units)
+    invariant left.units == budget.units - hundredths(given)
+    invariant left == 0 or given == wanted[..at]
+
+    points = min(group.points, left)
+    given.push(Group { ..group, points })
+    left -= points
+  }
+
+  given
+}
+
+spec fn is_part_of(part: Group, whole: Group) -> Bool {
+  part.comment == whole.comment and part.count == whole.count and 0 <= part.points <= whole.points
+}

@@ -1,0 +1,33 @@
+import ./helpers { category_worth, marked_with, mistake, strength }
+import ./points
+
+fn summary(found: [Group]) -> List<Text> {
+  found.map(group => "{group.comment.title} ×{group.count} = {points.plain(group.points)}")
+}
+
+test "a repeated mistake is one group, which stops growing at its cap" {
+  (count, cost) = each((1, "1.5"), (2, "3"), (3, "4"), (40, "4"))
+  scored = score(category_worth(1, 10), [mistake(1, 1, 1.5, 4)], marked_with([1].repeat(count)))
+  expect summary(scored.mistakes) == ["Comment 1 ×{count} = {cost}"]
+}
+
+test "when a category runs out, its largest mistakes are charged first" {
+  bank = [mistake(1, 1, 1, 1), mistake(2, 1, 2, 2), mistake(3, 1, 2, 4)]
+  scored = score(category_worth(1, 5), bank, marked_with([1, 2, 3, 3]))
+  expect summary(scored.mistakes) == ["Comment 3 ×2 = 4", "Comment 2 ×1 = 1", "Comment 1 ×1 = 0"]
+  expect scored.earned == 0
+}
+
+test "praise wins back only what was lost" {
+  bank = [mistake(1, 1, 1, 20), strength(2, 1, 2, 3)]
+  category = category_worth(1, 5)
+  expect score(category, bank, marked_with([2])).earned == 5
+  expect summary(score(category, bank, marked_with([1, 2])).praise) == ["Comment 2 ×1 = 1"]
+  expect score(category, bank, marked_with([1].repeat(9) + [2, 2])).earned == 3
+}
+
+test "another category's comments, and unused ones, count for nothing" {
+  bank = [mistake(1, 1, 1, 1), mistake(2, 2, 3, 3)]
+  scored = score(category_worth(1, 5), bank, marked_with([2]))
+  expect scored.mistakes.is_empty() and scored.earned == 5
+}
