@@ -1,15 +1,37 @@
+// One student's essay, and the marks on it.
 import json { Json }
 import ./rubric { CommentId }
 
 pub type EssayId = distinct Int
-pub type MarkId = distinct Int
 
 // A stretch of an essay's text, as offsets in bytes.
 pub data Passage is Json { start: Size, end: Size } where start < end
 
+pub fn Passage.overlaps(self, other: Passage) -> Bool {
+  claim result == (max(@start, other.start) < min(@end, other.end))
+
+  @start < other.end and other.start < @end
+}
+
 // One use of a bank comment. It names the comment and holds none of its points, which is why a
 // change to the bank reaches every essay. A mark with no passage is about the whole essay.
-pub data Mark is Json { key id: MarkId, comment: CommentId, passage: Passage?, note: Text = "" }
+pub data Mark is Json { comment: CommentId, passage: Passage?, note: Text = "" }
+
+// No two marks on an essay have both the same comment and the same passage.
+pub type MarkId = (CommentId, Passage?)
+
+pub fn Mark.id(self) -> MarkId { (@comment, @passage) }
+
+// Whether the two would charge a student twice for one slip.
+pub fn Mark.repeats(self, other: Mark) -> Bool {
+  is_same_place = match (@passage, other.passage) {
+    (some(ours), some(theirs)) => ours.overlaps(theirs)
+    (none, none) => true
+    else => false
+  }
+
+  @comment == other.comment and is_same_place
+}
 
 pub data Essay is Json {
   key id: EssayId,
@@ -20,4 +42,13 @@ pub data Essay is Json {
   is_done: Bool = false,
 }
 
+pub fn Essay.has_no_repeats(self) -> Bool {
+  every later, mark in @marks {
+    every earlier in 0..later { not @marks[earlier].repeats(mark) }
+  }
+}
+
 pub fn Essay.uses(self, comment: CommentId) -> Int { @marks.count(mark => mark.comment == comment) }
+
+// An essay that hasn't been looked at has full points, so it's left out of the class's figures.
+pub fn Essay.is_started(self) -> Bool { @is_done or not @marks.is_empty() }

@@ -1,5 +1,5 @@
 // Short ways to build the values that the rules' tests need.
-import ./essay { Essay, EssayId, Mark, MarkId }
+import ./essay { Essay, EssayId, Mark, Passage }
 import ./points { Amount }
 import ./rubric { Category, CategoryId, Comment, CommentId, Effect, Worth }
 
@@ -25,7 +25,7 @@ pub fn strength(id: Int, category: Int, each_time: Amount, cap: Amount) -> Comme
 // An essay with a mark for each of these comments.
 pub fn marked_with(comments: [Int]) -> Essay {
   marks = List.filled_by(comments.size, i => {
-    Mark { id: MarkId(i), comment: CommentId(comments[i]), passage: none }
+    Mark { comment: CommentId(comments[i]), passage: Passage { start: i, end: i + 1 } }
   })
 
   Essay { id: EssayId(0), student: "Ada", text: "Words.", marks }

@@ -1,0 +1,178 @@
+// Everything that the teacher has entered, and each way to change it. No grade is kept here. Grades
+// are always worked out from the marks and the bank, so they can't go stale.
+import json { Json }
+import ./essay { Essay, EssayId, Mark, MarkId }
+import ./grading { Grade }
+import ./points { Points }
+import ./rubric { Category, CategoryId, Comment, CommentId }
+import ./scoring
+
+pub table Refusal | message: Str {
+  gone            | "That has been deleted, perhaps in another tab."
+  repeated        | "That comment is already there, so it wasn't added again."
+  last_category   | "A rubric needs at least one category."
+  has_comments    | "Move this category's comments, or delete them, before you delete it."
+}
+
+pub type Assignment {
+  pub title: Text,
+  pub readonly categories: List<Category>,
+  pub readonly bank: List<Comment> = [],
+  pub readonly essays: List<Essay> = [],
+  next_id: Int,
+}
+  claim not @categories.is_empty()
+  // No student is charged twice for one slip.
+  claim every essay in @essays { essay.has_no_repeats() }
+  // Every comment is tied to a category and every mark to a comment, so no mark goes uncounted.
+  // allow(slow-guard): A rubric has only a few categories.
+  claim every comment in @bank { @categories.any(category => category.id == comment.category) }
+  // allow(slow-guard): A bank has some dozens of comments.
+  claim every essay in @essays {
+    every mark in essay.marks { @bank.any(comment => comment.id == mark.comment) }
+  }
+  // Nothing shares an id, so no mark is counted twice.
+  claim are_issued(@categories.map(category => Int(category.id)), @next_id)
+  claim are_issued(@bank.map(comment => Int(comment.id)), @next_id)
+  claim are_issued(@essays.map(essay => Int(essay.id)), @next_id)
+
+pub Assignment is Json
+
+// This doesn't use `all_distinct`, since a claim that calls that isn't checked when a file is read.
+fn are_issued(ids: [Int], next_id: Int) -> Bool {
+  every i, id in ids {
+    id < next_id and every j in 0..i { ids[j] != id }
+  }
+}
+
+// The first category keeps its id. Anything that's added later is given a new one.
+pub fn Assignment.new(title: Str, first: Category) -> Assignment {
+  Assignment { title, categories: [first], next_id: Int(first.id) + 1 }
+}
+
+pub fn Assignment.category(self, id: CategoryId) -> Category? {
+  @categories.first_where(category => category.id == id)
+}
+
+pub fn Assignment.comment(self, id: CommentId) -> Comment? {
+  @bank.first_where(comment => comment.id == id)
+}
+
+pub fn Assignment.essay(self, id: EssayId) -> Essay? {
+  @essays.first_where(essay => essay.id == id)
+}
+
+pub fn Assignment.worth(self) -> Points { @categories.sum(category => category.worth) }
+
+pub fn Assignment.grade(self, essay: Essay) -> Grade { grading.grade(@categories, @bank, essay) }
+
+pub fn Assignment.add_category(edit self, category: Category) -> ignorable CategoryId {
+  id = CategoryId(@next_id)
+  @categories.push(Category { ..category, id })
+  @next_id += 1
+  id
+}
+
+pub fn Assignment.change_category(edit self, changed: Category) {
+  at = @categories.find_where(category => category.id == changed.id) else fail Refusal.gone
+  @categories[at] = changed
+}
+
+pub fn Assignment.remove_category(edit self, id: CategoryId) {
+  at = @categories.find_where(category => category.id == id) else fail Refusal.gone
+  if @categories.size == 1 { fail Refusal.last_category }
+  if @bank.any(comment => comment.category == id) { fail Refusal.has_comments }
+  _ = @categories.remove(at)
+}
+
+pub fn Assignment.add_comment(edit self, comment: Comment) -> ignorable CommentId {
+  if not @categories.any(category => category.id == comment.category) { fail Refusal.gone }
+  id = CommentId(@next_id)
+  @bank.push(Comment { ..comment, id })
+  @next_id += 1
+  id
+}
+
+pub fn Assignment.change_comment(edit self, changed: Comment) {
+  claim succeeds
+    == (old @comment(changed.id) is not none and @category(changed.category) is not none)
+  claim identical(self, Assignment { ..old self, bank: @bank })
+  claim if succeeds {
+    @bank == (old @bank).map(comment => if comment.id == changed.id { changed } else { comment })
+  }
+
+  at = @bank.find_where(comment => comment.id == changed.id) else fail Refusal.gone
+  if not @categories.any(category => category.id == changed.category) { fail Refusal.gone }
+  @bank[at] = changed
+}
+
+// Its marks go too.
+pub fn Assignment.remove_comment(edit self, id: CommentId) {
+  at = @bank.find_where(comment => comment.id == id) else fail Refusal.gone
+  for edit essay in @essays { essay.marks.retain(mark => mark.comment != id) }
+  _ = @bank.remove(at)
+}
+
+pub fn Assignment.add_essay(edit self, student: Str, text: Str) -> ignorable EssayId {
+  id = EssayId(@next_id)
+  @essays.push(Essay { id, student, text })
+  @next_id += 1
+  id
+}
+
+pub fn Assignment.remove_essay(edit self, id: EssayId) { _ = @essays.remove(@position(id)) }
+
+pub fn Assignment.clear_essays(edit self) { @essays.clear() }
+
+pub fn Assignment.rename_student(edit self, id: EssayId, student: Str) {
+  @essays[@position(id)].student = student
+}
+
+pub fn Assignment.set_closing_note(edit self, id: EssayId, note: Str) {
+  @essays[@position(id)].closing_note = note
+}
+
+pub fn Assignment.set_done(edit self, id: EssayId, is_done: Bool) {
+  @essays[@position(id)].is_done = is_done
+}
+
+pub fn Assignment.add_mark(edit self, id: EssayId, mark: Mark) {
+  at = @position(id)
+  if not @bank.any(comment => comment.id == mark.comment) { fail Refusal.gone }
+  if @essays[at].marks.any(earlier => earlier.repeats(mark)) { fail Refusal.repeated }
+  @essays[at].marks.push(mark)
+}
+
+pub fn Assignment.remove_mark(edit self, id: EssayId, removed: MarkId) {
+  @essays[@position(id)].marks.retain(mark => mark.id() != removed)
+}
+
+pub fn Assignment.set_mark_note(edit self, id: EssayId, noted: MarkId, note: Str) {
+  edit marks = @essays[@position(id)].marks
+  at = marks.find_where(mark => mark.id() == noted) else fail Refusal.gone
+  marks[at].note = note
+}
+
+fn Assignment.position(self, id: EssayId) -> Int {
+  @essays.find_where(essay => essay.id == id) else fail Refusal.gone
+}
+
+// Once a comment has changed, each essay that uses it is charged for it as it is now, and no essay
+// is charged for it as it was.
+pub proof fn a_change_regrades(before: Assignment, changed: Comment, at: Size, category: Category) {
+  require at < before.essays.size
+  claim if with_change(before, changed) is some(after) {
+    mistakes = scoring.score(category, after.bank, after.essays[at]).mistakes
+    is_charged = changed.kind == :mistake
+      and changed.category == category.id
+      and before.essays[at].uses(changed.id) > 0
+    mistakes.any(group => group.comment == changed) == is_charged
+      and mistakes.all(group => group.comment.id != changed.id or group.comment == changed)
+  }
+}
+
+spec fn with_change(before: Assignment, changed: Comment) -> Assignment? {
+  var after = before
+  after.change_comment(changed) catch _ { return none }
+  after
+}

@@ -1,0 +1,77 @@
+import ./essay { Passage }
+import ./helpers { category_worth, mistake }
+
+const splice = CommentId(2)
+const spelling = CommentId(3)
+const ada = EssayId(4)
+const ben = EssayId(5)
+
+fn mark_at(comment: CommentId, start: Size, end: Size) -> Mark {
+  Mark { comment, passage: Passage { start, end } }
+}
+
+// Ada has two comma splices, Ben has one and a spelling mistake, and Cy has no marks.
+fn marked_class() -> Assignment {
+  var class = Assignment("Essay 1", category_worth(1, 20))
+  class.add_comment(mistake(0, 1, 1, 5))
+  class.add_comment(mistake(0, 1, 0.5, 5))
+  for student in ["Ada", "Ben", "Cy"] { class.add_essay(student, "One two three.") }
+  class.add_mark(ada, mark_at(splice, 0, 3))
+  class.add_mark(ada, mark_at(splice, 4, 7))
+  class.add_mark(ben, mark_at(splice, 0, 3))
+  class.add_mark(ben, mark_at(spelling, 0, 3))
+  class
+}
+
+fn grades(class: Assignment) -> List<Text> {
+  class.essays.map(essay => points.plain(class.grade(essay).earned()))
+}
+
+test "changing a comment's points regrades just the essays that use it" {
+  var class = marked_class()
+  expect grades(class) == ["18", "18.5", "20"]
+  class.change_comment(mistake(Int(splice), 1, 3, 5))
+  expect grades(class) == ["15", "16.5", "20"]
+}
+
+test "deleting a comment takes its marks away, and no others" {
+  var class = marked_class()
+  class.remove_comment(splice)
+  expect grades(class) == ["20", "19.5", "20"]
+  expect class.add_mark(ada, mark_at(splice, 0, 3)) fails Refusal.gone
+}
+
+test "a comment can't go on the same words twice" {
+  var class = marked_class()
+  expect class.add_mark(ada, mark_at(splice, 2, 14)) fails Refusal.repeated
+  class.add_mark(ada, mark_at(splice, 7, 14))
+  class.add_mark(ada, Mark { comment: splice, passage: none })
+  expect class.add_mark(ada, Mark { comment: splice, passage: none }) fails Refusal.repeated
+}
+
+test "a category can go only when it's empty and isn't the last" {
+  var class = marked_class()
+  expect class.remove_category(CategoryId(1)) fails Refusal.last_category
+  added = class.add_category(category_worth(0, 5))
+  expect class.worth() == 25
+  expect class.remove_category(CategoryId(1)) fails Refusal.has_comments
+  class.remove_category(added)
+  expect class.worth() == 20
+}
+
+test "an assignment reads back from JSON" {
+  expect json.try_decode<Assignment>(json.encode(marked_class())) == marked_class()
+}
+
+test "JSON that breaks a rule isn't read" {
+  (sound, broken) = each(
+    (`"comment":3`, `"comment":9`),
+    (`"category":1`, `"category":9`),
+    (`"id":5`, `"id":4`),
+    (`"points":0.50`, `"points":-0.50`),
+    (`"points":0.50`, `"points":6`),
+    (`"worth":20.00`, `"worth":0`),
+    (`"start":4`, `"start":1`),
+  )
+  expect json.try_decode<Assignment>(json.encode(marked_class()).replace(sound, broken)) is none
+}
