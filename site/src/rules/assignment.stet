@@ -54,6 +54,10 @@ pub fn Assignment.category(self, id: CategoryId) -> Category? {
   @categories.first_where(category => category.id == id)
 }
 
+pub fn Assignment.category_of(self, comment: Comment) -> Category {
+  @category(comment.category) else panic("every comment's category is in the rubric")
+}
+
 pub fn Assignment.comment(self, id: CommentId) -> Comment? {
   @bank.first_where(comment => comment.id == id)
 }

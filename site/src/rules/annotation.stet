@@ -1,0 +1,82 @@
+// Lays an essay's marks over its text, as highlights and numbered notes for the margin.
+import ./assignment { Assignment }
+import ./essay { Essay, Mark }
+import ./prose { Word }
+import ./rubric { Color, Comment }
+
+// A mark with its comment. It's use number `occurrence` of that comment, out of `uses`.
+pub data Note {
+  key number: Int,
+  mark: Mark,
+  comment: Comment,
+  color: Color,
+  occurrence: Int,
+  uses: Int,
+}
+
+// Neighboring words that are all under the same notes. A note's number is shown where it ends.
+pub data Run { key start: Int, words: List<Word>, notes: List<Note>, ending: List<Note> }
+
+// Its notes are those that end in it.
+pub data Paragraph { key index: Int, runs: List<Run>, notes: List<Note> }
+
+pub data Annotated { paragraphs: List<Paragraph>, whole_essay_notes: List<Note> }
+
+pub fn annotate(class: Assignment, essay: Essay) -> Annotated {
+  words = prose.words(essay.text)
+  notes = numbered_notes(class, essay)
+  paragraphs = words.chunks_by(word => word.paragraph).map(part => {
+    runs = part
+      .chunks_by(word => notes.map(note => note.covers(word)))
+      .map(run => { run_of(run, words.get(run[0].index + run.size), notes) })
+    Paragraph { index: part[0].paragraph, runs, notes: runs.flat_map(run => run.ending) }
+  })
+
+  Annotated {
+    paragraphs,
+    whole_essay_notes: notes.filter(note => not words.any(word => note.covers(word))),
+  }
+}
+
+// Notes are numbered in the order that a reader meets their numbers.
+fn numbered_notes(class: Assignment, essay: Essay) -> List<Note> {
+  marks = essay.marks.sorted_by(mark => (mark.passage is none, mark.passage?.end else 0))
+  List.filled_by(marks.size, at => {
+    comment = class.comment(marks[at].comment) else panic("every mark's comment is in the bank")
+    Note {
+      number: at + 1,
+      mark: marks[at],
+      comment,
+      color: class.category_of(comment).color,
+      occurrence: marks[..at + 1].count(mark => mark.comment == comment.id),
+      uses: essay.uses(comment.id),
+    }
+  })
+}
+
+fn run_of(words: [Word], next: read Word?, all_notes: [Note]) -> Run {
+  notes = all_notes.filter(note => note.covers(words[0]))
+  ending = notes.filter(note => not (next is some(word) and note.covers(word)))
+  Run { start: words[0].index, words, notes, ending }
+}
+
+fn Note.covers(self, word: Word) -> Bool {
+  @mark.passage is some(passage) and passage.overlaps(word.passage)
+}
+
+// The run's words, without the gap after the last.
+pub fn Run.text(self) -> Text { @words.map(word => word.text + word.gap).join("").trim_end() }
+
+pub fn Run.gap(self) -> Text { @words[@words.size - 1].gap }
+
+// Whether a highlight goes on into the next run, and so covers the gap too.
+pub fn Run.continues(self) -> Bool { @ending.size < @notes.size }
+
+// The paragraph as plain text, with each note's number after its passage, as in "their [2]".
+pub fn Paragraph.text(self) -> Text {
+  pieces = @runs.map(run => {
+    run.text() + run.ending.map(note => " [{note.number}]").join("") + run.gap()
+  })
+
+  pieces.join("").trim_end()
+}

@@ -1,0 +1,74 @@
+// Divides an essay into words, sentences and paragraphs.
+import ./essay { Passage }
+
+pub data Word {
+  key index: Int,
+  text: Text,
+  passage: Passage,
+  // This is a space, or nothing if the next word follows at once, as it may after a dash.
+  gap: Text,
+  paragraph: Int,
+  sentence: Int,
+}
+
+// Each line that isn't blank is a paragraph.
+pub fn words(text: Str) -> List<Word> {
+  var found = List<Word>(), paragraph = 0, sentence = 0
+  for index, passage in word_passages(text) {
+    word = quote(text, passage)
+    if edit found.last() is some(previous) {
+      between = text[previous.passage.end..passage.start]
+      if not between.is_empty() { previous.gap = " " }
+      if between.has('\n') { paragraph += 1 }
+      if between.has('\n') or is_sentence_break(previous.text, word) { sentence += 1 }
+    }
+
+    found.push(Word { index, text: word, passage, gap: "", paragraph, sentence })
+  }
+
+  found
+}
+
+// A passage from a file that was edited by hand may not fit its essay, and then quotes nothing.
+pub fn quote(text: Str, passage: Passage) -> Text { text.slice(passage.start, passage.end) else "" }
+
+pub fn word_count(text: Str) -> Int { word_passages(text).size }
+
+fn word_passages(text: Str) -> List<Passage> {
+  var found = List<Passage>(), start = 0, at = 0
+  for letter in text.chars {
+    next = at + letter.utf8_size()
+    if letter.is_space() or ends_word(letter) {
+      end = if letter.is_space() { at } else { next }
+      if start < end { found.push(Passage { start, end }) }
+      start = next
+    }
+
+    at = next
+  }
+
+  if start < at { found.push(Passage { start, end: at }) }
+  found
+}
+
+// Chinese and Japanese have no spaces, so each of their characters can be highlighted by itself.
+fn ends_word(letter: Char) -> Bool {
+  letter is '—' | '\u{3001}'..='\u{9fff}' | '\u{ff01}'..='\u{ff1f}'
+}
+
+const abbreviations: List<Text> = [
+  "mr.", "mrs.", "ms.", "dr.", "st.", "vs.", "e.g.", "i.e.", "p.", "pp.",
+]
+
+fn is_sentence_break(word: Str, next: Str) -> Bool {
+  ends_with_stop(word)
+    and not starts_in_lower_case(next)
+    and not abbreviations.has(word.trim_prefix("(").lower_ascii())
+}
+
+pub fn ends_with_stop(text: Str) -> Bool {
+  last = text.char_list().last_where(letter => letter is not '"' | '\'' | '”' | '’' | ')' | ']')
+  last is some('.' | '!' | '?' | '…' | '。' | '！' | '？')
+}
+
+pub fn starts_in_lower_case(text: Str) -> Bool { text.get(0) is some('a'..='z') }
