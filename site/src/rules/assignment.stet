@@ -4,6 +4,7 @@ import json { Json }
 import ./essay { Essay, EssayId, Mark, MarkId }
 import ./grading { Grade }
 import ./points { Points }
+import ./reteach { Threshold }
 import ./rubric { Category, CategoryId, Comment, CommentId }
 import ./scoring
 
@@ -16,6 +17,7 @@ pub table Refusal | message: Str {
 
 pub type Assignment {
   pub title: Text,
+  pub reteach_at: Threshold = :third,
   pub readonly categories: List<Category>,
   pub readonly bank: List<Comment> = [],
   pub readonly essays: List<Essay> = [],
