@@ -68,6 +68,13 @@ pub fn Assignment.essay(self, id: EssayId) -> Essay? {
   @essays.first_where(essay => essay.id == id)
 }
 
+// The next essay that isn't done, going round to the top of the stack if need be.
+pub fn Assignment.next_waiting(self, after: EssayId? = none) -> EssayId? {
+  start = (@essays.find_where(essay => some(essay.id) == after) else -1) + 1
+  @essays[start..].first_where(essay => not essay.is_done)?.id
+    else @essays[..start].first_where(essay => not essay.is_done)?.id
+}
+
 pub fn Assignment.worth(self) -> Points { @categories.sum(category => category.worth) }
 
 pub fn Assignment.grade(self, essay: Essay) -> Grade { grading.grade(@categories, @bank, essay) }

@@ -42,4 +42,9 @@ pub fn Grade.earned(self) -> Points { @scores.sum(score => score.earned) }
 
 pub fn Grade.mistakes(self) -> List<Group> { @scores.flat_map(score => score.mistakes) }
 
+// The mistakes that aren't priorities, with the costliest first.
+pub fn Grade.lesser_mistakes(self) -> List<Group> {
+  @mistakes().filter(group => not @priorities.has(group)).sorted_by(group => -group.points.units)
+}
+
 pub fn Grade.praise(self) -> List<Group> { @scores.flat_map(score => score.praise) }

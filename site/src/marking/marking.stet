@@ -1,0 +1,62 @@
+// The screen for marking: the stack of essays, the one that's open, and its grade.
+import router
+import ../desk
+import ../frame { Frame }
+import ../parts/figures { Total }
+import ../parts/paper { NoteText, Paper }
+import ../rules/annotation
+import ../rules/essay { Essay, EssayId }
+import ../rules/prose
+import ./roster { Roster }
+import ./scorecard { Scorecard }
+import ./welcome { Welcome }
+
+// Goes on to the first essay that's waiting, so that the address always names the one that's open.
+view Home() at "/" in Frame {
+  live first = desk.work.next_waiting() else desk.work.essays.first()?.id
+
+  task open_first {
+    restart on @first
+
+    if @first is some(id) { router.replace("/essays/{Int(id)}") }
+  }
+
+  <title>"Essay Feedback Marker"</title>
+  if @first is none { <Welcome/> }
+}
+
+view Marking(id: Int) at "/essays/{id}" in Frame {
+  live opened = desk.work.essay(EssayId(id))
+
+  task leave_missing_essay {
+    run while @opened is none
+
+    router.replace("/")
+  }
+
+  if @opened is some(essay) { <Workspace essay={essay}/> }
+}
+
+view Workspace(essay: Essay) {
+  live grade = desk.work.grade(essay)
+  live page = annotation.annotate(desk.work, essay)
+
+  <title>"{essay.student} · Essay Feedback Marker"</title>
+  <main class="workspace">
+    <div class="stack-column"><Roster open={essay.id}/></div>
+    <article class="sheet essay">
+      <header>
+        <div class="heading">
+          <h1>{essay.student}</h1>
+          <p class="muted">{prose.word_count(essay.text).with_noun("word", "words")}</p>
+        </div>
+        <Total earned={@grade.earned()} worth={desk.work.worth()}/>
+      </header>
+      <Paper page={@page}>
+        view words(run) { {run.text()} }
+        view margin_note(note) { <NoteText note={note}/> }
+      </Paper>
+    </article>
+    <div class="grade-column"><Scorecard grade={@grade}/></div>
+  </main>
+}

@@ -1,0 +1,32 @@
+import test_tabs { css }
+import ../steps { open_essay, open_sample, shown }
+
+with test_tabs
+
+test "the stack opens at the first essay that's waiting, and has no grade for an unread one" {
+  tab = open_sample()
+  expect shown(tab, ".roster [aria-current] .student") == ["Hana Sato"]
+  expect tab.is_visible("4 of 7 marked")
+  expect shown(tab, ".roster .points") == ["45", "35", "49", "34", "47.5"]
+}
+
+test "an essay shows its grade, its priorities and how each cost was reached" {
+  tab = open_sample()
+  open_essay(tab, "Tyler Brandt")
+  tab.reload()
+  expect shown(tab, ".total") == ["34 / 50"]
+  expect shown(tab, ".earned") == ["10 / 10", "9 / 15", "6.5 / 10", "6.5 / 8", "2 / 7"]
+  expect (tab.attribute(css("[data-color=blue] .fill"), "style") else "").contains("60%")
+  expect shown(tab, ".priorities .title")
+    == ["Claim needs evidence", "Conclusion only repeats", "Spelling or wrong word"]
+  expect shown(tab, ".priorities small")
+    == ["4 × 2, capped at 6", "1 × 2.5", "5 × 0.5, capped at 2"]
+  expect shown(tab, ".priorities .cost") == ["−6", "−2.5", "−2"]
+  expect shown(tab, ".others .cost") == ["−2", "−1.5", "−1", "−1"]
+}
+
+test "the address of an essay that's gone leads to one that's there" {
+  tab = open_sample()
+  tab.visit("/essays/999")
+  expect shown(tab, ".roster [aria-current] .student") == ["Hana Sato"]
+}

@@ -1,0 +1,73 @@
+.paragraph { display: grid; grid-template-columns: minmax(0, 1fr) 14rem }
+
+.prose {
+  margin: 0;
+  padding: 0 1.25rem 1.1rem 0;
+  font: 1.14rem/1.8 var(--font-serif);
+  overflow-wrap: anywhere;
+}
+
+.whole { padding: 0.6rem 1.25rem 0 0; text-align: end }
+
+mark {
+  padding: 0.12em 0;
+  border-radius: 2px;
+  background: var(--tint);
+  color: inherit;
+  box-decoration-break: clone;
+}
+
+mark.layered { box-shadow: 0 2px 0 var(--ink) }
+
+/* Praise is underlined, so that it never looks like a mistake, even on a gray printout. */
+mark.praised {
+  background: none;
+  text-decoration: underline 2px var(--mark);
+  text-underline-offset: 0.28em;
+}
+
+sup {
+  padding-inline: 0.2em;
+  color: var(--ink);
+  font: 700 0.66rem/0 var(--font-sans);
+}
+
+.margin {
+  padding: 0.25rem 0 0.75rem 0.5rem;
+  border-inline-start: 1px solid color-mix(in oklab, var(--primary) 35%, transparent);
+}
+
+.margin > li { margin: 0; break-inside: avoid }
+
+.note {
+  display: grid;
+  grid-template-columns: auto minmax(0, 1fr);
+  gap: 0.45rem;
+  padding: 0.16rem 0.3rem;
+  font-size: 0.8rem;
+  line-height: 1.2rem;
+  overflow-wrap: anywhere;
+}
+
+.note-number {
+  min-width: 1.2rem;
+  height: 1.2rem;
+  border-radius: 1rem;
+  background: var(--tint);
+  color: var(--ink);
+  font-size: 0.68rem;
+  font-weight: 700;
+  text-align: center;
+}
+
+.star { display: inline; width: 0.8rem; height: 0.8rem; margin-inline-start: 0.25rem; color: var(--mark); fill: currentColor }
+.repeat { color: var(--muted-foreground); font-size: 0.72rem; white-space: nowrap }
+.aside { display: block; color: var(--primary-text); font: italic 0.95rem/1.25 var(--font-serif) }
+
+@media screen and (max-width: 640px) {
+  .paragraph { display: block }
+  .prose { padding: 0 0 0.75rem }
+  .whole { text-align: start }
+  .margin { margin-bottom: 1rem; padding-block: 0 }
+  .margin:not(:has(li)) { display: none }
+}

@@ -1,0 +1,54 @@
+// An essay with its highlights, and its notes in the margin. The teacher's and the student's copies
+// are both drawn by this, and differ in how they draw the words and the notes.
+import icons { Icon }
+import ../rules/annotation { Annotated, Note, Run }
+
+pub view Paper(page: Annotated, words: view(Run), margin_note: view(Note)) {
+  for paragraph in page.paragraphs {
+    <div class="paragraph">
+      <p class="prose">
+        for run in paragraph.runs {
+          if run.notes.first() is some(innermost) {
+            <mark
+              data-color={innermost.color}
+              class.praised={innermost.comment.kind == :praise}
+              class.layered={run.notes.size > 1}
+            >
+              words(run)
+              for note in run.ending { <sup data-color={note.color}>{note.number}</sup> }
+              if run.continues() { {run.gap()} }
+            </mark>
+          } else {
+            words(run)
+          }
+          if not run.continues() { {run.gap()} }
+        }
+      </p>
+      <ul class="margin bare-list">
+        for note in paragraph.notes { <li data-color={note.color}>margin_note(note)</li> }
+      </ul>
+    </div>
+  }
+  if not page.whole_essay_notes.is_empty() {
+    <div class="paragraph">
+      <p class="eyebrow whole">"On the whole essay"</p>
+      <ul class="margin bare-list">
+        for note in page.whole_essay_notes { <li data-color={note.color}>margin_note(note)</li> }
+      </ul>
+    </div>
+  }
+}
+
+pub view NoteText(note: Note) {
+  <span class="note">
+    <span class="note-number">{note.number}</span>
+    <span>
+      <span class="note-title">{note.comment.title}</span>
+      if note.comment.kind == :praise { <Icon name={icons.star} class="star"/> }
+      if note.uses > 1 {
+        " " <small class="repeat">"{note.occurrence}/{note.uses}"</small>
+      }
+      if not note.mark.note.is_blank() { <em class="aside">{note.mark.note}</em> }
+    </span>
+  </span>
+}
