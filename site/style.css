@@ -53,3 +53,23 @@ h2 { font-family: var(--font-serif) }
 }
 
 :where(.bare-list) { margin: 0; padding: 0; list-style: none }
+
+/* A category's name, in its own color. */
+.tag {
+  display: inline-block;
+  max-width: 9rem;
+  overflow: hidden;
+  padding: 0.05rem 0.45rem;
+  border-radius: 4px;
+  background: var(--tint);
+  color: var(--ink);
+  font: 600 0.72rem/1.5 var(--font-sans);
+  text-overflow: ellipsis;
+  vertical-align: middle;
+  white-space: nowrap;
+}
+
+/* On a touch screen the bank keeps to the bottom, clear of the word that's to be tapped next. */
+@media (pointer: coarse) {
+  .picker-panel { inset: auto 0 0.5rem !important; margin-inline: auto !important }
+}

@@ -13,3 +13,12 @@ pub fn open_essay(tab: BrowserTab, student: Str) {
 }
 
 pub fn shown(tab: BrowserTab, selector: Str) -> List<Text> { tab.texts(css(selector)) }
+
+// A word of the open essay, counted from 0.
+pub fn word(index: Int) -> Text { css("#word-{index}") }
+
+// Attaches the first comment that the open bank finds.
+pub fn attach(tab: BrowserTab, typed: Str) {
+  tab.type("Find a comment", typed)
+  tab.press("enter")
+}

@@ -3,10 +3,9 @@ import router
 import ../desk
 import ../frame { Frame }
 import ../parts/figures { Total }
-import ../parts/paper { NoteText, Paper }
-import ../rules/annotation
 import ../rules/essay { Essay, EssayId }
 import ../rules/prose
+import ./highlighter { Highlighter }
 import ./roster { Roster }
 import ./scorecard { Scorecard }
 import ./welcome { Welcome }
@@ -39,7 +38,6 @@ view Marking(id: Int) at "/essays/{id}" in Frame {
 
 view Workspace(essay: Essay) {
   live grade = desk.work.grade(essay)
-  live page = annotation.annotate(desk.work, essay)
 
   <title>"{essay.student} · Essay Feedback Marker"</title>
   <main class="workspace">
@@ -52,10 +50,7 @@ view Workspace(essay: Essay) {
         </div>
         <Total earned={@grade.earned()} worth={desk.work.worth()}/>
       </header>
-      <Paper page={@page}>
-        view words(run) { {run.text()} }
-        view margin_note(note) { <NoteText note={note}/> }
-      </Paper>
+      <Highlighter essay={essay} key={essay.text}/>
     </article>
     <div class="grade-column"><Scorecard grade={@grade}/></div>
   </main>

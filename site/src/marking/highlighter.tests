@@ -1,0 +1,143 @@
+import test_tabs { BrowserTab, css, open_blank_tab }
+import ../steps { attach, open_essay, open_sample, shown, word }
+
+with test_tabs
+
+// Omar's essay begins "Every morning I set four alarms, and every morning I sleep through three."
+fn open_unmarked() -> BrowserTab {
+  tab = open_sample()
+  open_essay(tab, "Omar Haddad")
+  tab
+}
+
+fn drag(tab: BrowserTab, from: Str, to: Str) {
+  tab.point_at(from, 3.0, 12.0)
+  tab.pointer_down()
+  tab.point_at(to, 3.0, 12.0)
+}
+
+test "a passage that's dragged across, in either direction, takes a comment" {
+  (from, to) = each((2, 5), (5, 2))
+  tab = open_unmarked()
+  drag(tab, word(from), word(to))
+  expect not tab.is_visible("Find a comment")
+  tab.pointer_up()
+  expect tab.is_focused("Find a comment")
+  attach(tab, "vague")
+  expect shown(tab, "mark") == ["I set four alarms,1"]
+  expect shown(tab, ".note-title") == ["Vague wording"]
+  expect tab.attribute(css("mark"), "data-color") == "pink"
+  expect shown(tab, ".total") == ["49.5 / 50"]
+}
+
+test "a drag that's let go outside the essay ends there" {
+  tab = open_unmarked()
+  drag(tab, word(0), word(1))
+  tab.point_at(css(".roster"), 3.0, 3.0)
+  tab.pointer_up()
+  tab.point_at(word(4), 3.0, 12.0)
+  expect shown(tab, ".picker q") == ["Every morning"]
+}
+
+test "a repeated mistake stops costing at its cap, and the bank says so" {
+  tab = open_unmarked()
+  for at, total in ["49", "48", "47", "47"] {
+    tab.click(word(at))
+    expect tab.is_visible("at cap") == (at == 3)
+    attach(tab, "comma")
+    expect shown(tab, ".total") == ["{total} / 50"]
+  }
+
+  expect shown(tab, ".priorities small") == ["4 × 1, capped at 3"]
+  expect shown(tab, ".repeat") == ["1/4", "2/4", "3/4", "4/4"]
+}
+
+test "a category stops at zero" {
+  tab = open_unmarked()
+  for typed in ["comma", "fragment", "spelling"] {
+    for at in 0..4 {
+      tab.click(word(at))
+      attach(tab, typed)
+    }
+  }
+
+  expect shown(tab, ".earned").last() == "0 / 7"
+  expect shown(tab, ".total") == ["43 / 50"]
+  expect shown(tab, ".priorities .cost") == ["−3", "−3", "−1"]
+}
+
+test "the same comment isn't charged twice for the same words" {
+  tab = open_unmarked()
+  tab.click(word(3))
+  attach(tab, "comma")
+  tab.double_click(word(1))
+  expect shown(tab, ".picker q")
+    == ["Every morning I set four alarms, and every morning I sleep through three."]
+  attach(tab, "comma")
+  expect tab.is_visible("That comment is already there, so it wasn't added again.")
+  expect shown(tab, ".total") == ["49 / 50"]
+}
+
+test "an essay can be marked with the keys alone" {
+  tab = open_unmarked()
+  tab.focus("Essay text")
+  for key in ["down", "right", "shift+right", "enter"] { tab.press(key) }
+  attach(tab, "informal")
+  expect shown(tab, "mark") == ["School should1"]
+  tab.press("right")
+  expect shown(tab, ".selected") == ["start"]
+}
+
+test "Escape, a press elsewhere or another essay puts the bank away, and attaches nothing" {
+  tab = open_unmarked()
+  tab.click(word(3))
+  match each(0..3) {
+    0 => tab.press("escape")
+    1 => tab.click(css(".total"))
+    else => open_essay(tab, "Lucía Fernández")
+  }
+
+  expect not tab.is_visible("Find a comment") and tab.count(css("mark, .selected")) == 0
+}
+
+test "a comment can be on the whole essay" {
+  tab = open_unmarked()
+  tab.click("Comment on the whole essay")
+  attach(tab, "no side")
+  expect tab.is_visible("On the whole essay") and tab.count(css("mark")) == 0
+  expect shown(tab, ".total") == ["46 / 50"]
+}
+
+test "the most used comments are offered first, but a title beats a match in the advice" {
+  tab = open_unmarked()
+  tab.click(word(0))
+  expect shown(tab, ".offer .title")[..2] == ["Comma splice", "Spelling or wrong word"]
+  tab.type("Find a comment", "sentence")
+  expect shown(tab, ".offer .title")[..2] == ["Sentence fragment", "Comma splice"]
+}
+
+fn open_on_phone() -> BrowserTab {
+  tab = open_blank_tab()
+  tab.add_touch_screen()
+  tab.resize(390, 800)
+  tab.visit("/")
+  tab.tap("Try a sample class")
+  tab
+}
+
+test "on a phone, two taps select a passage" {
+  tab = open_on_phone()
+  tab.tap(word(1))
+  tab.tap(word(7))
+  expect shown(tab, ".picker q") == ["grandmother says that the morning has gold"]
+  expect not tab.is_focused("Find a comment")
+  tab.tap(css(".offer .title", text: "Comma splice"))
+  expect shown(tab, ".total") == ["46.5 / 50"]
+}
+
+test "a tap where the bank is about to open doesn't pick from it" {
+  tab = open_on_phone()
+  tab.tap(word(45))
+  expect shown(tab, ".picker q") == ["less"]
+  expect shown(tab, ".total") == ["47.5 / 50"]
+}

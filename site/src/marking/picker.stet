@@ -1,0 +1,68 @@
+// The comment bank as it opens beside a highlighted passage.
+import icons { Icon }
+import widgets/combobox
+import ../desk
+import ../rules/essay { Essay }
+import ../rules/rubric { Comment, CommentId }
+import ../rules/scoring
+import ../rules/search
+
+// `quote` is none for a comment on the whole essay. On a touch screen the field doesn't take the
+// focus, since the keyboard would cover the essay.
+pub view Picker(
+  essay: Essay,
+  quote: Text?,
+  takes_focus: Bool,
+  on.pick: CommentId,
+  on.widen,
+  on.close,
+) {
+  var typed = ""
+  live found = search.comments(desk.work, @typed)
+
+  fn widen() {
+    on.widen()
+    if takes_focus { Window.focus("find-comment") }
+  }
+
+  <div class="picker" on.keydown.escape={on.close()}>
+    <header>
+      if quote is some(words) {
+        <q>{words}</q>
+        <button class="ghost small" on.click={widen()}>"Whole sentence"</button>
+      } else {
+        <span>"On the whole essay"</span>
+      }
+      <button class="ghost small icon" aria-label="Close" on.click={on.close()}>
+        <Icon name={icons.x}/>
+      </button>
+    </header>
+    <combobox.Combobox
+      id="find-comment"
+      aria-label="Find a comment"
+      placeholder="Find a comment"
+      autofocus={takes_focus}
+      mode={:always_open}
+      text={@typed}
+      options={@found}
+      on.input={@typed = value}
+      on.pick={on.pick(value.id)}
+    >
+      view row(comment) { <Offer comment={comment} uses={essay.uses(comment.id)}/> }
+    </combobox.Combobox>
+  </div>
+}
+
+view Offer(comment: Comment, uses: Int) {
+  live category = desk.work.category(comment.category)
+  live is_at_cap =
+    0 < scoring.capped(comment, uses) and scoring.capped(comment, uses) == comment.effect.cap
+
+  <span class="offer" data-color={@category?.color}>
+    <span class="title">{comment.title}</span>
+    <span class="tag">{@category?.name else ""}</span>
+    <span class="effect" class.success={comment.kind == :praise}>
+      if @is_at_cap { "at cap" } else { {comment.kind.signed(comment.effect.points)} }
+    </span>
+  </span>
+}
