@@ -33,6 +33,7 @@
 }
 
 .brand { font-family: var(--font-serif); font-size: 1.2rem }
+.tools { --gap: 0.15rem; flex-wrap: nowrap }
 h2 { font-family: var(--font-serif) }
 
 .sheet {
@@ -73,3 +74,17 @@ h2 { font-family: var(--font-serif) }
 @media (pointer: coarse) {
   .picker-panel { inset: auto 0 0.5rem !important; margin-inline: auto !important }
 }
+
+/* A heading that can be edited where it stands. */
+.in-place {
+  width: 100%;
+  height: auto;
+  min-height: 0;
+  margin-inline-start: -0.3rem;
+  padding: 0.1rem 0.3rem;
+  background: none;
+  font: inherit;
+  text-overflow: ellipsis;
+}
+
+.in-place:not(:hover, :focus) { border-color: transparent; box-shadow: none }

@@ -1,19 +1,80 @@
-// The page's one piece of lasting state: the assignment that's being marked.
+// The page's one piece of lasting state, which is the assignment being marked, and its history.
 import storage
+import extra/undo
 import widgets/toasts
 import ./presets/starter
 import ./rules/assignment { Assignment, Refusal }
 
-live saved = storage.slot("assignment", starter.blank, area: :unsent)
+// A version of the assignment, and the name of the change that made it.
+data Version { work: Assignment, made_by: Text }
+
+var history = undo.History<Version>.new(max_steps: 100)
+var last_change = ""
+
+// The field that the last change was typed in, if it was.
+var typing_in: Text? = none
+
+live saved =
+  storage.slot("assignment", starter.blank, area: :unsent, on.outside_change: forget_history())
 
 pub live work = @saved.value
+pub live can_undo = @history.can_undo()
+pub live can_redo = @history.can_redo()
 
-// Makes a change and saves it. If the rules refuse it, this says why and returns false.
-pub fn change(make_change: pure fn(edit Assignment) fails Refusal) -> ignorable Bool {
+// Makes a change and saves it. If the rules refuse it, this says why and returns false. The name
+// completes the sentence "Undid …".
+pub fn change(name: Str, make_change: pure fn(edit Assignment) fails Refusal) -> ignorable Bool {
+  before = current_version()
+  if not save(make_change) { return false }
+  if @work != before.work {
+    @history.record(before)
+    (@last_change, @typing_in) = (name, none)
+  }
+
+  true
+}
+
+// Saves each key as it's typed, but makes a run of them in one field a single step to undo.
+pub fn type_in(field: Str, make_change: pure fn(edit Assignment) fails Refusal) {
+  if @typing_in == field {
+    _ = save(make_change)
+  } else if change("typing {field}", make_change) {
+    @typing_in = field
+  }
+}
+
+pub fn undo_change() {
+  var version = current_version()
+  if not @history.undo(edit version) { return }
+  toasts.show("Undid {@last_change}.")
+  restore(version)
+}
+
+pub fn redo_change() {
+  var version = current_version()
+  if not @history.redo(edit version) { return }
+  toasts.show("Redid {version.made_by}.")
+  restore(version)
+}
+
+fn save(make_change: pure fn(edit Assignment) fails Refusal) -> Bool {
   @saved.change(make_change) catch refusal {
     toasts.show(refusal.message, kind: :warning)
     return false
   }
 
   true
+}
+
+fn current_version() -> Version { Version { work: @work, made_by: @last_change } }
+
+fn restore(version: Version) {
+  @saved.set(version.work)
+  (@last_change, @typing_in) = (version.made_by, none)
+}
+
+// Otherwise Undo would erase what another tab has done.
+fn forget_history() {
+  @history.clear()
+  @typing_in = none
 }

@@ -2,11 +2,12 @@
 import icons { Icon }
 import widgets/floating
 import ../desk
-import ../parts/paper { NoteText, Paper }
+import ../parts/paper { Paper }
 import ../rules/annotation
 import ../rules/essay { Essay, Mark }
 import ../rules/prose { Word }
 import ../rules/rubric { CommentId }
+import ./margin_note { MarginNote }
 import ./pen { pen }
 import ./picker { Picker }
 
@@ -27,7 +28,7 @@ pub view Highlighter(essay: Essay) {
 
   fn attach(comment: CommentId) {
     (id, mark) = (essay.id, Mark { comment, passage: @passage })
-    desk.change(work => work.add_mark(id, mark))
+    desk.change("adding a comment to {essay.student}'s essay", work => work.add_mark(id, mark))
     close()
   }
 
@@ -56,7 +57,7 @@ pub view Highlighter(essay: Essay) {
           <Target word={word} hand={@hand} has_gap={at + 1 < run.words.size}/>
         }
       }
-      view margin_note(note) { <NoteText note={note}/> }
+      view margin_note(note) { <MarginNote essay={essay} note={note}/> }
     </Paper>
     <p class="sr-only" role="status">{@quote else ""}</p>
   </div>

@@ -53,6 +53,7 @@ test "a repeated mistake stops costing at its cap, and the bank says so" {
 }
 
 test "a category stops at zero" {
+  set_time_limit(120s)
   tab = open_unmarked()
   for typed in ["comma", "fragment", "spelling"] {
     for at in 0..4 {

@@ -8,12 +8,6 @@
   padding: 1.25rem;
 }
 
-.essay { padding: 1.5rem 1rem 1.5rem 2rem }
-.essay > header { display: flex; align-items: center; gap: 1rem; margin: 0 1rem 1.25rem 0 }
-.heading { flex: 1; min-width: 0 }
-.heading h1 { margin: 0; font-size: 1.8rem }
-.heading p { margin: 0.2rem 0 0; font-size: 0.85rem }
-
 @media (min-width: 1181px) {
   .stack-column, .grade-column {
     position: sticky;
@@ -34,6 +28,4 @@
 
 @media (max-width: 920px) {
   .workspace { grid-template-columns: minmax(0, 1fr); padding: 0.75rem }
-  .essay { padding: 1.1rem }
-  .essay > header { margin-right: 0 }
 }

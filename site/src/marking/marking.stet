@@ -2,10 +2,8 @@
 import router
 import ../desk
 import ../frame { Frame }
-import ../parts/figures { Total }
 import ../rules/essay { Essay, EssayId }
-import ../rules/prose
-import ./highlighter { Highlighter }
+import ./essay_sheet { EssaySheet }
 import ./roster { Roster }
 import ./scorecard { Scorecard }
 import ./welcome { Welcome }
@@ -42,16 +40,7 @@ view Workspace(essay: Essay) {
   <title>"{essay.student} · Essay Feedback Marker"</title>
   <main class="workspace">
     <div class="stack-column"><Roster open={essay.id}/></div>
-    <article class="sheet essay">
-      <header>
-        <div class="heading">
-          <h1>{essay.student}</h1>
-          <p class="muted">{prose.word_count(essay.text).with_noun("word", "words")}</p>
-        </div>
-        <Total earned={@grade.earned()} worth={desk.work.worth()}/>
-      </header>
-      <Highlighter essay={essay} key={essay.text}/>
-    </article>
+    <EssaySheet essay={essay} grade={@grade}/>
     <div class="grade-column"><Scorecard grade={@grade}/></div>
   </main>
 }

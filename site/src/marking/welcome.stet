@@ -25,7 +25,9 @@ pub view Welcome() {
         <li><strong>"See what to reteach,"</strong>" with examples from your own class."</li>
       </ol>
       <div class="row">
-        <button on.click={desk.change(work => work = sample.class)}>"Try a sample class"</button>
+        <button on.click={desk.change("opening the sample class", work => work = sample.class)}>
+          "Try a sample class"
+        </button>
       </div>
       <small class="muted">"Essays are saved in this browser, and are never sent anywhere."</small>
     </div>

@@ -1,0 +1,35 @@
+import test_tabs { open_tab }
+import ./steps { open_essay, open_sample, shown }
+
+with test_tabs
+
+test "a deleted essay comes back with its marks" {
+  tab = open_sample()
+  tab.click("Delete essay")
+  tab.click("Undo")
+  expect tab.is_visible("Undid deleting Hana Sato's essay.")
+  expect shown(tab, ".roster .points") == ["45", "35", "49", "34", "47.5"]
+  tab.press("ctrl+shift+z")
+  expect tab.is_visible("4 of 6 marked") and tab.is_disabled("Redo")
+}
+
+test "a run of typing is one step to undo" {
+  tab = open_sample()
+  for text in ["G", "Go", "Good"] { tab.type("Closing note", text) }
+  tab.click("Undo")
+  expect tab.value("Closing note") == ""
+  tab.type("Closing note", "Fine")
+  expect tab.is_disabled("Redo")
+}
+
+test "two tabs keep each other's changes, and neither can undo the other's" {
+  first = open_sample()
+  second = open_tab("/")
+  open_essay(second, "Omar Haddad")
+  first.click("Done with this essay")
+  second.click("Done with this essay")
+  expect first.is_visible("6 of 7 marked") and second.is_visible("6 of 7 marked")
+  expect first.is_disabled("Undo")
+  second.click("Undo")
+  expect first.is_visible("5 of 7 marked") and second.is_disabled("Undo")
+}

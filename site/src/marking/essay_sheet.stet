@@ -1,0 +1,89 @@
+// The open essay, from its student's name down to the button that finishes it.
+import icons { Icon }
+import router
+import widgets/toasts
+import ../desk
+import ../parts/figures { Total }
+import ../rules/essay { Essay }
+import ../rules/grading { Grade }
+import ../rules/prose
+import ./highlighter { Highlighter }
+
+pub view EssaySheet(essay: Essay, grade: Grade) {
+  fn rename(typed: Str) {
+    id = essay.id
+    if typed.is_blank() { return }
+    desk.change("renaming {essay.student}", work => work.rename_student(id, typed.trim()))
+  }
+
+  <article class="sheet essay">
+    <header>
+      <div class="heading">
+        <h1>
+          <input
+            class="in-place"
+            aria-label="Student's name"
+            value={essay.student}
+            on.change={rename(value)}
+          />
+        </h1>
+        <p class="muted">{prose.word_count(essay.text).with_noun("word", "words")}</p>
+      </div>
+      <Total earned={grade.earned()} worth={desk.work.worth()}/>
+    </header>
+    // A selection is of one text's words, so it mustn't outlive that text.
+    <Highlighter essay={essay} key={essay.text}/>
+    <Ending essay={essay}/>
+  </article>
+}
+
+view Ending(essay: Essay) {
+  fn write(note: Str) {
+    id = essay.id
+    desk.type_in("the closing note to {essay.student}", work => work.set_closing_note(id, note))
+  }
+
+  fn finish() {
+    id = essay.id
+    desk.change("finishing {essay.student}'s essay", work => work.set_done(id, true))
+    match desk.work.next_waiting(after: id) {
+      some(next) => router.push("/essays/{Int(next)}")
+      none => toasts.show("That's the whole stack marked.", kind: :success)
+    }
+  }
+
+  fn reopen() {
+    id = essay.id
+    desk.change("reopening {essay.student}'s essay", work => work.set_done(id, false))
+  }
+
+  fn delete() {
+    id = essay.id
+    if desk.change("deleting {essay.student}'s essay", work => work.remove_essay(id)) {
+      toasts.show("Deleted {essay.student}'s essay. Undo brings it back.")
+    }
+  }
+
+  <footer>
+    <label>
+      "Closing note"
+      <textarea
+        placeholder="Anything that only you could say…"
+        value={essay.closing_note}
+        on.input={write(value)}
+      ></textarea>
+    </label>
+    <div class="row">
+      <button class="ghost" on.click={delete()}>
+        <Icon name={icons.trash}/>"Delete essay"
+      </button>
+      if essay.is_done {
+        <button class="end" on.click={reopen()}>"Mark as not done"</button>
+      } else {
+        <button class="primary end" on.click={finish()}>
+          <Icon name={icons.check}/>"Done with this essay"
+        </button>
+      }
+    </div>
+  </footer>
+}

@@ -1,0 +1,43 @@
+// A note in the teacher's margin. It opens, so that she can add words of her own or take it off.
+import icons { Icon }
+import widgets/menus
+import ../desk
+import ../parts/paper { NoteText }
+import ../rules/annotation { Note }
+import ../rules/essay { Essay }
+
+pub view MarginNote(essay: Essay, note: Note) {
+  fn write(text: Str) {
+    (id, mark) = (essay.id, note.mark.id())
+    desk.type_in(
+      "note {note.number} for {essay.student}",
+      work => work.set_mark_note(id, mark, text),
+    )
+  }
+
+  fn remove() {
+    (id, mark) = (essay.id, note.mark.id())
+    menus.close_popover()
+    desk.change(
+      "removing a comment from {essay.student}'s essay",
+      work => work.remove_mark(id, mark),
+    )
+  }
+
+  <menus.Popover class="plain opener" popup_label={note.comment.title}>
+    view label() { <NoteText note={note}/> }
+    <form class="details" on.submit={menus.close_popover()}>
+      if not note.comment.advice.is_empty() { <p>{note.comment.advice}</p> }
+      <label>
+        "Add a word of your own"
+        <input value={note.mark.note} on.input={write(value)}/>
+      </label>
+      <div class="row">
+        <button type="button" class="ghost small" on.click={remove()}>
+          <Icon name={icons.eraser}/>"Remove comment"
+        </button>
+        <button class="small end">"Close"</button>
+      </div>
+    </form>
+  </menus.Popover>
+}
