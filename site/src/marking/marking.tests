@@ -30,3 +30,11 @@ test "the address of an essay that's gone leads to one that's there" {
   tab.visit("/essays/999")
   expect shown(tab, ".roster [aria-current] .student") == ["Hana Sato"]
 }
+
+test "the assignment can be given a title" {
+  tab = open_sample()
+  tab.type("Assignment's title", "Period 3: Bells")
+  tab.press("enter")
+  tab.reload()
+  expect tab.value("Assignment's title") == "Period 3: Bells"
+}

@@ -1,5 +1,5 @@
 .roster { display: grid; grid-template-columns: minmax(0, 1fr); gap: 0.7rem }
-h2 { margin: 0; font-size: 1.15rem }
+h2 { margin: 0; font-size: 1.05rem }
 .progress { gap: 0.3rem }
 progress { width: 100%; height: 5px }
 li { margin: 0 }
@@ -24,5 +24,7 @@ a.done :global(svg) { color: var(--success) }
 .points { color: var(--muted-foreground); font-variant-numeric: tabular-nums }
 
 @media (max-width: 1180px) {
+  .roster { grid-template-columns: minmax(0, 1fr) auto; gap: 0.4rem 1rem }
+  h2, ul { grid-column: 1 / -1 }
   ul { display: flex; overflow-x: auto; padding-bottom: 0.25rem }
 }

@@ -3,25 +3,45 @@ import icons { Icon }
 import ../desk
 import ../rules/essay { Essay, EssayId }
 import ../rules/points
+import ./paste_dialog { PasteDialog }
+
+fn retitle(typed: Str) {
+  if not typed.is_blank() {
+    desk.change("renaming the assignment", work => work.title = typed.trim())
+  }
+}
 
 pub view Roster(open: EssayId) {
+  var is_pasting = false
   live essays = desk.work.essays
   live done = @essays.count(essay => essay.is_done)
 
+  // Each essay's screen draws the list afresh, so a long one has to be scrolled back to its place.
+  task show_open_essay { Window.scroll_into_view("essay-{Int(open)}") }
+
   <section class="roster" aria-label="Essays">
-    <h2>{desk.work.title}</h2>
+    <h2>
+      <input
+        class="in-place"
+        aria-label="Assignment's title"
+        value={desk.work.title}
+        on.change={retitle(value)}
+      />
+    </h2>
     <label class="progress">
       <small>"{@done} of {@essays.size} marked"</small>
       <progress value={@done} max={@essays.size}></progress>
     </label>
+    <button on.click={@is_pasting = true}><Icon name={icons.plus}/>"Add essays"</button>
     <ul class="bare-list">
       for essay in @essays { <RosterRow essay={essay} is_open={essay.id == open}/> }
     </ul>
   </section>
+  if @is_pasting { <PasteDialog on.close={@is_pasting = false}/> }
 }
 
 view RosterRow(essay: Essay, is_open: Bool) {
-  <li>
+  <li id="essay-{Int(essay.id)}">
     <a
       href="/essays/{Int(essay.id)}"
       aria-current={if is_open { "page" }}

@@ -1,12 +1,16 @@
 // What the page shows until it has an essay.
+import icons { Icon }
 import ../desk
 import ../parts/figures { Total }
 import ../parts/paper { NoteText, Paper }
 import ../presets/sample
 import ../rules/annotation { Annotated }
 import ../rules/wording
+import ./paste_dialog { PasteDialog }
 
 pub view Welcome() {
+  var is_pasting = false
+
   <main class="welcome">
     <div class="pitch">
       <h1>"Write the comment " <mark data-color="yellow">"once."</mark></h1>
@@ -25,6 +29,9 @@ pub view Welcome() {
         <li><strong>"See what to reteach,"</strong>" with examples from your own class."</li>
       </ol>
       <div class="row">
+        <button class="primary" on.click={@is_pasting = true}>
+          <Icon name={icons.clipboard_paste}/>"Paste your essays"
+        </button>
         <button on.click={desk.change("opening the sample class", work => work = sample.class)}>
           "Try a sample class"
         </button>
@@ -33,6 +40,7 @@ pub view Welcome() {
     </div>
     <Preview/>
   </main>
+  if @is_pasting { <PasteDialog on.close={@is_pasting = false}/> }
 }
 
 // The top of a sample essay, as the real rules grade it.

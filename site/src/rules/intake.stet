@@ -1,5 +1,6 @@
 // Reads a stack of essays that were pasted together. A line of dashes comes between two essays, and
 // each begins with its student's name.
+import ./essay { Essay }
 import ./prose
 
 pub data Submission { student: Text, text: Text }
@@ -11,6 +12,17 @@ const max_name_words = 6
 
 pub fn split(pasted: Str) -> List<Submission> {
   pasted.lines().split_where(is_divider).filter_map(read_one)
+}
+
+// Leaves out an essay that's already in the stack under the same name, or was pasted twice.
+pub fn without_repeats(found: [Submission], essays: [Essay]) -> List<Submission> {
+  var fresh = List<Submission>()
+  for submission in found {
+    is_known = essays.any(it => it.student == submission.student and it.text == submission.text)
+    if not is_known and not fresh.has(submission) { fresh.push(submission) }
+  }
+
+  fresh
 }
 
 // Adds a file's essay to the stack, and names its student after the file.

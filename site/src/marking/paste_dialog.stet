@@ -1,0 +1,90 @@
+// Takes a stack of essays, and shows how it will be divided before any is added.
+import icons { Icon }
+import router
+import uploads
+import widgets/dialog
+import widgets/toasts
+import ../desk
+import ../rules/intake { Submission }
+import ../rules/prose
+
+const example = "Ada King\nThe first essay goes here.\n---\nBen Okri\nThe second goes here."
+
+// This outlasts the dialog, so that a stray Escape doesn't lose thirty essays.
+var pasted = ""
+
+action read_file(file: File) {
+  queue if running
+
+  name = Files.name(file)
+  is_plain = name.lower_ascii().ends_with(".txt") or name.lower_ascii().ends_with(".md")
+  if is_plain and await Files.read_text(file) is some(text) and not text.is_blank() {
+    @pasted = intake.with_file(@pasted, name, text)
+  } else {
+    toasts.show(
+      "{name} has no plain text to read. Open it, and paste its essay instead.",
+      kind: :error,
+    )
+  }
+}
+
+pub view PasteDialog(on.close) {
+  live found = intake.split(@pasted)
+  live fresh = intake.without_repeats(@found, desk.work.essays)
+
+  fn add_all() {
+    (added, first) = (copy @fresh, desk.work.essays.size)
+    desk.change("adding {added.size.with_noun("essay", "essays")}", work => {
+      for submission in added { work.add_essay(submission.student, submission.text) }
+    })
+
+    @pasted = ""
+    on.close()
+    if desk.work.essays.get(first) is some(essay) { router.push("/essays/{Int(essay.id)}") }
+  }
+
+  <dialog.AlertDialog class="paste" aria-label="Add essays to the stack" on.close={on.close()}>
+    <form on.submit={add_all()}>
+      <h2>"Add essays"</h2>
+      <uploads.DropZone on.files={for file in value { read_file(file) }}>
+        <label for="pasted">
+          "Start each essay with its student's name, and put a line of --- between essays."
+        </label>
+        <textarea
+          id="pasted"
+          aria-label="Pasted essays"
+          autofocus
+          placeholder={example}
+          value={edit @pasted}
+        ></textarea>
+      </uploads.DropZone>
+      <Found fresh={@fresh} repeats={@found.size - @fresh.size}/>
+      <footer>
+        <uploads.FileButton
+          class="ghost files"
+          accept=".txt,.md"
+          on.files={for file in value { read_file(file) }}
+        >
+          <Icon name={icons.file_up}/>"Choose or drop text files"
+        </uploads.FileButton>
+        <button type="button" on.click={on.close()}>"Cancel"</button>
+        <button class="primary" disabled={@fresh.is_empty()}>
+          "Add {@fresh.size.with_noun("essay", "essays")}"
+        </button>
+      </footer>
+    </form>
+  </dialog.AlertDialog>
+}
+
+view Found(fresh: [Submission], repeats: Int) {
+  <ul class="found bare-list" aria-label="Essays found">
+    for at, submission in fresh key at {
+      <li class="badge" class.warning={submission.student == intake.unnamed}>
+        "{submission.student} · {prose.word_count(submission.text).with_noun("word", "words")}"
+      </li>
+    }
+    if repeats > 0 {
+      <li class="badge warning">"{repeats.with_noun("repeat", "repeats")} left out"</li>
+    }
+  </ul>
+}
