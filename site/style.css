@@ -88,3 +88,17 @@ h2 { font-family: var(--font-serif) }
 }
 
 .in-place:not(:hover, :focus) { border-color: transparent; box-shadow: none }
+
+/* A screen that's read from top to bottom. */
+.screen {
+  display: grid;
+  grid-template-columns: minmax(0, 1fr);
+  align-content: start;
+  gap: 1.25rem;
+  width: min(76rem, 100%);
+  margin-inline: auto;
+  padding: 1.75rem clamp(0.75rem, 3vw, 1.25rem) 3rem;
+}
+
+.screen > header { display: flex; flex-wrap: wrap; justify-content: space-between; align-items: center; gap: 1rem }
+.screen > header h1 { font-size: 2rem }

@@ -1,4 +1,5 @@
 import calls { CallError }
+import ./bank/bank
 import ./frame { Frame }
 import ./marking/marking
 

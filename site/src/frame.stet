@@ -31,6 +31,9 @@ pub view Frame(children: view()) {
         <a href="/" aria-current={if @section == "essays" { "page" }}>
           <Icon name={icons.highlighter}/>"Mark"
         </a>
+        <a href="/bank" aria-current={if @section == "bank" { "page" }}>
+          <Icon name={icons.messages_square}/>"Bank"
+        </a>
       </nav>
       <div class="row tools">
         <button

@@ -6,6 +6,8 @@ pub const max_amount = 1000
 // A number of points that the teacher has chosen, such as a cap.
 pub type Amount = Points where 0 <= it <= max_amount
 
+pub const advice = "Points have to be a number from 0 to {max_amount}, such as 2 or 0.25."
+
 // Reads an amount as it's typed, such as "2", ".5" or "1,25". A sign is ignored, since the page
 // shows a mistake's points as "−2", and it's a comment's kind that says which way they go.
 pub fn parse(typed: Str) -> Amount? {

@@ -25,6 +25,8 @@ pub fn Kind.signed(self, amount: Points) -> Text {
 // What a comment is worth each time that it's used, and the most that it's worth in one essay.
 pub data Effect is Json { points: Amount, cap: Amount } where points <= cap
 
+pub const low_cap_advice = "The cap can't be less than the points for one use."
+
 pub data Comment is Json {
   key id: CommentId,
   category: CategoryId,

@@ -1,0 +1,106 @@
+// The bank's comments, whose points and caps can be changed in place.
+import fields
+import extra/data_table
+import widgets/toasts
+import ../desk
+import ../rules/points { Points }
+import ../rules/rubric { Comment, CommentId, Effect }
+import ../rules/statistics
+import ./changes
+
+data Row {
+  id: Int,
+  title: Text,
+  advice: Text,
+  category: Text,
+  each_time: Points,
+  cap: Points,
+  essays: Int,
+}
+
+pub Row is fields.Fields
+
+const columns = [
+  data_table.column("title", "Comment", cell_class: "wrap", also_shows: ["advice"]),
+  data_table.column("category", "Category"),
+  data_table.column("each_time", "Each time"),
+  data_table.column("cap", "Cap per essay"),
+  data_table.column("essays", "Essays"),
+]
+
+// They're in the rubric's order until the teacher sorts them.
+live rows = desk.work.categories.flat_map(category => {
+  desk.work.bank.filter(comment => comment.category == category.id).map(comment => Row {
+    id: Int(comment.id),
+    title: comment.title,
+    advice: comment.advice,
+    category: category.name,
+    each_time: comment.effect.points,
+    cap: comment.effect.cap,
+    essays: statistics.essays_using(desk.work, comment.id),
+  })
+})
+
+pub view CommentTable() {
+  live table = data_table.table(@rows, row => "{row.id}", columns)
+
+  <section class="sheet stack" aria-label="Comments">
+    <data_table.Search table={@table} label="Search comments"/>
+    <data_table.Table table={@table} label="Comments" empty="The bank has no comments yet.">
+      view cell(row, field) {
+        comment = desk.work.comment(CommentId(row.id)) else return
+        match field {
+          "title" => <div class="wording">
+            <strong>{row.title}</strong><small class="muted">{row.advice}</small>
+          </div>
+          "category" => <span class="tag" data-color={desk.work.category_of(comment).color}>
+            {row.category}
+          </span>
+          "each_time" => <AmountField
+            comment={comment}
+            label="Points"
+            amount={row.each_time}
+            on.change={set_points(comment, value)}
+          />
+          "cap" => <AmountField
+            comment={comment}
+            label="Cap"
+            amount={row.cap}
+            on.change={set_cap(comment, value)}
+          />
+          else => <span class="essays">{row.essays}</span>
+        }
+      }
+    </data_table.Table>
+    if @table.page_count > 1 { <data_table.Footer table={@table}/> }
+  </section>
+}
+
+view AmountField(comment: Comment, label: Str, amount: Points, on.change: Text) {
+  <span class="amount" class.success={comment.kind == :praise}>
+    if comment.kind == :praise { "+" } else { "−" }
+    <input
+      inputmode="decimal"
+      aria-label="{label} for {comment.title}"
+      value={points.plain(amount)}
+      on.change={on.change(value)}
+    />
+  </span>
+}
+
+// The cap limits repeats, so it rises with the points if a single use would go over it.
+fn set_points(comment: Comment, typed: Str) {
+  each_time = points.parse(typed) else return toasts.show(points.advice, kind: :warning)
+  cap = max(each_time, comment.effect.cap)
+  remark = if cap > comment.effect.cap { "Its cap rose to {points.plain(cap)} too. " } else { "" }
+  changes.save_comment(
+    Comment { ..comment, effect: Effect { points: each_time, cap } },
+    remark: remark,
+  )
+}
+
+fn set_cap(comment: Comment, typed: Str) {
+  cap = points.parse(typed) else return toasts.show(points.advice, kind: :warning)
+  if cap < comment.effect.points { return toasts.show(rubric.low_cap_advice, kind: :warning) }
+  changes.save_comment(Comment { ..comment, effect: Effect { points: comment.effect.points, cap } })
+}

@@ -1,0 +1,38 @@
+// Figures about the whole class. They leave out the essays that nobody has looked at yet.
+import ./assignment { Assignment }
+import ./essay { Essay }
+import ./points { Points }
+import ./rubric { CommentId }
+
+pub fn started(class: Assignment) -> List<Essay> {
+  class.essays.filter(essay => essay.is_started())
+}
+
+pub fn essays_using(class: Assignment, comment: CommentId) -> Int {
+  class.essays.count(essay => essay.uses(comment) > 0)
+}
+
+pub fn totals(class: Assignment) -> List<Points> {
+  started(class).map(essay => class.grade(essay).earned())
+}
+
+pub fn mean(values: [Points]) -> Points? {
+  if values.is_empty() { none } else { values.sum().div(values.size, :half_up) }
+}
+
+// Says what a change to the bank did to the grades. Both have to have the same essays.
+pub fn describe_regrade(before: Assignment, after: Assignment) -> Text {
+  require before.essays.size == after.essays.size
+
+  var changes = List<Text>()
+  for at, essay in after.essays {
+    (was, now) = (before.grade(before.essays[at]).earned(), after.grade(essay).earned())
+    if was != now {
+      changes.push("{essay.student} {points.plain(was)} → {points.plain(now)}")
+    }
+  }
+
+  if changes.is_empty() { return "No grade changed." }
+  rest = if changes.size > 3 { " and {changes.size - 3} more" } else { "" }
+  "{changes.size.with_noun("grade", "grades")} changed: {changes.first_items(3).join(", ")}{rest}."
+}
