@@ -102,3 +102,6 @@ h2 { font-family: var(--font-serif) }
 
 .screen > header { display: flex; flex-wrap: wrap; justify-content: space-between; align-items: center; gap: 1rem }
 .screen > header h1 { font-size: 2rem }
+
+/* A form's fields, two to a row. */
+.pair { display: grid; grid-template-columns: repeat(2, minmax(0, 1fr)); gap: 1rem }

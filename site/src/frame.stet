@@ -1,6 +1,7 @@
 // The bar that goes above every screen.
 import icons { Icon }
 import router
+import widgets/dialog
 import widgets/shortcuts
 import widgets/toasts
 import widgets/tooltips
@@ -57,6 +58,7 @@ pub view Frame(children: view()) {
       </div>
     </header>
     children()
+    <dialog.ConfirmDialog/>
     <toasts.ToastList/>
     <tooltips.Tooltips/>
   </div>

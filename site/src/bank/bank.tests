@@ -1,4 +1,4 @@
-import test_tabs { BrowserTab }
+import test_tabs { BrowserTab, open_tab }
 import ../steps { open_sample, shown }
 
 with test_tabs
@@ -60,4 +60,47 @@ test "a comment shows how many essays use it" {
   expect shown(tab, ".wording strong")
     == ["Comma splice", "Sentence fragment", "Spelling or wrong word"]
   expect shown(tab, ".essays") == ["4", "2", "2"]
+}
+
+test "a half-filled comment is refused until it's mended" {
+  tab = open_bank()
+  tab.click("New comment")
+  tab.click("Save comment")
+  expect tab.is_visible("Give the comment a short name.")
+  tab.type("Name", "Passive voice")
+  enter(tab, "Points each time", "4")
+  expect tab.is_visible("The cap can't be less than the points for one use.")
+  enter(tab, "Cap in one essay", "8")
+  expect tab.value("Points for Passive voice") == "4" and tab.value("Cap for Passive voice") == "8"
+}
+
+test "a comment that's moved to another category takes its cost along" {
+  tab = open_bank()
+  tab.click("Edit Missing citation")
+  tab.type("Rubric category", "Conventions")
+  tab.click("Save comment")
+
+  // Praise in Evidence had been winning this point back for Priya.
+  expect tab.is_visible("1 grade changed: Priya Raman 49 → 48.")
+  tab.click("Mark")
+  expect shown(tab, ".earned") == ["10 / 10", "13.5 / 15", "10 / 10", "8 / 8", "6 / 7"]
+}
+
+test "a comment that's in use is deleted only after a warning" {
+  (answer, expected) = each(("Cancel", "45 35 49 34 47.5"), ("Delete", "48 36 50 35 47.5"))
+  tab = open_bank()
+  tab.click("Delete Comma splice")
+  expect tab.is_visible("It will be taken off 4 essays, which will be regraded.")
+  tab.click(answer)
+  expect grades(tab).join(" ") == expected
+}
+
+test "a comment that another tab has deleted isn't brought back by a form that was open" {
+  tab = open_bank()
+  tab.click("Edit Vague wording")
+  other = open_tab("/bank")
+  other.click("Delete Vague wording")
+  other.click("Delete")
+  tab.click("Save comment")
+  expect tab.is_visible("That has been deleted, perhaps in another tab.")
 }

@@ -1,5 +1,6 @@
 // The bank's comments, whose points and caps can be changed in place.
 import fields
+import icons { Icon }
 import extra/data_table
 import widgets/toasts
 import ../desk
@@ -7,6 +8,7 @@ import ../rules/points { Points }
 import ../rules/rubric { Comment, CommentId, Effect }
 import ../rules/statistics
 import ./changes
+import ./comment_form { EditComment, NewComment }
 
 data Row {
   id: Int,
@@ -26,6 +28,7 @@ const columns = [
   data_table.column("each_time", "Each time"),
   data_table.column("cap", "Cap per essay"),
   data_table.column("essays", "Essays"),
+  data_table.actions_column("Actions", width: 88),
 ]
 
 // They're in the rubric's order until the teacher sorts them.
@@ -42,10 +45,17 @@ live rows = desk.work.categories.flat_map(category => {
 })
 
 pub view CommentTable() {
+  var is_writing = false
+  var editing: Comment? = none
   live table = data_table.table(@rows, row => "{row.id}", columns)
 
   <section class="sheet stack" aria-label="Comments">
-    <data_table.Search table={@table} label="Search comments"/>
+    <div class="row">
+      <data_table.Search table={@table} label="Search comments"/>
+      <button class="primary end" on.click={@is_writing = true}>
+        <Icon name={icons.plus}/>"New comment"
+      </button>
+    </div>
     <data_table.Table table={@table} label="Comments" empty="The bank has no comments yet.">
       view cell(row, field) {
         comment = desk.work.comment(CommentId(row.id)) else return
@@ -68,12 +78,32 @@ pub view CommentTable() {
             amount={row.cap}
             on.change={set_cap(comment, value)}
           />
-          else => <span class="essays">{row.essays}</span>
+          "essays" => <span class="essays">{row.essays}</span>
+          else => <RowButtons comment={comment} on.open={@editing = comment}/>
         }
       }
     </data_table.Table>
     if @table.page_count > 1 { <data_table.Footer table={@table}/> }
   </section>
+  if @is_writing {
+    <NewComment on.added={@is_writing = false} on.close={@is_writing = false}/>
+  }
+  if @editing is some(comment) {
+    <EditComment comment={comment} key={comment.id} on.close={@editing = none}/>
+  }
+}
+
+view RowButtons(comment: Comment, on.open) {
+  <button class="ghost icon small" aria-label="Edit {comment.title}" on.click={on.open()}>
+    <Icon name={icons.pencil}/>
+  </button>
+  <button
+    class="ghost icon small"
+    aria-label="Delete {comment.title}"
+    on.click={changes.delete_comment(comment)}
+  >
+    <Icon name={icons.trash}/>
+  </button>
 }
 
 view AmountField(comment: Comment, label: Str, amount: Points, on.change: Text) {

@@ -1,17 +1,22 @@
 // The essay as the teacher sees it, where she highlights passages and attaches comments.
 import icons { Icon }
 import widgets/floating
+import ../bank/comment_form { NewComment }
 import ../desk
 import ../parts/paper { Paper }
 import ../rules/annotation
-import ../rules/essay { Essay, Mark }
+import ../rules/essay { Essay, Mark, Passage }
 import ../rules/prose { Word }
 import ../rules/rubric { CommentId }
 import ./margin_note { MarginNote }
 import ./pen { pen }
 import ./picker { Picker }
 
+// A comment that's being written for the bank, and the passage that it will go on.
+data Unwritten { title: Text, passage: Passage? }
+
 pub view Highlighter(essay: Essay) {
+  var writing: Unwritten? = none
   live text = essay.text
   live all_words = prose.words(@text)
   live page = annotation.annotate(desk.work, essay)
@@ -26,13 +31,19 @@ pub view Highlighter(essay: Essay) {
     @hand.lift()
   }
 
-  fn attach(comment: CommentId) {
-    (id, mark) = (essay.id, Mark { comment, passage: @passage })
+  fn attach(comment: CommentId, target: Passage?) {
+    (id, mark) = (essay.id, Mark { comment, passage: target })
     desk.change("adding a comment to {essay.student}'s essay", work => work.add_mark(id, mark))
     close()
   }
 
+  fn write(title: Str) {
+    @writing = Unwritten { title, passage: @passage }
+    @hand.lift()
+  }
+
   fn close() {
+    @writing = none
     @hand.lift()
     Window.focus("essay-text")
   }
@@ -74,11 +85,15 @@ pub view Highlighter(essay: Essay) {
         essay={essay}
         quote={@quote}
         takes_focus={not @hand.is_by_touch}
-        on.pick={attach(value)}
+        on.pick={attach(value, @passage)}
+        on.write={write(value)}
         on.widen={@hand.select_sentences()}
         on.close={close()}
       />
     </floating.Panel>
+  }
+  if @writing is some(draft) {
+    <NewComment title={draft.title} on.added={attach(value, draft.passage)} on.close={close()}/>
   }
 }
 

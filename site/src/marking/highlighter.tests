@@ -142,3 +142,16 @@ test "a tap where the bank is about to open doesn't pick from it" {
   expect shown(tab, ".picker q") == ["less"]
   expect shown(tab, ".total") == ["47.5 / 50"]
 }
+
+test "a comment that isn't in the bank can be written on the spot, and used again" {
+  tab = open_unmarked()
+  tab.click(word(0))
+  attach(tab, "Cliché")
+  expect tab.value("Name") == "Cliché"
+  tab.type("Rubric category", "Style")
+  tab.click("Save comment")
+  tab.click(word(7))
+  attach(tab, "cliche")
+  expect shown(tab, "mark") == ["Every1", "every2"]
+  expect shown(tab, ".earned")[3] == "6 / 8"
+}

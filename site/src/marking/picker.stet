@@ -7,6 +7,8 @@ import ../rules/rubric { Comment, CommentId }
 import ../rules/scoring
 import ../rules/search
 
+type Choice = from_bank(Comment) | write_new
+
 // `quote` is none for a comment on the whole essay. On a touch screen the field doesn't take the
 // focus, since the keyboard would cover the essay.
 pub view Picker(
@@ -14,11 +16,20 @@ pub view Picker(
   quote: Text?,
   takes_focus: Bool,
   on.pick: CommentId,
+  on.write: Text,
   on.widen,
   on.close,
 ) {
   var typed = ""
-  live found = search.comments(desk.work, @typed)
+  live choices =
+    search.comments(desk.work, @typed).map(it => Choice.from_bank(it)) + [Choice.write_new]
+
+  fn pick(choice: Choice) {
+    match choice {
+      :from_bank(comment) => on.pick(comment.id)
+      :write_new => on.write(@typed.trim())
+    }
+  }
 
   fn widen() {
     on.widen()
@@ -40,15 +51,20 @@ pub view Picker(
     <combobox.Combobox
       id="find-comment"
       aria-label="Find a comment"
-      placeholder="Find a comment"
+      placeholder="Find a comment, or name a new one"
       autofocus={takes_focus}
       mode={:always_open}
       text={@typed}
-      options={@found}
+      options={@choices}
       on.input={@typed = value}
-      on.pick={on.pick(value.id)}
+      on.pick={pick(value)}
     >
-      view row(comment) { <Offer comment={comment} uses={essay.uses(comment.id)}/> }
+      view row(choice) {
+        match choice {
+          :from_bank(comment) => <Offer comment={comment} uses={essay.uses(comment.id)}/>
+          :write_new => <span class="offer"><Icon name={icons.plus}/>"Write a new comment…"</span>
+        }
+      }
     </combobox.Combobox>
   </div>
 }
