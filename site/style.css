@@ -35,8 +35,11 @@
 .brand { font-family: var(--font-serif); font-size: 1.2rem }
 .tools { --gap: 0.15rem; flex-wrap: nowrap }
 h2 { font-family: var(--font-serif) }
+dialog h2 { font-size: 1.4rem }
 
 .sheet {
+  --background: var(--paper);
+
   background: var(--paper);
   border: 0;
   border-radius: 6px;

@@ -1,5 +1,5 @@
 import test_tabs { BrowserTab, open_tab }
-import ../steps { open_sample, shown }
+import ../steps { open_essay, open_sample, shown }
 
 with test_tabs
 
@@ -103,4 +103,31 @@ test "a comment that another tab has deleted isn't brought back by a form that w
   other.click("Delete")
   tab.click("Save comment")
   expect tab.is_visible("That has been deleted, perhaps in another tab.")
+}
+
+test "a category that shrinks stops at zero, and the priorities follow" {
+  tab = open_bank()
+  tab.click("Edit Evidence")
+  enter(tab, "Points it's worth", "0")
+  expect tab.is_visible("A category has to be worth more than 0.")
+  enter(tab, "Points it's worth", "1")
+  tab.click("Mark")
+  open_essay(tab, "Tyler Brandt")
+  expect shown(tab, ".total") == ["25 / 36"] and shown(tab, ".earned")[1] == "0 / 1"
+  expect shown(tab, ".priorities .title")
+    == ["Conclusion only repeats", "Spelling or wrong word", "Sentence fragment"]
+}
+
+test "a category can be added, and deleted unless it has comments" {
+  tab = open_bank()
+  tab.click("New category")
+  enter(tab, "Name", "Voice")
+  expect tab.is_visible("60 points")
+  tab.click("Edit Voice")
+  expect tab.value("Highlighter") == "green"
+  tab.click("Delete category")
+  expect shown(tab, ".categories strong") == ["10", "15", "10", "8", "7"]
+  tab.click("Edit Style")
+  tab.click("Delete category")
+  expect tab.is_visible("Move this category's comments, or delete them, before you delete it.")
 }
