@@ -108,3 +108,11 @@ dialog h2 { font-size: 1.4rem }
 
 /* A form's fields, two to a row. */
 .pair { display: grid; grid-template-columns: repeat(2, minmax(0, 1fr)); gap: 1rem }
+.sheet.empty { padding-block: 4rem }
+
+@media print {
+  :root { print-color-adjust: exact }
+  .shell > header, .screen-only { display: none !important }
+  .screen { display: block; padding: 0 }
+  .sheet { background: none; box-shadow: none }
+}

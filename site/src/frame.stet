@@ -15,7 +15,6 @@ const commands = [
 ]
 
 pub view Frame(children: view()) {
-  live section = router.segments().first() else "essays"
   var listener = shortcuts.Listener()
 
   fn press(key: KeyEvent) {
@@ -28,14 +27,7 @@ pub view Frame(children: view()) {
   <div class="shell" on.keydown={press(event)}>
     <header>
       <a class="brand" href="/"><Icon name={icons.pen_line}/>"Essay Marker"</a>
-      <nav>
-        <a href="/" aria-current={if @section == "essays" { "page" }}>
-          <Icon name={icons.highlighter}/>"Mark"
-        </a>
-        <a href="/bank" aria-current={if @section == "bank" { "page" }}>
-          <Icon name={icons.messages_square}/>"Bank"
-        </a>
-      </nav>
+      <Screens/>
       <div class="row tools">
         <button
           class="ghost icon"
@@ -62,4 +54,20 @@ pub view Frame(children: view()) {
     <toasts.ToastList/>
     <tooltips.Tooltips/>
   </div>
+}
+
+view Screens() {
+  live current = router.segments().first() else "essays"
+
+  <nav>
+    <a href="/" aria-current={if @current == "essays" { "page" }}>
+      <Icon name={icons.highlighter}/>"Mark"
+    </a>
+    <a href="/bank" aria-current={if @current == "bank" { "page" }}>
+      <Icon name={icons.messages_square}/>"Bank"
+    </a>
+    <a href="/reteach" aria-current={if @current == "reteach" { "page" }}>
+      <Icon name={icons.presentation}/>"Reteach"
+    </a>
+  </nav>
 }

@@ -105,6 +105,7 @@ view Target(word: Word, hand: pen, has_gap: Bool) {
   <span
     id="word-{word.index}"
     class="word"
+    role="presentation"
     class.selected={hand.selected?.has(word.index) else false}
     on.pointerdown={hand.press_word(word.index, event)}
     on.pointerenter={hand.enter_word(word.index)}

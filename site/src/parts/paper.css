@@ -7,6 +7,15 @@
   overflow-wrap: anywhere;
 }
 
+blockquote {
+  margin: 0;
+  padding: 0 0 0 0.75rem;
+  border-inline-start: 2px solid var(--border);
+  color: inherit;
+  font: 1rem/1.5 var(--font-serif);
+  overflow-wrap: anywhere;
+}
+
 .whole { padding: 0.6rem 1.25rem 0 0; text-align: end }
 
 mark {

@@ -2,6 +2,7 @@
 // are both drawn by this, and differ in how they draw the words and the notes.
 import icons { Icon }
 import ../rules/annotation { Annotated, Note, Run }
+import ../rules/excerpt { Excerpt }
 
 pub view Paper(page: Annotated, words: view(Run), margin_note: view(Note)) {
   for paragraph in page.paragraphs {
@@ -51,4 +52,8 @@ pub view NoteText(note: Note) {
       if not note.mark.note.is_blank() { <em class="aside">{note.mark.note}</em> }
     </span>
   </span>
+}
+
+pub view Quotation(quoted: Excerpt) {
+  <blockquote>{quoted.before}<mark>{quoted.marked}</mark>{quoted.after}</blockquote>
 }

@@ -12,6 +12,11 @@ pub fn essays_using(class: Assignment, comment: CommentId) -> Int {
   class.essays.count(essay => essay.uses(comment) > 0)
 }
 
+pub fn cost_to_class(class: Assignment, comment: CommentId) -> Points {
+  mistakes = class.essays.flat_map(essay => class.grade(essay).mistakes())
+  mistakes.filter(group => group.comment.id == comment).sum(group => group.points)
+}
+
 pub fn totals(class: Assignment) -> List<Points> {
   started(class).map(essay => class.grade(essay).earned())
 }
