@@ -2,6 +2,7 @@ import calls { CallError }
 import ./bank/bank
 import ./frame { Frame }
 import ./marking/marking
+import ./results/copies
 import ./results/lessons
 
 view NotFound(error: CallError) at else in Frame {

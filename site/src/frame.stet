@@ -66,6 +66,9 @@ view Screens() {
     <a href="/bank" aria-current={if @current == "bank" { "page" }}>
       <Icon name={icons.messages_square}/>"Bank"
     </a>
+    <a href="/copies" aria-current={if @current == "copies" { "page" }}>
+      <Icon name={icons.files}/>"Hand back"
+    </a>
     <a href="/reteach" aria-current={if @current == "reteach" { "page" }}>
       <Icon name={icons.presentation}/>"Reteach"
     </a>

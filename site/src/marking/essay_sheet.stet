@@ -46,10 +46,9 @@ view Ending(essay: Essay) {
   fn finish() {
     id = essay.id
     desk.change("finishing {essay.student}'s essay", work => work.set_done(id, true))
-    match desk.work.next_waiting(after: id) {
-      some(next) => router.push("/essays/{Int(next)}")
-      none => toasts.show("That's the whole stack marked.", kind: :success)
-    }
+    if desk.work.next_waiting(after: id) is some(next) { return router.push("/essays/{Int(next)}") }
+    toasts.show("That's the whole stack marked.", kind: :success)
+    router.push("/copies")
   }
 
   fn reopen() {
@@ -77,10 +76,11 @@ view Ending(essay: Essay) {
       <button class="ghost" on.click={delete()}>
         <Icon name={icons.trash}/>"Delete essay"
       </button>
+      <a class="button ghost end" href="/copies?essay={Int(essay.id)}">"Student's copy"</a>
       if essay.is_done {
-        <button class="end" on.click={reopen()}>"Mark as not done"</button>
+        <button on.click={reopen()}>"Mark as not done"</button>
       } else {
-        <button class="primary end" on.click={finish()}>
+        <button class="primary" on.click={finish()}>
           <Icon name={icons.check}/>"Done with this essay"
         </button>
       }

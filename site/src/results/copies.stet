@@ -1,0 +1,65 @@
+// The screen that has the students' copies, to print or to paste into a message.
+import icons { Icon }
+import widgets/toasts
+import ../desk
+import ../frame { Frame }
+import ../parts/nothing_yet { NothingYet }
+import ../rules/essay { Essay }
+import ../rules/exports
+import ./student_copy { StudentCopy }
+
+view Copies(edit essay: Int? = none) at "/copies" in Frame {
+  live chosen =
+    desk.work.essays.filter(it => if @essay is some(id) { Int(it.id) == id } else { it.is_done })
+
+  <title>"Hand back · Essay Feedback Marker"</title>
+  <main class="screen copies">
+    <header class="screen-only">
+      <hgroup>
+        <h1>"Hand back"</h1>
+        <p>"Each copy prints on pages of its own."</p>
+      </hgroup>
+      <div class="row">
+        <select aria-label="Whose copy" value={edit @essay}>
+          <option value="">"Every finished essay"</option>
+          for choice in desk.work.essays {
+            <option value="{Int(choice.id)}">{choice.student}</option>
+          }
+        </select>
+        <button class="primary" disabled={@chosen.is_empty()} on.click={Window.print()}>
+          <Icon name={icons.printer}/>"Print {@chosen.size.with_noun("copy", "copies")}"
+        </button>
+      </div>
+    </header>
+    if @chosen.is_empty() {
+      <NothingYet>"A student's copy appears here when you're done with their essay."</NothingYet>
+    }
+    for shown in @chosen {
+      <div class="copy">
+        <div class="row screen-only">
+          if not shown.is_done {
+            <span class="badge warning">"You haven't finished this essay"</span>
+          }
+          <button
+            class="ghost small end"
+            aria-label="Copy as text for {shown.student}"
+            on.click={copy_as_text(shown)}
+          >
+            <Icon name={icons.clipboard_copy}/>"Copy as text"
+          </button>
+        </div>
+        <StudentCopy essay={shown}/>
+      </div>
+    }
+  </main>
+}
+
+action copy_as_text(essay: Essay) {
+  queue if running
+
+  if await Clipboard.write(exports.feedback_text(desk.work, essay)) {
+    toasts.show("Copied {essay.student}'s feedback.", kind: :success)
+  } else {
+    toasts.show("This browser wouldn't copy it.", kind: :error)
+  }
+}

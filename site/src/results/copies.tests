@@ -1,0 +1,71 @@
+import test_tabs { css, open_tab }
+import ../steps { open_sample, shown }
+
+with test_tabs
+
+test "only finished essays are handed back together" {
+  tab = open_sample()
+  tab.click("Hand back")
+  expect shown(tab, "article h2") == ["Maya Okafor", "Daniel Reyes", "Priya Raman", "Tyler Brandt"]
+  expect shown(tab, ".total") == ["45 / 50", "35 / 50", "49 / 50", "34 / 50"]
+  expect tab.is_enabled("Print 4 copies")
+}
+
+test "a copy has three priorities, each with the student's own words, and accounts for the rest" {
+  tab = open_sample()
+  tab.click("Hand back")
+  tab.type("Whose copy", "Maya Okafor")
+  expect shown(tab, ".priorities .title")
+    == ["Comma splice", "Claim needs evidence", "Abrupt transition"]
+  expect shown(tab, ".priorities .cost") == ["−3 (5 × 1, capped at 3)", "−2 (1 × 2)", "−1 (1 × 1)"]
+  expect shown(tab, ".priorities mark")[0] == "not lazy, their bodies"
+  expect shown(tab, ".remarks .cost strong") == ["0", "+1", "+0.5", "−0.5"]
+  expect shown(tab, ".earned") == ["10 / 10", "14 / 15", "9 / 10", "8 / 8", "4 / 7"]
+  expect tab.count(css(".note")) == 11
+}
+
+test "a printed copy has none of the teacher's controls, and no other student's name" {
+  tab = open_sample()
+  tab.click("Student's copy")
+  expect tab.is_visible("You haven't finished this essay") and tab.is_visible("Whose copy")
+  tab.set_printing(true)
+  expect not tab.is_visible("Whose copy") and not tab.is_visible("Hand back")
+  expect tab.screen().contains("Hana") and not tab.screen().contains("Maya")
+}
+
+test "a copy can be taken as plain text" {
+  tab = open_sample()
+  tab.click(css(".note-title", text: "Missing citation"))
+  tab.type("Add a word of your own", "The CDC?")
+  tab.press("enter")
+  tab.type("Closing note", "Nice.")
+  tab.click("Student's copy")
+  tab.click("Copy as text for Hana Sato")
+  text = tab.copied() else ""
+  expect text.starts_with("""
+    Should school start later?
+    Hana Sato: 47.5 / 50
+
+    Nice.
+
+    FIX FIRST
+    1. Quote isn't explained: −1.5 (1 × 1.5). After a quotation, add a sentence of your own that says what it proves.
+    2. Missing citation: −1 (1 × 1). Name the source, so that a reader could find it.
+
+    RUBRIC
+    Thesis: 10 / 10
+    Evidence: 12.5 / 15
+    """)
+  expect text.contains("less than eight hours. [1] A counselor")
+  expect text.ends_with("NOTES\n[1] Missing citation: The CDC?\n[2] Quote isn't explained")
+}
+
+test "finishing the last essay leads to the copies" {
+  tab = open_sample()
+  for _ in 0..3 { tab.click("Done with this essay") }
+  expect tab.is_enabled("Print 7 copies")
+}
+
+test "there's nothing to print before any marking" {
+  expect open_tab("/copies").is_disabled("Print 0 copies")
+}
