@@ -112,7 +112,7 @@ dialog h2 { font-size: 1.4rem }
 
 @media print {
   :root { print-color-adjust: exact }
-  .shell > header, .screen-only { display: none !important }
+  .shell > header, .toasts, .screen-only { display: none !important }
   .screen { display: block; padding: 0 }
   .sheet { background: none; box-shadow: none }
 }

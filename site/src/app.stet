@@ -3,6 +3,7 @@ import ./bank/bank
 import ./frame { Frame }
 import ./marking/marking
 import ./results/copies
+import ./results/grades
 import ./results/lessons
 
 view NotFound(error: CallError) at else in Frame {

@@ -72,5 +72,8 @@ view Screens() {
     <a href="/reteach" aria-current={if @current == "reteach" { "page" }}>
       <Icon name={icons.presentation}/>"Reteach"
     </a>
+    <a href="/grades" aria-current={if @current == "grades" { "page" }}>
+      <Icon name={icons.graduation_cap}/>"Grades"
+    </a>
   </nav>
 }

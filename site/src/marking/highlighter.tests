@@ -49,7 +49,7 @@ test "a repeated mistake stops costing at its cap, and the bank says so" {
   }
 
   expect shown(tab, ".priorities small") == ["4 × 1, capped at 3"]
-  expect shown(tab, ".repeat") == ["1/4", "2/4", "3/4", "4/4"]
+  expect shown(tab, ".repeat") == ["2nd", "3rd", "4th"]
 }
 
 test "a category stops at zero" {

@@ -19,8 +19,7 @@ test "an essay shows its grade, its priorities and how each cost was reached" {
   expect (tab.attribute(css("[data-color=blue] .fill"), "style") else "").contains("60%")
   expect shown(tab, ".priorities .title")
     == ["Claim needs evidence", "Conclusion only repeats", "Spelling or wrong word"]
-  expect shown(tab, ".priorities small")
-    == ["4 × 2, capped at 6", "1 × 2.5", "5 × 0.5, capped at 2"]
+  expect shown(tab, ".priorities small") == ["4 × 2, capped at 6", "once", "5 × 0.5, capped at 2"]
   expect shown(tab, ".priorities .cost") == ["−6", "−2.5", "−2"]
   expect shown(tab, ".others .cost") == ["−2", "−1.5", "−1", "−1"]
 }

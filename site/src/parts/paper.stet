@@ -3,6 +3,7 @@
 import icons { Icon }
 import ../rules/annotation { Annotated, Note, Run }
 import ../rules/excerpt { Excerpt }
+import ../rules/wording
 
 pub view Paper(page: Annotated, words: view(Run), margin_note: view(Note)) {
   for paragraph in page.paragraphs {
@@ -46,8 +47,8 @@ pub view NoteText(note: Note) {
     <span>
       <span class="note-title">{note.comment.title}</span>
       if note.comment.kind == :praise { <Icon name={icons.star} class="star"/> }
-      if note.uses > 1 {
-        " " <small class="repeat">"{note.occurrence}/{note.uses}"</small>
+      if note.occurrence > 1 {
+        " " <small class="repeat">{wording.ordinal(note.occurrence)}</small>
       }
       if not note.mark.note.is_blank() { <em class="aside">{note.mark.note}</em> }
     </span>

@@ -17,7 +17,7 @@ test "a copy has three priorities, each with the student's own words, and accoun
   tab.type("Whose copy", "Maya Okafor")
   expect shown(tab, ".priorities .title")
     == ["Comma splice", "Claim needs evidence", "Abrupt transition"]
-  expect shown(tab, ".priorities .cost") == ["−3 (5 × 1, capped at 3)", "−2 (1 × 2)", "−1 (1 × 1)"]
+  expect shown(tab, ".priorities .cost") == ["−3 (5 × 1, capped at 3)", "−2 (once)", "−1 (once)"]
   expect shown(tab, ".priorities mark")[0] == "not lazy, their bodies"
   expect shown(tab, ".remarks .cost strong") == ["0", "+1", "+0.5", "−0.5"]
   expect shown(tab, ".earned") == ["10 / 10", "14 / 15", "9 / 10", "8 / 8", "4 / 7"]
@@ -49,8 +49,8 @@ test "a copy can be taken as plain text" {
     Nice.
 
     FIX FIRST
-    1. Quote isn't explained: −1.5 (1 × 1.5). After a quotation, add a sentence of your own that says what it proves.
-    2. Missing citation: −1 (1 × 1). Name the source, so that a reader could find it.
+    1. Quote isn't explained: −1.5 (once). After a quotation, add a sentence of your own that says what it proves.
+    2. Missing citation: −1 (once). Name the source, so that a reader could find it.
 
     RUBRIC
     Thesis: 10 / 10

@@ -4,15 +4,8 @@ import ./essay { Essay, Mark }
 import ./prose { Word }
 import ./rubric { Color, Comment }
 
-// A mark with its comment. It's use number `occurrence` of that comment, out of `uses`.
-pub data Note {
-  key number: Int,
-  mark: Mark,
-  comment: Comment,
-  color: Color,
-  occurrence: Int,
-  uses: Int,
-}
+// A mark with its comment. `occurrence` is 1 for the essay's first use of that comment.
+pub data Note { key number: Int, mark: Mark, comment: Comment, color: Color, occurrence: Int }
 
 // Neighboring words that are all under the same notes. A note's number is shown where it ends.
 pub data Run { key start: Int, words: List<Word>, notes: List<Note>, ending: List<Note> }
@@ -49,7 +42,6 @@ fn numbered_notes(class: Assignment, essay: Essay) -> List<Note> {
       comment,
       color: class.category_of(comment).color,
       occurrence: marks[..at + 1].count(mark => mark.comment == comment.id),
-      uses: essay.uses(comment.id),
     }
   })
 }

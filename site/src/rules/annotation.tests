@@ -21,7 +21,7 @@ fn annotated(marks: [(Int, Str)]) -> Annotated {
 test "notes are numbered in reading order, whatever order they were made in" {
   page = annotated([(3, ""), (2, "six."), (3, "three"), (2, "One")])
   expect page.paragraphs.map(it => it.text()) == ["One [1] two three [2] four.", "Five six. [3]"]
-  expect page.paragraphs[1].notes.map(note => (note.occurrence, note.uses)) == [(2, 2)]
+  expect page.paragraphs[1].notes.map(note => note.occurrence) == [2]
   expect page.whole_essay_notes.map(note => note.number) == [4]
 }
 

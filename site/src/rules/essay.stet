@@ -52,3 +52,7 @@ pub fn Essay.uses(self, comment: CommentId) -> Int { @marks.count(mark => mark.c
 
 // An essay that hasn't been looked at has full points, so it's left out of the class's figures.
 pub fn Essay.is_started(self) -> Bool { @is_done or not @marks.is_empty() }
+
+pub fn Essay.status(self) -> Text {
+  if @is_done { "Done" } else if @is_started() { "In progress" } else { "Waiting" }
+}

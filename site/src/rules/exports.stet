@@ -1,4 +1,5 @@
 // What leaves the page as plain text.
+import csv
 import ./annotation { Note }
 import ./assignment { Assignment }
 import ./essay { Essay }
@@ -43,4 +44,36 @@ fn group_line(group: Group) -> Text {
 fn note_line(note: Note) -> Text {
   line = "[{note.number}] {note.comment.title}"
   if note.mark.note.is_blank() { line } else { "{line}: {note.mark.note.trim()}" }
+}
+
+pub fn grades_csv(class: Assignment) -> Text {
+  var header: List<Text> = ["Student", "Status", "Total ({points.plain(class.worth())})", "Percent"]
+  for category in class.categories {
+    header.push("{category.name} ({points.plain(category.worth)})")
+  }
+
+  header.push("Fix first")
+
+  var writer = csv.Writer.for_people(',')
+  writer.write_row(header)
+  for essay in class.essays {
+    var cells: List<Text> = [essay.student, essay.status()]
+    if essay.is_started() { cells.append(grade_cells(class, essay)) }
+    cells.grow_by(header.size - cells.size, "")
+    writer.write_row(cells)
+  }
+
+  // Excel needs this mark to read accents.
+  "\u{feff}{writer.take_text()}"
+}
+
+fn grade_cells(class: Assignment, essay: Essay) -> List<Text> {
+  grade = class.grade(essay)
+  var cells: List<Text> = [
+    points.plain(grade.earned()),
+    "{points.percent(grade.earned(), class.worth())}",
+  ]
+  for score in grade.scores { cells.push(points.plain(score.earned)) }
+  cells.push(grade.priorities.map(group => group.comment.title).join("; "))
+  cells
 }

@@ -2,7 +2,8 @@
 import ./assignment { Assignment }
 import ./essay { Essay }
 import ./points { Points }
-import ./rubric { CommentId }
+import ./rubric { Category, CommentId }
+import ./scoring
 
 pub fn started(class: Assignment) -> List<Essay> {
   class.essays.filter(essay => essay.is_started())
@@ -17,11 +18,15 @@ pub fn cost_to_class(class: Assignment, comment: CommentId) -> Points {
   mistakes.filter(group => group.comment.id == comment).sum(group => group.points)
 }
 
-pub fn totals(class: Assignment) -> List<Points> {
-  started(class).map(essay => class.grade(essay).earned())
+pub fn mean_total(class: Assignment) -> Points? {
+  mean(started(class).map(essay => class.grade(essay).earned()))
 }
 
-pub fn mean(values: [Points]) -> Points? {
+pub fn mean_in(class: Assignment, category: Category) -> Points? {
+  mean(started(class).map(essay => scoring.score(category, class.bank, essay).earned))
+}
+
+fn mean(values: [Points]) -> Points? {
   if values.is_empty() { none } else { values.sum().div(values.size, :half_up) }
 }
 

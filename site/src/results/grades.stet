@@ -1,0 +1,106 @@
+// The screen that has the whole class's grades.
+import browser
+import fields
+import icons { Icon }
+import extra/data_table
+import ../desk
+import ../frame { Frame }
+import ../parts/figures { CategoryBar, Total }
+import ../parts/nothing_yet { NothingYet }
+import ../rules/essay { Essay }
+import ../rules/exports
+import ../rules/points { Points }
+import ../rules/statistics
+
+// An essay that hasn't been read has no points, so it can't be mistaken for a perfect one.
+data Row {
+  id: Int,
+  student: Text,
+  status: Text,
+  earned: Points? = none,
+  percent: Int? = none,
+  priorities: Text = "",
+}
+
+pub Row is fields.Fields
+
+const columns = [
+  data_table.column("student", "Student"),
+  data_table.column("status", "Status"),
+  data_table.column("priorities", "Fix first", cell_class: "wrap"),
+  data_table.column("earned", "Points"),
+  data_table.column("percent", "Percent"),
+]
+
+fn row_for(essay: Essay) -> Row {
+  unread = Row { id: Int(essay.id), student: essay.student, status: essay.status() }
+  if not essay.is_started() { return unread }
+
+  grade = desk.work.grade(essay)
+  Row {
+    ..unread,
+    earned: grade.earned(),
+    percent: points.percent(grade.earned(), desk.work.worth()),
+    priorities: grade.priorities.map(group => group.comment.title).join(" · "),
+  }
+}
+
+fn download() {
+  Files.download(File([exports.grades_csv(desk.work)], "{desk.work.title}.csv"))
+}
+
+view Grades() at "/grades" in Frame {
+  live average = statistics.mean_total(desk.work)
+
+  <title>"Grades · Essay Feedback Marker"</title>
+  <main class="screen">
+    <header>
+      <hgroup><h1>"Grades"</h1><p>{desk.work.title}</p></hgroup>
+      <button class="screen-only" disabled={@average is none} on.click={download()}>
+        <Icon name={icons.download}/>"Download CSV"
+      </button>
+    </header>
+    if @average is some(earned) {
+      <Averages earned={earned}/>
+      <GradeTable/>
+    } else {
+      <NothingYet>"Grades appear here as you mark."</NothingYet>
+    }
+  </main>
+}
+
+view Averages(earned: Points) {
+  <section class="sheet averages">
+    <Total earned={earned} worth={desk.work.worth()}/>
+    <div>
+      <h2>"Class average"</h2>
+      <small class="muted">
+        "{statistics.started(desk.work).size.with_noun("essay", "essays")} read so far"
+      </small>
+    </div>
+    <ul class="bare-list">
+      for category in desk.work.categories {
+        mean = statistics.mean_in(desk.work, category) else continue
+        <CategoryBar category={category} earned={mean}/>
+      }
+    </ul>
+  </section>
+}
+
+view GradeTable() {
+  live rows = desk.work.essays.map(essay => row_for(essay))
+  live table = data_table.table(@rows, row => "{row.id}", columns, is_paged: false)
+
+  <section class="sheet">
+    <data_table.Table table={@table} label="Grades">
+      view cell(row, field) {
+        match field {
+          "student" => <a class="row-link" href="/essays/{row.id}">{row.student}</a>
+          "earned" => if row.earned is some(earned) { <strong>{points.plain(earned)}</strong> }
+          "percent" => if row.percent is some(percent) { <span class="percent">"{percent}%"</span> }
+          else => "{@table.cell_text(row, field)}"
+        }
+      }
+    </data_table.Table>
+  </section>
+}
