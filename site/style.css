@@ -6,7 +6,6 @@
 :root {
   --font-serif: Charter, "Iowan Old Style", "Sitka Text", Georgia, "Liberation Serif", serif;
   --font-heading: var(--font-serif);
-  --secondary: light-dark(#eae3d7, #332e2a);
   --desk: light-dark(#f4efe6, #171412);
   --paper: light-dark(#fffefb, #24201d);
   --paper-shadow: 0 1px 2px #3b2a1018, 0 8px 28px -12px #3b2a1038;
@@ -35,6 +34,7 @@
 .brand { font-family: var(--font-serif); font-size: 1.2rem }
 .tools { --gap: 0.15rem; flex-wrap: nowrap }
 h2 { font-family: var(--font-serif) }
+.storage-alert { position: fixed; inset: 3.75rem 1rem auto; z-index: 5; width: fit-content; margin: 0 auto; box-shadow: var(--paper-shadow) }
 dialog h2 { font-size: 1.4rem }
 
 .sheet {
@@ -46,6 +46,10 @@ dialog h2 { font-size: 1.4rem }
   box-shadow: var(--paper-shadow);
   padding: 1.25rem;
 }
+
+/* A button that stands on the desk, where the usual gray one would hardly show. */
+.raised { box-shadow: 0 1px 2px #0003 }
+.raised:not(:hover) { background: var(--paper) }
 
 :where(.eyebrow) { margin: 0 }
 

@@ -14,10 +14,17 @@ var last_change = ""
 // The field that the last change was typed in, if it was.
 var typing_in: Text? = none
 
-live saved =
-  storage.slot("assignment", starter.blank, area: :unsent, on.outside_change: forget_history())
+live saved = storage.slot(
+  "assignment",
+  starter.blank,
+  area: :unsent,
+  shows_notice: false,
+  on.outside_change: forget_history(),
+)
 
 pub live work = @saved.value
+pub live is_unreadable = @saved.is_unreadable
+pub live has_save_failed = @saved.has_failed
 pub live can_undo = @history.can_undo()
 pub live can_redo = @history.can_redo()
 

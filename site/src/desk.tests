@@ -33,3 +33,21 @@ test "two tabs keep each other's changes, and neither can undo the other's" {
   second.click("Undo")
   expect first.is_visible("5 of 7 marked") and second.is_disabled("Undo")
 }
+
+test "the page says so if it can't read what's saved" {
+  tab = open_sample()
+  expect shown(tab, ".storage-alert").is_empty()
+  tab.store(:unsent, "assignment", "damaged")
+  expect shown(tab, ".storage-alert")[0].starts_with("The work that was saved")
+}
+
+test "when storage is full, the page says so, and a backup still has the work" {
+  tab = open_sample()
+  tab.set_storage_full(true)
+  tab.type("Closing note", "Keep this")
+  tab.click("Done with this essay")
+  expect shown(tab, ".storage-alert")[0].starts_with("This browser couldn't save")
+  tab.click("Assignment")
+  tab.click("Save a backup")
+  expect tab.downloads()[0].text().contains("Keep this")
+}

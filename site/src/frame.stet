@@ -5,6 +5,7 @@ import widgets/dialog
 import widgets/shortcuts
 import widgets/toasts
 import widgets/tooltips
+import ./assignment_menu { AssignmentMenu }
 import ./desk
 
 type Action = undo | redo
@@ -47,9 +48,11 @@ pub view Frame(children: view()) {
         >
           <Icon name={icons.redo_2}/>
         </button>
+        <AssignmentMenu/>
       </div>
     </header>
     children()
+    <StorageAlert/>
     <dialog.ConfirmDialog/>
     <toasts.ToastList/>
     <tooltips.Tooltips/>
@@ -76,4 +79,16 @@ view Screens() {
       <Icon name={icons.graduation_cap}/>"Grades"
     </a>
   </nav>
+}
+
+view StorageAlert() {
+  if desk.has_save_failed {
+    <p class="alert danger storage-alert screen-only" role="alert">
+      "This browser couldn't save your last change. Save a backup before you close the page."
+    </p>
+  } else if desk.is_unreadable {
+    <p class="alert danger storage-alert screen-only" role="alert">
+      "The work that was saved in this browser can't be read. Open a backup, if you have one."
+    </p>
+  }
 }

@@ -25,6 +25,6 @@ a.done :global(svg) { color: var(--success) }
 
 @media (max-width: 1180px) {
   .roster { grid-template-columns: minmax(0, 1fr) auto; gap: 0.4rem 1rem }
-  h2, ul { grid-column: 1 / -1 }
+  h2, ul, .sample { grid-column: 1 / -1 }
   ul { display: flex; overflow-x: auto; padding-bottom: 0.25rem }
 }

@@ -1,6 +1,8 @@
 // The stack of essays, and how far the marking has got.
 import icons { Icon }
+import ../assignment_menu
 import ../desk
+import ../presets/sample
 import ../rules/essay { Essay, EssayId }
 import ../rules/points
 import ./paste_dialog { PasteDialog }
@@ -32,10 +34,20 @@ pub view Roster(open: EssayId) {
       <small>"{@done} of {@essays.size} marked"</small>
       <progress value={@done} max={@essays.size}></progress>
     </label>
-    <button on.click={@is_pasting = true}><Icon name={icons.plus}/>"Add essays"</button>
+    <button class="raised" on.click={@is_pasting = true}>
+      <Icon name={icons.plus}/>"Add essays"
+    </button>
     <ul class="bare-list">
       for essay in @essays { <RosterRow essay={essay} is_open={essay.id == open}/> }
     </ul>
+    if @essays.all(essay => sample.includes(essay)) {
+      <small class="muted sample">
+        "These essays are made up. "
+        <button class="link" on.click={assignment_menu.start_next()}>
+          "Clear them, and add your own"
+        </button>
+      </small>
+    }
   </section>
   if @is_pasting { <PasteDialog on.close={@is_pasting = false}/> }
 }

@@ -1,6 +1,6 @@
 // What the page shows until it has an essay.
 import icons { Icon }
-import ../desk
+import ../assignment_menu
 import ../parts/figures { Total }
 import ../parts/paper { NoteText, Paper }
 import ../presets/sample
@@ -32,7 +32,7 @@ pub view Welcome() {
         <button class="primary" on.click={@is_pasting = true}>
           <Icon name={icons.clipboard_paste}/>"Paste your essays"
         </button>
-        <button on.click={desk.change("opening the sample class", work => work = sample.class)}>
+        <button class="raised" on.click={assignment_menu.open_sample()}>
           "Try a sample class"
         </button>
       </div>

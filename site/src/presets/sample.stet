@@ -1,7 +1,7 @@
 // A made-up class that's partly marked, for trying the page out. In sample.txt, a mark is written
 // as [the passage|the comment's title].
 import ../rules/assignment { Assignment }
-import ../rules/essay { Mark, Passage }
+import ../rules/essay { Essay, Mark, Passage }
 import ../rules/intake { Submission }
 import ./starter
 
@@ -15,6 +15,8 @@ const closing_notes: List<Text> = [
 ]
 
 pub const class = build() catch _ { panic("the sample's marks are all allowed") }
+
+pub fn includes(essay: Essay) -> Bool { class.essays.any(it => it.text == essay.text) }
 
 fn build() -> Assignment {
   var built = starter.blank

@@ -56,7 +56,7 @@ view Grades() at "/grades" in Frame {
   <main class="screen">
     <header>
       <hgroup><h1>"Grades"</h1><p>{desk.work.title}</p></hgroup>
-      <button class="screen-only" disabled={@average is none} on.click={download()}>
+      <button class="raised screen-only" disabled={@average is none} on.click={download()}>
         <Icon name={icons.download}/>"Download CSV"
       </button>
     </header>

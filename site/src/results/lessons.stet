@@ -25,7 +25,7 @@ view Lessons() at "/reteach" in Frame {
       </hgroup>
       <div class="row screen-only">
         <ThresholdField/>
-        <button disabled={@problems.is_empty()} on.click={Window.print()}>
+        <button class="raised" disabled={@problems.is_empty()} on.click={Window.print()}>
           <Icon name={icons.printer}/>"Print"
         </button>
       </div>

@@ -52,6 +52,11 @@ pub fn Assignment.new(title: Str, first: Category) -> Assignment {
   Assignment { title, categories: [first], next_id: Int(first.id) + 1 }
 }
 
+// The next assignment has the same rubric and bank, and no essays.
+pub fn Assignment.successor(self, title: Str) -> Assignment {
+  Assignment { ..self, title, essays: [] }
+}
+
 pub fn Assignment.category(self, id: CategoryId) -> Category? {
   @categories.first_where(category => category.id == id)
 }
@@ -134,8 +139,6 @@ pub fn Assignment.add_essay(edit self, student: Str, text: Str) -> ignorable Ess
 }
 
 pub fn Assignment.remove_essay(edit self, id: EssayId) { _ = @essays.remove(@position(id)) }
-
-pub fn Assignment.clear_essays(edit self) { @essays.clear() }
 
 pub fn Assignment.rename_student(edit self, id: EssayId, student: Str) {
   @essays[@position(id)].student = student

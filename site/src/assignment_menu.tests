@@ -1,0 +1,47 @@
+import test_tabs { BrowserTab, css, open_tab }
+import ./steps { shown }
+
+with test_tabs
+
+fn choose_backup(tab: BrowserTab, contents: Str) {
+  tab.add_file("backup.json", "application/json", contents.bytes)
+  tab.click("Assignment")
+  tab.type(css("input[type=file]"), "backup.json")
+}
+
+test "a backup carries the work to another browser" {
+  school = steps.open_sample()
+  school.click("Assignment")
+  school.click("Save a backup")
+  home = open_tab("/", browser: "home")
+  choose_backup(home, school.downloads()[0].text())
+  expect shown(home, ".roster .points") == ["45", "35", "49", "34", "47.5"]
+}
+
+test "a file that isn't a backup changes nothing" {
+  tab = steps.open_sample()
+  choose_backup(tab, `{"title": "Shopping"}`)
+  expect tab.is_visible("That file isn't a backup from this page, so nothing has changed.")
+  expect tab.is_visible("4 of 7 marked")
+}
+
+test "the next assignment keeps the bank, which the sample doesn't replace unasked" {
+  tab = steps.open_sample()
+  tab.click("Bank")
+  tab.type("Points for Comma splice", "2")
+  tab.click("Assignment")
+  tab.click("Start the next assignment")
+  expect tab.is_visible("Clear 7 essays?")
+  tab.click("Go ahead")
+  tab.click("Try a sample class")
+  tab.click("Cancel")
+  tab.click("Bank")
+  expect tab.value("Points for Comma splice") == "2"
+}
+
+test "the sample class says how to clear it" {
+  tab = steps.open_sample()
+  tab.click("Clear them, and add your own")
+  tab.click("Go ahead")
+  expect tab.is_visible("Paste your essays")
+}
