@@ -8,9 +8,13 @@ import ./roster { Roster }
 import ./scorecard { Scorecard }
 import ./welcome { Welcome }
 
-// Goes on to the first essay that's waiting, so that the address always names the one that's open.
+var last_opened: EssayId? = none
+
+// Goes on to the essay that was open last, or else to the first that's waiting, so that the address
+// always names the one that's open.
 view Home() at "/" in Frame {
-  live first = desk.work.next_waiting() else desk.work.essays.first()?.id
+  live resumed = desk.work.essays.first_where(essay => some(essay.id) == @last_opened)?.id
+  live first = @resumed else desk.work.next_waiting() else desk.work.essays.first()?.id
 
   task open_first {
     restart on @first
@@ -24,6 +28,8 @@ view Home() at "/" in Frame {
 
 view Marking(id: Int) at "/essays/{id}" in Frame {
   live opened = desk.work.essay(EssayId(id))
+
+  task remember { @last_opened = @opened?.id }
 
   task leave_missing_essay {
     run while @opened is none

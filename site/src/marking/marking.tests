@@ -37,3 +37,11 @@ test "the assignment can be given a title" {
   tab.reload()
   expect tab.value("Assignment's title") == "Period 3: Bells"
 }
+
+test "a visit to another screen comes back to the same essay" {
+  tab = open_sample()
+  open_essay(tab, "Omar Haddad")
+  tab.click("Bank")
+  tab.click("Mark")
+  expect tab.value("Student's name") == "Omar Haddad"
+}
