@@ -7,7 +7,8 @@
   --font-serif: Charter, "Iowan Old Style", "Sitka Text", Georgia, "Liberation Serif", serif;
   --font-heading: var(--font-serif);
   --desk: light-dark(#f4efe6, #171412);
-  --paper: light-dark(#fffefb, #24201d);
+  --background: light-dark(#fffefb, #24201d);
+  --paper: var(--background);
   --paper-shadow: 0 1px 2px #3b2a1018, 0 8px 28px -12px #3b2a1038;
 }
 
@@ -38,8 +39,6 @@ h2 { font-family: var(--font-serif) }
 dialog h2 { font-size: 1.4rem }
 
 .sheet {
-  --background: var(--paper);
-
   background: var(--paper);
   border: 0;
   border-radius: 6px;
@@ -115,7 +114,8 @@ dialog h2 { font-size: 1.4rem }
 .sheet.empty { padding-block: 4rem }
 
 @media print {
-  :root { print-color-adjust: exact }
+  :root { color-scheme: light; print-color-adjust: exact }
+  :root, body, .shell, .shell > main { background: none }
   .shell > header, .toasts, .screen-only { display: none !important }
   .screen { display: block; padding: 0 }
   .sheet { background: none; box-shadow: none }

@@ -94,16 +94,18 @@ pub view CommentTable() {
 }
 
 view RowButtons(comment: Comment, on.open) {
-  <button class="ghost icon small" aria-label="Edit {comment.title}" on.click={on.open()}>
-    <Icon name={icons.pencil}/>
-  </button>
-  <button
-    class="ghost icon small"
-    aria-label="Delete {comment.title}"
-    on.click={changes.delete_comment(comment)}
-  >
-    <Icon name={icons.trash}/>
-  </button>
+  <span class="buttons">
+    <button class="ghost icon small" aria-label="Edit {comment.title}" on.click={on.open()}>
+      <Icon name={icons.pencil}/>
+    </button>
+    <button
+      class="ghost icon small"
+      aria-label="Delete {comment.title}"
+      on.click={changes.delete_comment(comment)}
+    >
+      <Icon name={icons.trash}/>
+    </button>
+  </span>
 }
 
 view AmountField(comment: Comment, label: Str, amount: Points, on.change: Text) {

@@ -10,3 +10,7 @@ textarea { max-width: none; min-height: 4rem; color: var(--primary-text); font: 
   .essay { padding: 1.1rem }
   header, footer { margin-right: 0 }
 }
+
+@media (max-width: 480px) {
+  footer button:last-child { flex: 1 1 100% }
+}

@@ -14,8 +14,11 @@
 }
 
 /* The clear borders fill the space between lines, so that a drag can begin there. */
-.word { border-block: 0.34em solid transparent; background-clip: padding-box; cursor: text; touch-action: manipulation }
-.word.selected { background-color: light-dark(#3a322c, #f1e7da); color: var(--paper) }
+.word { border-block: 0.34em solid transparent; cursor: text; touch-action: manipulation }
+.word.selected { background: linear-gradient(light-dark(#3a322c, #f1e7da) 0 0) no-repeat; color: var(--paper) }
+
+/* The space after the last selected word isn't part of the passage. */
+.word.trimmed { background-size: calc(100% - 0.2em) 100% }
 
 .with-finger { display: none }
 

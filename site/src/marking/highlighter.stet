@@ -58,7 +58,7 @@ pub view Highlighter(essay: Essay) {
   >
     <p id="how-to-mark">
       <span class="with-mouse">
-        "Drag across a passage, or double-click a sentence. Or use the arrow keys, Shift and Enter."
+        "Drag across a passage, double-click a sentence, or use the arrow keys and Enter. Click a note to change it."
       </span>
       <span class="with-finger">"Tap a passage's first word, and then its last."</span>
     </p>
@@ -107,6 +107,7 @@ view Target(word: Word, hand: pen, has_gap: Bool) {
     class="word"
     role="presentation"
     class.selected={hand.selected?.has(word.index) else false}
+    class.trimmed={has_gap and hand.selected?.last() == word.index}
     on.pointerdown={hand.press_word(word.index, event)}
     on.pointerenter={hand.enter_word(word.index)}
     on.click={hand.click_word(word.index)}

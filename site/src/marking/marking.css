@@ -1,6 +1,6 @@
 .workspace {
   display: grid;
-  grid-template-columns: 13rem minmax(0, 54rem) 17rem;
+  grid-template-columns: 14rem minmax(0, 54rem) 17rem;
   justify-content: center;
   align-items: start;
   align-content: start;
@@ -10,10 +10,13 @@
 
 @media (min-width: 1181px) {
   .stack-column, .grade-column {
+    display: grid;
+    grid-template: minmax(0, 1fr) / minmax(0, 1fr);
     position: sticky;
     top: calc(var(--look-bars) + 1rem);
     max-height: calc(100dvh - var(--look-bars) - 2rem);
     overflow-y: auto;
+    scrollbar-width: thin;
 
     /* This leaves room for focus rings, which the scrolling box would cut off. */
     margin: -0.25rem;

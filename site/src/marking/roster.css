@@ -1,8 +1,9 @@
 .roster { display: grid; grid-template-columns: minmax(0, 1fr); gap: 0.7rem }
+ul { scrollbar-width: thin }
 h2 { margin: 0; font-size: 1.05rem }
 .progress { gap: 0.3rem }
 progress { width: 100%; height: 5px }
-li { margin: 0 }
+li { margin: 0; scroll-margin: 4rem }
 
 a {
   position: relative;
@@ -13,6 +14,7 @@ a {
   border-radius: 6px;
   color: inherit;
   font-size: 0.9rem;
+  outline-offset: -2px;
   text-decoration: none;
 }
 
@@ -22,6 +24,11 @@ a :global(svg) { flex: none; color: var(--muted-foreground) }
 a.done :global(svg) { color: var(--success) }
 .student { flex: 1; overflow: hidden; text-overflow: ellipsis; white-space: nowrap }
 .points { color: var(--muted-foreground); font-variant-numeric: tabular-nums }
+
+@media (min-width: 1181px) {
+  .roster { grid-template-rows: auto auto auto minmax(0, 1fr) }
+  ul { overflow-y: auto }
+}
 
 @media (max-width: 1180px) {
   .roster { grid-template-columns: minmax(0, 1fr) auto; gap: 0.4rem 1rem }

@@ -39,3 +39,7 @@ figcaption ol { margin: 0.3rem 0 0; padding-inline-start: 1.2rem; font-size: 0.8
   .preview { padding: 1.1rem 1.1rem 5rem }
   figcaption { right: 0 }
 }
+
+@media (max-width: 480px) {
+  .pitch button { flex: 1 1 100% }
+}

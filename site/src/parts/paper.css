@@ -4,6 +4,7 @@
   margin: 0;
   padding: 0 1.25rem 1.1rem 0;
   font: 1.14rem/1.8 var(--font-serif);
+  text-wrap: wrap;
   overflow-wrap: anywhere;
 }
 

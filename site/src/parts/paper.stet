@@ -8,7 +8,7 @@ import ../rules/wording
 pub view Paper(page: Annotated, words: view(Run), margin_note: view(Note)) {
   for paragraph in page.paragraphs {
     <div class="paragraph">
-      <p class="prose">
+      <p class="prose" dir="auto">
         for run in paragraph.runs {
           if run.notes.first() is some(innermost) {
             <mark

@@ -25,11 +25,11 @@ data Row {
 pub Row is fields.Fields
 
 const columns = [
-  data_table.column("student", "Student"),
-  data_table.column("status", "Status"),
+  data_table.column("student", "Student", width: 220),
+  data_table.column("status", "Status", width: 120),
   data_table.column("priorities", "Fix first", cell_class: "wrap"),
-  data_table.column("earned", "Points"),
-  data_table.column("percent", "Percent"),
+  data_table.column("earned", "Points", width: 90),
+  data_table.column("percent", "Percent", width: 100),
 ]
 
 fn row_for(essay: Essay) -> Row {
