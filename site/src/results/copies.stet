@@ -12,6 +12,12 @@ view Copies(edit essay: Int? = none) at "/copies" in Frame {
   live chosen =
     desk.work.essays.filter(it => if @essay is some(id) { Int(it.id) == id } else { it.is_done })
 
+  task forget_missing_essay {
+    run while @essay is not none and @chosen.is_empty()
+
+    @essay = none
+  }
+
   <title>"Hand back · Essay Feedback Marker"</title>
   <main class="screen copies">
     <header class="screen-only">

@@ -69,3 +69,9 @@ test "finishing the last essay leads to the copies" {
 test "there's nothing to print before any marking" {
   expect open_tab("/copies").is_disabled("Print 0 copies")
 }
+
+test "the address of a copy that's gone shows the rest" {
+  tab = open_sample()
+  tab.visit("/copies?essay=999")
+  expect tab.is_enabled("Print 4 copies")
+}
