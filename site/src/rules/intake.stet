@@ -36,8 +36,9 @@ pub fn with_file(pasted: Str, file_name: Str, contents: Str) -> Text {
   "{before}Name: {student}\n{lines.join("\n")}"
 }
 
+// A Mac or a phone may turn hyphens into a long dash as they're typed.
 fn is_divider(line: Str) -> Bool {
-  dashes = line.trim()
+  dashes = line.trim().replace("—", "---")
   dashes.size >= 3 and dashes.bytes.all(byte => byte == '-')
 }
 

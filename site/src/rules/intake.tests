@@ -12,6 +12,7 @@ test "a first line that isn't a name stays in the essay" {
   expect read_back(text) == ["{unnamed}|{text}"]
 }
 
+expect read_back("Ada\nOne.\n—-\nBen\nTwo.") == ["Ada|One.", "Ben|Two."]
 expect read_back("Ada K.\nOne.") == ["Ada K.|One."]
 
 test "lines that were broken in mid-sentence are joined" {
