@@ -153,6 +153,12 @@ pub fn Assignment.set_done(edit self, id: EssayId, is_done: Bool) {
 }
 
 pub fn Assignment.add_mark(edit self, id: EssayId, mark: Mark) {
+  // The mark goes on that essay, and on no other student's.
+  claim @essays.size == old @essays.size
+  claim every i, essay in old @essays {
+    @essays[i].marks == if succeeds and essay.id == id { essay.marks + [mark] } else { essay.marks }
+  }
+
   at = @position(id)
   if not @bank.any(comment => comment.id == mark.comment) { fail Refusal.gone }
   if @essays[at].marks.any(earlier => earlier.repeats(mark)) { fail Refusal.repeated }

@@ -24,6 +24,12 @@ pub fn Mark.id(self) -> MarkId { (@comment, @passage) }
 
 // Whether the two would charge a student twice for one slip.
 pub fn Mark.repeats(self, other: Mark) -> Bool {
+  claim if result { @comment == other.comment }
+  claim if @id() == other.id() { result }
+  claim if @comment == other.comment and @passage is some(a) and other.passage is some(b) {
+    result == (max(a.start, b.start) < min(a.end, b.end))
+  }
+
   is_same_place = match (@passage, other.passage) {
     (some(ours), some(theirs)) => ours.overlaps(theirs)
     (none, none) => true
