@@ -117,7 +117,7 @@ fn groups(category: CategoryId, kind: Kind, bank: [Comment], essay: Essay) -> Li
     }
   }
 
-  found.sort_by(group => -group.points.units)
+  found.sort_by(group => (-group.points.units, -group.count))
   found
 }
 

@@ -31,3 +31,9 @@ test "another category's comments, and unused ones, count for nothing" {
   scored = score(category_worth(1, 5), bank, marked_with([2]))
   expect scored.mistakes.is_empty() and scored.earned == 5
 }
+
+test "of two equal mistakes, the more frequent is charged first" {
+  bank = [mistake(1, 1, 2, 2), mistake(2, 1, 1, 2)]
+  scored = score(category_worth(1, 3), bank, marked_with([1, 2, 2]))
+  expect summary(scored.mistakes) == ["Comment 2 ×2 = 2", "Comment 1 ×1 = 1"]
+}
