@@ -31,10 +31,9 @@ pub live can_redo = @history.can_redo()
 // Makes a change and saves it. If the rules refuse it, this says why and returns false. The name
 // completes the sentence "Undid …".
 pub fn change(name: Str, make_change: pure fn(edit Assignment) fails Refusal) -> ignorable Bool {
-  before = current_version()
-  if not save(make_change) { return false }
-  if @work != before.work {
-    @history.record(before)
+  before = save(make_change) else return false
+  if @work != before {
+    @history.record(Version { work: before, made_by: @last_change })
     (@last_change, @typing_in) = (name, none)
   }
 
@@ -64,13 +63,18 @@ pub fn redo_change() {
   restore(version)
 }
 
-fn save(make_change: pure fn(edit Assignment) fails Refusal) -> Bool {
-  @saved.change(make_change) catch refusal {
+// Returns what the change was made to. That's newer than `work` if another tab has only just saved.
+fn save(make_change: pure fn(edit Assignment) fails Refusal) -> Assignment? {
+  before = @saved.change(newest => {
+    unchanged = copy newest
+    make_change(edit newest)
+    unchanged
+  }) catch refusal {
     toasts.show(refusal.message, kind: :warning)
-    return false
+    return none
   }
 
-  true
+  before
 }
 
 fn current_version() -> Version { Version { work: @work, made_by: @last_change } }

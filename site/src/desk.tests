@@ -51,3 +51,18 @@ test "when storage is full, the page says so, and a backup still has the work" {
   tab.click("Save a backup")
   expect tab.downloads()[0].text().contains("Keep this")
 }
+
+test "a change that another tab saved a moment before survives a regrade and its undoing" {
+  tab = open_sample()
+  with_hana = tab.stored(:unsent, "assignment")
+  tab.click("Delete essay")
+  tab.click("Bank")
+  tab.store(:unsent, "assignment", with_hana, is_heard: false)
+  tab.type("Cap for Comma splice", "4")
+  tab.press("enter")
+  expect tab.is_visible("1 grade changed: Maya Okafor 45 → 44.")
+  tab.press("tab")
+  tab.press("ctrl+z")
+  tab.click("Mark")
+  expect tab.is_visible("4 of 7 marked")
+}

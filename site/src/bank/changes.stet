@@ -11,9 +11,7 @@ pub fn save_comment(comment: Comment, remark: Str = "") -> ignorable Bool {
 }
 
 pub fn add_comment(comment: Comment) -> CommentId? {
-  if not desk.change("writing “{comment.title}”", work => { work.add_comment(comment) }) {
-    return none
-  }
+  if not desk.change("writing “{comment.title}”", work => work.add_comment(comment)) { return none }
 
   desk.work.bank.last()?.id
 }

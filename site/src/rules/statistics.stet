@@ -30,13 +30,12 @@ fn mean(values: [Points]) -> Points? {
   if values.is_empty() { none } else { values.sum().div(values.size, :half_up) }
 }
 
-// Says what a change to the bank did to the grades. Both have to have the same essays.
+// Says what a change to the bank did to the grades.
 pub fn describe_regrade(before: Assignment, after: Assignment) -> Text {
-  require before.essays.size == after.essays.size
-
   var changes = List<Text>()
-  for at, essay in after.essays {
-    (was, now) = (before.grade(before.essays[at]).earned(), after.grade(essay).earned())
+  for essay in after.essays {
+    earlier = before.essay(essay.id) else continue
+    (was, now) = (before.grade(earlier).earned(), after.grade(essay).earned())
     if was != now {
       changes.push("{essay.student} {points.plain(was)} → {points.plain(now)}")
     }
