@@ -131,3 +131,15 @@ test "a category can be added, and deleted unless it has comments" {
   tab.click("Delete category")
   expect tab.is_visible("Move this category's comments, or delete them, before you delete it.")
 }
+
+test "a comment's advice and effect can be rewritten" {
+  tab = open_bank()
+  tab.click("Edit Comma splice")
+  tab.type("What the student should know", "How bold.")
+  tab.type("Effect", "Wins points back")
+  tab.click("Save comment")
+  expect tab.is_visible("How bold.")
+  expect tab.is_visible(
+    "4 grades changed: Maya Okafor 45 → 48, Daniel Reyes 35 → 37, Priya Raman 49 → 50 and 1 more."
+  )
+}

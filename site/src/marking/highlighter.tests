@@ -113,6 +113,7 @@ test "the most used comments are offered first, but a title beats a match in the
   tab = open_unmarked()
   tab.click(word(0))
   expect shown(tab, ".offer .title")[..2] == ["Comma splice", "Spelling or wrong word"]
+  expect shown(tab, ".offer .effect")[..2] == ["−1", "−0.5"]
   tab.type("Find a comment", "sentence")
   expect shown(tab, ".offer .title")[..2] == ["Sentence fragment", "Comma splice"]
 }
@@ -154,4 +155,26 @@ test "a comment that isn't in the bank can be written on the spot, and used agai
   attach(tab, "cliche")
   expect shown(tab, "mark") == ["Every1", "every2"]
   expect shown(tab, ".earned")[3] == "6 / 8"
+}
+
+test "Shift and a click extend a selection, and a button widens it to its sentence" {
+  tab = open_unmarked()
+  tab.click(word(1))
+  tab.key_down("shift")
+  tab.click(word(3))
+  tab.key_up("shift")
+  expect shown(tab, ".picker q") == ["morning I set"]
+  tab.click("Whole sentence")
+  expect tab.count(css(".selected")) == 13 and tab.is_focused("Find a comment")
+}
+
+test "one highlight inside another leaves the words as they were" {
+  tab = open_unmarked()
+  tab.click(word(3))
+  attach(tab, "spelling")
+  tab.double_click(word(1))
+  attach(tab, "vivid")
+  expect shown(tab, ".prose")[0].starts_with(
+    "Every morning I set1 four alarms, and every morning I sleep through three.2 School"
+  )
 }

@@ -45,3 +45,11 @@ test "a visit to another screen comes back to the same essay" {
   tab.click("Mark")
   expect tab.value("Student's name") == "Omar Haddad"
 }
+
+test "praise shows what it won back" {
+  tab = open_sample()
+  open_essay(tab, "Priya Raman")
+  expect shown(tab, ".strengths .title")
+    == ["Clear, arguable claim", "Well-chosen evidence", "Answers the other side"]
+  expect shown(tab, ".strengths .cost") == ["0", "+1", "0"]
+}
