@@ -42,7 +42,7 @@ These are **proved**, for any rubric, bank and marks. The claims are in site/src
 - A mistake is listed for reteaching exactly when at least two students made it, and they're at least
   the chosen share of the essays that have a mark or are done.
 - A new mark goes on just the essay that it's given to. Every mark has a comment, and every comment a
-  category. One comment is never on the same words twice.
+  category. One comment is never on two passages that overlap.
 
 It's also proved that the function which swaps in a backup, the sample or the next assignment runs
 only after the teacher has said yes, or after a check that she hasn't changed anything.
