@@ -54,7 +54,11 @@ pub fn Essay.has_no_repeats(self) -> Bool {
   }
 }
 
-pub fn Essay.uses(self, comment: CommentId) -> Int { @marks.count(mark => mark.comment == comment) }
+pub fn Essay.uses(self, comment: CommentId) -> Int {
+  claim (result > 0) == @marks.any(mark => mark.comment == comment)
+
+  @marks.count(mark => mark.comment == comment)
+}
 
 // An essay that hasn't been looked at has full points, so it's left out of the class's figures.
 pub fn Essay.is_started(self) -> Bool { @is_done or not @marks.is_empty() }

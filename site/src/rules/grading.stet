@@ -7,10 +7,19 @@ import ./scoring { Group, Score }
 pub data Grade { scores: List<Score>, priorities: List<Group> }
 
 pub fn grade(categories: [Category], bank: [Comment], essay: Essay) -> Grade {
+  proved require categories.all_distinct(category => category.id)
+  proved require bank.all_distinct(comment => comment.id)
   claim result.scores == categories.map(category => scoring.score(category, bank, essay))
   claim are_costliest(result.priorities, result.scores.flat_map(score => score.mistakes))
 
+  // No mistake is charged in two places, or takes up two of the priorities.
+  claim scoring.has_each_comment_once(result.scores.flat_map(score => score.mistakes))
+  claim scoring.has_each_comment_once(result.scores.flat_map(score => score.praise))
+  claim scoring.has_each_comment_once(result.priorities)
+
   scores = categories.map(category => scoring.score(category, bank, essay))
+  proof categories_share_no_comment(bank, scores, score => score.mistakes)
+  proof categories_share_no_comment(bank, scores, score => score.praise)
   priorities = costliest(scores.flat_map(score => score.mistakes))
   Grade { scores, priorities }
 }
@@ -32,6 +41,8 @@ spec fn are_costliest(chosen: [Group], mistakes: [Group]) -> Bool {
 
 // Of two mistakes that cost the same, the more frequent is the habit to break first.
 fn costliest(mistakes: [Group]) -> List<Group> {
+  proved require scoring.has_each_comment_once(mistakes)
+  claim scoring.has_each_comment_once(result)
   claim are_costliest(result, mistakes)
 
   ranked = mistakes.sorted_by(group => (-group.points.units, -group.count))
@@ -48,3 +59,24 @@ pub fn Grade.lesser_mistakes(self) -> List<Group> {
 }
 
 pub fn Grade.praise(self) -> List<Group> { @scores.flat_map(score => score.praise) }
+
+// A comment belongs to one category, so joining the categories' lists can't repeat it.
+proof fn categories_share_no_comment(
+  bank: [Comment],
+  scores: [Score],
+  listed: fn(Score) -> List<Group>,
+) {
+  require bank.all_distinct(comment => comment.id)
+  require scores.all_distinct(score => score.category.id)
+  require every score in scores {
+    scoring.has_each_comment_once(listed(score)) and every group in listed(score) {
+      bank.has(group.comment) and group.comment.category == score.category.id
+    }
+  }
+
+  claim scoring.has_each_comment_once(scores.flat_map(listed))
+
+  if scores.size > 0 {
+    categories_share_no_comment(bank, scores[..scores.size - 1], listed)
+  }
+}

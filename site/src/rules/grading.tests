@@ -19,6 +19,14 @@ test "a mistake is ranked by what it really took from its category" {
   expect priority_ids(categories, bank, [1, 2, 3, 4]) == [3, 1, 4]
 }
 
+test "a mistake is listed once, even when it ties with another and its category runs out" {
+  bank = [mistake(1, 1, 1, 3), mistake(2, 1, 1, 3), mistake(3, 1, 1, 2)]
+  graded = grade([category_worth(1, 7)], bank, marked_with([1, 2, 3].repeat(4)))
+  expect graded.mistakes().map(group => (Int(group.comment.id), group.points))
+    == [(1, 3), (2, 3), (3, 1)]
+  expect graded.priorities == graded.mistakes()
+}
+
 test "a tie goes to the more frequent mistake, and then to the rubric's order" {
   bank = [mistake(1, 2, 2, 2), mistake(2, 1, 2, 2), mistake(3, 2, 1, 2)]
   expect priority_ids(roomy, bank, [1, 2, 3, 3]) == [3, 2, 1]

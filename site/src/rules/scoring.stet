@@ -10,16 +10,20 @@ pub data Score { category: Category, mistakes: List<Group>, praise: List<Group>,
 
 // What a comment is worth when it's used `count` times, if its category has the points to spare.
 pub fn capped(comment: Comment, count: Int) -> Points {
+  claim result.units == min(comment.effect.points.units * count, comment.effect.cap.units)
+
   min(comment.effect.points * count, comment.effect.cap)
 }
 
 pub fn score(category: Category, bank: [Comment], essay: Essay) -> Score {
+  proved require bank.all_distinct(comment => comment.id)
   claim result.category == category
 
   // No category falls below zero, or rises above what it's worth.
   claim 0 <= result.earned <= category.worth
 
-  // A repeated mistake never costs more than its cap, and praise is capped in the same way.
+  // A repeated mistake is one group, which never costs more than its cap. Praise is the same.
+  claim has_each_comment_once(result.mistakes) and has_each_comment_once(result.praise)
   claim every group in result.mistakes { is_fair(group, category.id, :mistake, bank, essay) }
   claim every group in result.praise { is_fair(group, category.id, :praise, bank, essay) }
 
@@ -33,10 +37,11 @@ pub fn score(category: Category, bank: [Comment], essay: Essay) -> Score {
   spec won_back = asked(category.id, :praise, bank, essay)
   claim result.earned.units == min(left + won_back, category.worth.units)
 
-  // Every mistake that was marked is listed, and the lists account for every point.
+  // Every comment that was used is listed, and the lists account for every point.
   claim every comment in bank {
-    if comment.category == category.id and comment.kind == :mistake and essay.uses(comment.id) > 0 {
-      result.mistakes.any(group => group.comment == comment)
+    if comment.category == category.id and essay.uses(comment.id) > 0 {
+      listed = if comment.kind == :mistake { result.mistakes } else { result.praise }
+      listed.any(group => group.comment == comment)
     }
   }
 
@@ -46,6 +51,10 @@ pub fn score(category: Category, bank: [Comment], essay: Essay) -> Score {
   mistakes = within(category.worth, groups(category.id, :mistake, bank, essay))
   praise = within(total(mistakes), groups(category.id, :praise, bank, essay))
   Score { category, mistakes, praise, earned: category.worth - total(mistakes) + total(praise) }
+}
+
+pub spec fn has_each_comment_once(found: [Group]) -> Bool {
+  found.all_distinct(group => group.comment.id)
 }
 
 // The group counts every mark of a comment as the bank has it now, and comes to no more than the
@@ -97,6 +106,8 @@ fn total(found: [Group]) -> Points {
 
 // Gathers repeated marks into capped groups, with the largest first.
 fn groups(category: CategoryId, kind: Kind, bank: [Comment], essay: Essay) -> List<Group> {
+  proved require bank.all_distinct(comment => comment.id)
+  claim has_each_comment_once(result)
   claim every group in result {
     is_fair(group, category, kind, bank, essay) and is_in_full(group)
   }
