@@ -4,18 +4,17 @@ import ./points { Points }
 import ./rubric { Category, Comment }
 import ./scoring { Group, Score }
 
-pub data Grade { scores: List<Score>, priorities: List<Group> }
+pub type Grade { pub readonly scores: List<Score>, pub readonly priorities: List<Group> }
+  claim are_costliest(@priorities, @scores.flat_map(score => score.mistakes))
+  // No comment is counted in two places, or takes up two of the priorities.
+  claim scoring.has_each_comment_once(@scores.flat_map(score => score.mistakes))
+  claim scoring.has_each_comment_once(@scores.flat_map(score => score.praise))
+  claim scoring.has_each_comment_once(@priorities)
 
 pub fn grade(categories: [Category], bank: [Comment], essay: Essay) -> Grade {
   proved require categories.all_distinct(category => category.id)
   proved require bank.all_distinct(comment => comment.id)
   claim result.scores == categories.map(category => scoring.score(category, bank, essay))
-  claim are_costliest(result.priorities, result.scores.flat_map(score => score.mistakes))
-
-  // No mistake is charged in two places, or takes up two of the priorities.
-  claim scoring.has_each_comment_once(result.scores.flat_map(score => score.mistakes))
-  claim scoring.has_each_comment_once(result.scores.flat_map(score => score.praise))
-  claim scoring.has_each_comment_once(result.priorities)
 
   scores = categories.map(category => scoring.score(category, bank, essay))
   proof categories_share_no_comment(bank, scores, score => score.mistakes)
@@ -55,7 +54,25 @@ pub fn Grade.mistakes(self) -> List<Group> { @scores.flat_map(score => score.mis
 
 // The mistakes that aren't priorities, with the costliest first.
 pub fn Grade.lesser_mistakes(self) -> List<Group> {
-  @mistakes().filter(group => not @priorities.has(group)).sorted_by(group => -group.points.units)
+  // Between the two lists, a student is shown each mistake exactly once, and nothing else.
+  spec shown = @priorities + result
+  claim scoring.has_each_comment_once(shown)
+  claim every group in @mistakes() { shown.has(group) }
+  claim every group in shown { @mistakes().has(group) }
+
+  claim every i in 1..result.size { result[i - 1].points >= result[i].points }
+  claim every lesser in result { @priorities.all(group => group.points >= lesser.points) }
+
+  rest = @mistakes().filter(group => not @priorities.has(group))
+  prove scoring.has_each_comment_once(rest)
+  ranked = rest.sorted_by(group => -group.points.units)
+  prove scoring.has_each_comment_once(ranked)
+  prove every lesser in ranked { @mistakes().has(lesser) and not @priorities.has(lesser) }
+  prove every lesser in ranked {
+    @priorities.all(group => group.comment.id != lesser.comment.id)
+  }
+
+  ranked
 }
 
 pub fn Grade.praise(self) -> List<Group> { @scores.flat_map(score => score.praise) }
