@@ -80,9 +80,40 @@ pub fn Assignment.next_waiting(self, after: EssayId? = none) -> EssayId? {
     else @essays[..start].first_where(essay => not essay.is_done)?.id
 }
 
-pub fn Assignment.worth(self) -> Points { @categories.sum(category => category.worth) }
+pub fn Assignment.worth(self) -> Points {
+  claim result.units == @categories.sum(category => category.worth.units)
+  claim result > 0
 
-pub fn Assignment.grade(self, essay: Essay) -> Grade { grading.grade(@categories, @bank, essay) }
+  @categories.sum(category => category.worth)
+}
+
+// The screens get every grade from here, so these claims are about what a student is given.
+pub fn Assignment.grade(self, essay: Essay) -> Grade {
+  claim result.scores == @categories.map(category => scoring.score(category, @bank, essay))
+
+  claim result.is_fair_to(essay, @bank)
+  claim every comment in @bank { essay.uses(comment.id) == 0 or result.lists(comment) }
+
+  // Over the whole grade, no mistake takes more than its cap.
+  claim every comment in @bank {
+    scoring.cost_of(comment.id, result.mistakes()) <= comment.effect.cap.units
+  } by {
+    grading.no_cap_is_passed(result, essay, @bank, comment)
+  }
+
+  // The total is what the rubric and the bank say now, and the listed costs account for all of it.
+  spec lost = scoring.hundredths(result.mistakes()) - scoring.hundredths(result.praise())
+  claim result.earned().units == @categories.sum(category => scoring.due(category, @bank, essay))
+  claim result.earned().units == @worth().units - lost
+  claim 0 <= result.earned() <= @worth()
+  claim if essay.marks.is_empty() { result.earned() == @worth() }
+
+  graded = grading.grade(@categories, @bank, essay)
+  proof grading.scores_add_up(graded.scores)
+  prove graded.scores.sum(score => score.category.worth.units)
+    == @categories.sum(category => category.worth.units)
+  graded
+}
 
 pub fn Assignment.add_category(edit self, category: Category) -> ignorable CategoryId {
   id = CategoryId(@next_id)

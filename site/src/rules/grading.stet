@@ -2,25 +2,48 @@
 import ./essay { Essay }
 import ./points { Points }
 import ./rubric { Category, Comment }
-import ./scoring { Group, Score }
+import ./scoring { Group, Score, has_each_comment_once, hundredths }
+
+part proofs/grading
 
 pub type Grade { pub readonly scores: List<Score>, pub readonly priorities: List<Group> }
   claim are_costliest(@priorities, @scores.flat_map(score => score.mistakes))
   // No comment is counted in two places, or takes up two of the priorities.
-  claim scoring.has_each_comment_once(@scores.flat_map(score => score.mistakes))
-  claim scoring.has_each_comment_once(@scores.flat_map(score => score.praise))
-  claim scoring.has_each_comment_once(@priorities)
+  claim has_each_comment_once(@scores.flat_map(score => score.mistakes))
+  claim has_each_comment_once(@scores.flat_map(score => score.praise))
+  claim has_each_comment_once(@priorities)
 
 pub fn grade(categories: [Category], bank: [Comment], essay: Essay) -> Grade {
   proved require categories.all_distinct(category => category.id)
   proved require bank.all_distinct(comment => comment.id)
   claim result.scores == categories.map(category => scoring.score(category, bank, essay))
+  claim result.is_fair_to(essay, bank)
+  claim every category in categories {
+    every comment in bank {
+      if comment.category == category.id and essay.uses(comment.id) > 0 { result.lists(comment) }
+    }
+  }
 
   scores = categories.map(category => scoring.score(category, bank, essay))
   proof categories_share_no_comment(bank, scores, score => score.mistakes)
   proof categories_share_no_comment(bank, scores, score => score.praise)
   priorities = costliest(scores.flat_map(score => score.mistakes))
   Grade { scores, priorities }
+}
+
+// Every group is of a comment that's on this essay, as the bank has it now.
+pub spec fn Grade.is_fair_to(self, essay: Essay, bank: [Comment]) -> Bool {
+  every score in @scores {
+    score.mistakes.all(group => scoring.is_fair(group, score.category.id, :mistake, bank, essay))
+      and score.praise.all(group => scoring.is_fair(group, score.category.id, :praise, bank, essay))
+  }
+}
+
+pub spec fn Grade.lists(self, comment: Comment) -> Bool {
+  any score in @scores {
+    listed = if comment.kind == :mistake { score.mistakes } else { score.praise }
+    listed.any(group => group.comment == comment)
+  }
 }
 
 // Three of the mistakes are chosen if there are that many, with none chosen twice and the costliest
@@ -40,23 +63,34 @@ spec fn are_costliest(chosen: [Group], mistakes: [Group]) -> Bool {
 
 // Of two mistakes that cost the same, the more frequent is the habit to break first.
 fn costliest(mistakes: [Group]) -> List<Group> {
-  proved require scoring.has_each_comment_once(mistakes)
-  claim scoring.has_each_comment_once(result)
+  proved require has_each_comment_once(mistakes)
+  claim has_each_comment_once(result)
   claim are_costliest(result, mistakes)
 
   ranked = mistakes.sorted_by(group => (-group.points.units, -group.count))
   ranked.first_items(3).list()
 }
 
-pub fn Grade.earned(self) -> Points { @scores.sum(score => score.earned) }
+pub fn Grade.earned(self) -> Points {
+  claim result.units == @scores.sum(score => score.earned.units)
 
-pub fn Grade.mistakes(self) -> List<Group> { @scores.flat_map(score => score.mistakes) }
+  @scores.sum(score => score.earned)
+}
+
+pub fn Grade.mistakes(self) -> List<Group> {
+  claim has_each_comment_once(result)
+  claim every group: Group {
+    result.has(group) == @scores.any(score => score.mistakes.has(group))
+  }
+
+  @scores.flat_map(score => score.mistakes)
+}
 
 // The mistakes that aren't priorities, with the costliest first.
 pub fn Grade.lesser_mistakes(self) -> List<Group> {
   // Between the two lists, a student is shown each mistake exactly once, and nothing else.
   spec shown = @priorities + result
-  claim scoring.has_each_comment_once(shown)
+  claim has_each_comment_once(shown)
   claim every group in @mistakes() { shown.has(group) }
   claim every group in shown { @mistakes().has(group) }
 
@@ -64,9 +98,9 @@ pub fn Grade.lesser_mistakes(self) -> List<Group> {
   claim every lesser in result { @priorities.all(group => group.points >= lesser.points) }
 
   rest = @mistakes().filter(group => not @priorities.has(group))
-  prove scoring.has_each_comment_once(rest)
+  prove has_each_comment_once(rest)
   ranked = rest.sorted_by(group => -group.points.units)
-  prove scoring.has_each_comment_once(ranked)
+  prove has_each_comment_once(ranked)
   prove every lesser in ranked { @mistakes().has(lesser) and not @priorities.has(lesser) }
   prove every lesser in ranked {
     @priorities.all(group => group.comment.id != lesser.comment.id)
@@ -75,25 +109,11 @@ pub fn Grade.lesser_mistakes(self) -> List<Group> {
   ranked
 }
 
-pub fn Grade.praise(self) -> List<Group> { @scores.flat_map(score => score.praise) }
-
-// A comment belongs to one category, so joining the categories' lists can't repeat it.
-proof fn categories_share_no_comment(
-  bank: [Comment],
-  scores: [Score],
-  listed: fn(Score) -> List<Group>,
-) {
-  require bank.all_distinct(comment => comment.id)
-  require scores.all_distinct(score => score.category.id)
-  require every score in scores {
-    scoring.has_each_comment_once(listed(score)) and every group in listed(score) {
-      bank.has(group.comment) and group.comment.category == score.category.id
-    }
+pub fn Grade.praise(self) -> List<Group> {
+  claim has_each_comment_once(result)
+  claim every group: Group {
+    result.has(group) == @scores.any(score => score.praise.has(group))
   }
 
-  claim scoring.has_each_comment_once(scores.flat_map(listed))
-
-  if scores.size > 0 {
-    categories_share_no_comment(bank, scores[..scores.size - 1], listed)
-  }
+  @scores.flat_map(score => score.praise)
 }

@@ -1,7 +1,7 @@
 // Scores one essay in one category of the rubric.
 import ./essay { Essay }
 import ./points { Points }
-import ./rubric { Category, CategoryId, Comment, Kind }
+import ./rubric { Category, CategoryId, Comment, CommentId, Kind }
 
 // All the uses of one comment in one essay, and the points that they really took or won back.
 pub data Group { comment: Comment, count: Int, points: Points }
@@ -21,6 +21,7 @@ pub fn score(category: Category, bank: [Comment], essay: Essay) -> Score {
 
   // No category falls below zero, or rises above what it's worth.
   claim 0 <= result.earned <= category.worth
+  claim if essay.marks.is_empty() { result.earned == category.worth }
 
   // A repeated mistake is one group, which never costs more than its cap. Praise is the same.
   claim has_each_comment_once(result.mistakes) and has_each_comment_once(result.praise)
@@ -32,10 +33,8 @@ pub fn score(category: Category, bank: [Comment], essay: Essay) -> Score {
   claim hundredths(result.mistakes) == category.worth.units or result.mistakes.all(is_in_full)
   claim is_largest_first(result.mistakes)
 
-  // The score is exactly what the bank says, in hundredths of a point.
-  spec left = max(category.worth.units - asked(category.id, :mistake, bank, essay), 0)
-  spec won_back = asked(category.id, :praise, bank, essay)
-  claim result.earned.units == min(left + won_back, category.worth.units)
+  // The score is exactly what the bank says.
+  claim result.earned.units == due(category, bank, essay)
 
   // Every comment that was used is listed, and the lists account for every point.
   claim every comment in bank {
@@ -76,6 +75,13 @@ pub spec fn is_fair(
     and group.points.units <= comment.effect.points.units * group.count
 }
 
+// What an essay should earn in a category, in hundredths of a point.
+pub spec fn due(category: Category, bank: [Comment], essay: Essay) -> Int {
+  left = max(category.worth.units - asked(category.id, :mistake, bank, essay), 0)
+  won_back = asked(category.id, :praise, bank, essay)
+  min(left + won_back, category.worth.units)
+}
+
 // What a category's mistakes, or its praise, add up to once each comment has been capped.
 spec fn asked(category: CategoryId, kind: Kind, bank: [Comment], essay: Essay) -> Int {
   bank.sum(comment => {
@@ -96,7 +102,12 @@ spec fn is_largest_first(found: [Group]) -> Bool {
 }
 
 // A claim adds up in hundredths of a point, where nothing can overflow.
-spec fn hundredths(found: [Group]) -> Int { found.sum(group => group.points.units) }
+pub spec fn hundredths(found: [Group]) -> Int { found.sum(group => group.points.units) }
+
+// All that these groups charge for one comment, however many of them have it.
+pub spec fn cost_of(comment: CommentId, found: [Group]) -> Int {
+  found.sum(group => if group.comment.id == comment { group.points.units } else { 0 })
+}
 
 fn total(found: [Group]) -> Points {
   claim result.units == hundredths(found)
