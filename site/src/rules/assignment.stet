@@ -37,6 +37,8 @@ pub type Assignment {
   claim are_issued(@categories.map(category => Int(category.id)), @next_id)
   claim are_issued(@bank.map(comment => Int(comment.id)), @next_id)
   claim are_issued(@essays.map(essay => Int(essay.id)), @next_id)
+  // No method issues an id again, so a change that's meant for a deleted essay can't reach another.
+  claim every method { @next_id >= old @next_id }
 
 pub Assignment is Json
 
@@ -58,6 +60,9 @@ pub fn Assignment.successor(self, title: Str) -> Assignment {
 }
 
 pub fn Assignment.category(self, id: CategoryId) -> Category? {
+  claim every category in @categories { category.id != id or result == category }
+  claim if result is some(found) { found.id == id and @categories.has(found) }
+
   @categories.first_where(category => category.id == id)
 }
 
@@ -66,10 +71,16 @@ pub fn Assignment.category_of(self, comment: Comment) -> Category {
 }
 
 pub fn Assignment.comment(self, id: CommentId) -> Comment? {
+  claim every comment in @bank { comment.id != id or result == comment }
+  claim if result is some(found) { found.id == id and @bank.has(found) }
+
   @bank.first_where(comment => comment.id == id)
 }
 
 pub fn Assignment.essay(self, id: EssayId) -> Essay? {
+  claim every essay in @essays { essay.id != id or result == essay }
+  claim if result is some(found) { found.id == id and @essays.has(found) }
+
   @essays.first_where(essay => essay.id == id)
 }
 
@@ -163,32 +174,53 @@ pub fn Assignment.remove_comment(edit self, id: CommentId) {
 }
 
 pub fn Assignment.add_essay(edit self, student: Str, text: Str) -> ignorable EssayId {
+  claim identical(self, Assignment { ..old self, essays: @essays, next_id: @next_id })
+  claim @essays == old @essays + [Essay { id: result, student, text, marks: [], is_done: false }]
+
   id = EssayId(@next_id)
   @essays.push(Essay { id, student, text })
   @next_id += 1
   id
 }
 
-pub fn Assignment.remove_essay(edit self, id: EssayId) { _ = @essays.remove(@position(id)) }
+pub fn Assignment.remove_essay(edit self, id: EssayId) {
+  claim fails == (old @essay(id) is none)
+  claim identical(self, Assignment { ..old self, essays: @essays })
+  claim @essays == (old @essays).filter(essay => essay.id != id)
+
+  _ = @essays.remove(@position(id))
+}
 
 pub fn Assignment.rename_student(edit self, id: EssayId, student: Str) {
+  claim fails == (old @essay(id) is none)
+  claim only_essay_differs(id, old self, self)
+  claim if old @essay(id) is some(was) { @essay(id) == Essay { ..was, student } }
+
   @essays[@position(id)].student = student
 }
 
 pub fn Assignment.set_closing_note(edit self, id: EssayId, note: Str) {
+  claim fails == (old @essay(id) is none)
+  claim only_essay_differs(id, old self, self)
+  claim if old @essay(id) is some(was) { @essay(id) == Essay { ..was, closing_note: note } }
+
   @essays[@position(id)].closing_note = note
 }
 
 pub fn Assignment.set_done(edit self, id: EssayId, is_done: Bool) {
+  claim fails == (old @essay(id) is none)
+  claim only_essay_differs(id, old self, self)
+  claim if old @essay(id) is some(was) { @essay(id) == Essay { ..was, is_done } }
+
   @essays[@position(id)].is_done = is_done
 }
 
 pub fn Assignment.add_mark(edit self, id: EssayId, mark: Mark) {
-  // The mark goes on that essay, and on no other student's.
-  claim @essays.size == old @essays.size
-  claim every i, essay in old @essays {
-    @essays[i].marks == if succeeds and essay.id == id { essay.marks + [mark] } else { essay.marks }
-  }
+  spec is_repeat = (old self).marks_on(id).any(earlier => earlier.repeats(mark))
+  claim fails == (old @essay(id) is none or old @comment(mark.comment) is none or is_repeat)
+  claim only_marks_differ(id, old self, self)
+  claim if fails { identical(self, old self) }
+  claim if succeeds { @marks_on(id) == (old self).marks_on(id) + [mark] }
 
   at = @position(id)
   if not @bank.any(comment => comment.id == mark.comment) { fail Refusal.gone }
@@ -197,13 +229,39 @@ pub fn Assignment.add_mark(edit self, id: EssayId, mark: Mark) {
 }
 
 pub fn Assignment.remove_mark(edit self, id: EssayId, removed: MarkId) {
+  claim fails == (old @essay(id) is none)
+  claim only_marks_differ(id, old self, self)
+  claim @marks_on(id) == (old self).marks_on(id).filter(mark => mark.id() != removed)
+
   @essays[@position(id)].marks.retain(mark => mark.id() != removed)
 }
 
 pub fn Assignment.set_mark_note(edit self, id: EssayId, noted: MarkId, note: Str) {
+  spec before = (old self).marks_on(id)
+  claim succeeds == before.any(mark => mark.id() == noted)
+  claim only_marks_differ(id, old self, self)
+  claim @marks_on(id)
+    == before.map(mark => if mark.id() == noted { Mark { ..mark, note } } else { mark })
+
   edit marks = @essays[@position(id)].marks
   at = marks.find_where(mark => mark.id() == noted) else fail Refusal.gone
   marks[at].note = note
+}
+
+// Every other student's essay is as it was, and so are the bank, the rubric and the stack's order.
+spec fn only_essay_differs(id: EssayId, before: Assignment, after: Assignment) -> Bool {
+  identical(after, Assignment { ..before, essays: after.essays })
+    and after.essays.size == before.essays.size
+    and every i, was in before.essays { was.id == id or after.essays[i] == was }
+}
+
+spec fn only_marks_differ(id: EssayId, before: Assignment, after: Assignment) -> Bool {
+  only_essay_differs(id, before, after)
+    and every i, now in after.essays { now == Essay { ..before.essays[i], marks: now.marks } }
+}
+
+spec fn Assignment.marks_on(self, id: EssayId) -> [Mark] {
+  if @essay(id) is some(essay) { essay.marks } else { [] }
 }
 
 fn Assignment.position(self, id: EssayId) -> Int {

@@ -22,9 +22,16 @@ pub type MarkId = (CommentId, Passage?)
 
 pub fn Mark.id(self) -> MarkId { (@comment, @passage) }
 
+pub proof fn an_id_names_one_mark(a: Mark, b: Mark) {
+  claim (a.id() == b.id()) == (a.comment == b.comment and a.passage == b.passage)
+}
+
 // Whether the two would charge a student twice for one slip.
 pub fn Mark.repeats(self, other: Mark) -> Bool {
-  claim if result { @comment == other.comment }
+  claim if result {
+    @comment == other.comment and (@passage is none) == (other.passage is none)
+  }
+
   claim if @id() == other.id() { result }
   claim if @comment == other.comment and @passage is some(a) and other.passage is some(b) {
     result == (max(a.start, b.start) < min(a.end, b.end))
