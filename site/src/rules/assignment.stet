@@ -37,7 +37,7 @@ pub type Assignment {
   claim are_issued(@categories.map(category => Int(category.id)), @next_id)
   claim are_issued(@bank.map(comment => Int(comment.id)), @next_id)
   claim are_issued(@essays.map(essay => Int(essay.id)), @next_id)
-  // No method issues an id again, so a change that's meant for a deleted essay can't reach another.
+  // Ids only go up, so a change that's meant for a deleted essay can't reach a new one.
   claim every method { @next_id >= old @next_id }
 
 pub Assignment is Json
@@ -56,6 +56,12 @@ pub fn Assignment.new(title: Str, first: Category) -> Assignment {
 
 // The next assignment has the same rubric and bank, and no essays.
 pub fn Assignment.successor(self, title: Str) -> Assignment {
+  claim result.categories == @categories
+    and result.bank == @bank
+    and result.reteach_at == @reteach_at
+  claim result.title == title and result.essays.is_empty()
+  claim result.next_id >= @next_id
+
   Assignment { ..self, title, essays: [] }
 }
 
@@ -127,6 +133,9 @@ pub fn Assignment.grade(self, essay: Essay) -> Grade {
 }
 
 pub fn Assignment.add_category(edit self, category: Category) -> ignorable CategoryId {
+  claim identical(self, Assignment { ..old self, categories: @categories, next_id: @next_id })
+  claim @categories == old @categories + [Category { ..category, id: result }]
+
   id = CategoryId(@next_id)
   @categories.push(Category { ..category, id })
   @next_id += 1
@@ -134,11 +143,24 @@ pub fn Assignment.add_category(edit self, category: Category) -> ignorable Categ
 }
 
 pub fn Assignment.change_category(edit self, changed: Category) {
+  claim fails == (old @category(changed.id) is none)
+  claim identical(self, Assignment { ..old self, categories: @categories })
+  claim @categories
+    == (old @categories).map(category => if category.id == changed.id { changed } else { category })
+
   at = @categories.find_where(category => category.id == changed.id) else fail Refusal.gone
   @categories[at] = changed
 }
 
 pub fn Assignment.remove_category(edit self, id: CategoryId) {
+  spec is_needed = old @categories.size == 1 or (old @bank).any(comment => comment.category == id)
+  claim fails == (old @category(id) is none or is_needed)
+  claim identical(self, Assignment { ..old self, categories: @categories })
+  claim if fails { identical(self, old self) }
+  claim if succeeds {
+    @categories == (old @categories).filter(category => category.id != id)
+  }
+
   at = @categories.find_where(category => category.id == id) else fail Refusal.gone
   if @categories.size == 1 { fail Refusal.last_category }
   if @bank.any(comment => comment.category == id) { fail Refusal.has_comments }
@@ -146,6 +168,11 @@ pub fn Assignment.remove_category(edit self, id: CategoryId) {
 }
 
 pub fn Assignment.add_comment(edit self, comment: Comment) -> ignorable CommentId {
+  claim fails == (old @category(comment.category) is none)
+  claim identical(self, Assignment { ..old self, bank: @bank, next_id: @next_id })
+  claim if fails { identical(self, old self) }
+  claim if succeeds { @bank == old @bank + [Comment { ..comment, id: result }] }
+
   if not @categories.any(category => category.id == comment.category) { fail Refusal.gone }
   id = CommentId(@next_id)
   @bank.push(Comment { ..comment, id })
@@ -157,6 +184,7 @@ pub fn Assignment.change_comment(edit self, changed: Comment) {
   claim succeeds
     == (old @comment(changed.id) is not none and @category(changed.category) is not none)
   claim identical(self, Assignment { ..old self, bank: @bank })
+  claim if fails { identical(self, old self) }
   claim if succeeds {
     @bank == (old @bank).map(comment => if comment.id == changed.id { changed } else { comment })
   }
@@ -166,8 +194,22 @@ pub fn Assignment.change_comment(edit self, changed: Comment) {
   @bank[at] = changed
 }
 
-// Its marks go too.
 pub fn Assignment.remove_comment(edit self, id: CommentId) {
+  claim fails == (old @comment(id) is none)
+  claim identical(self, Assignment { ..old self, bank: @bank, essays: @essays })
+  claim if fails { identical(self, old self) }
+  claim @bank == (old @bank).filter(comment => comment.id != id)
+
+  // Its marks go too, and every other mark stays.
+  claim @essays.size == old @essays.size
+  claim if succeeds {
+    every i, was in old @essays {
+      now = @essays[i]
+      now == Essay { ..was, marks: now.marks }
+        and now.marks == was.marks.filter(mark => mark.comment != id)
+    }
+  }
+
   at = @bank.find_where(comment => comment.id == id) else fail Refusal.gone
   for edit essay in @essays { essay.marks.retain(mark => mark.comment != id) }
   _ = @bank.remove(at)
@@ -176,6 +218,7 @@ pub fn Assignment.remove_comment(edit self, id: CommentId) {
 pub fn Assignment.add_essay(edit self, student: Str, text: Str) -> ignorable EssayId {
   claim identical(self, Assignment { ..old self, essays: @essays, next_id: @next_id })
   claim @essays == old @essays + [Essay { id: result, student, text, marks: [], is_done: false }]
+  claim Int(result) >= old @next_id
 
   id = EssayId(@next_id)
   @essays.push(Essay { id, student, text })
