@@ -53,15 +53,19 @@ spec fn are_costliest(chosen: [Group], mistakes: [Group]) -> Bool {
     mistakes.has(group) and chosen.count(it => it == group) <= mistakes.count(it => it == group)
   }
 
-  is_in_order = every i in 1..chosen.size { chosen[i - 1].points >= chosen[i].points }
+  is_in_order = every i in 1..chosen.size { may_go_before(chosen[i - 1], chosen[i]) }
   misses_none = every other in mistakes {
-    chosen.has(other) or every group in chosen { group.points >= other.points }
+    chosen.has(other) or every group in chosen { may_go_before(group, other) }
   }
 
   chosen.size == min(mistakes.size, 3) and is_drawn_from_them and is_in_order and misses_none
 }
 
 // Of two mistakes that cost the same, the more frequent is the habit to break first.
+spec fn may_go_before(first: Group, second: Group) -> Bool {
+  first.points > second.points or (first.points == second.points and first.count >= second.count)
+}
+
 fn costliest(mistakes: [Group]) -> List<Group> {
   proved require has_each_comment_once(mistakes)
   claim has_each_comment_once(result)

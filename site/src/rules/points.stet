@@ -27,5 +27,10 @@ pub fn plain(points: Points) -> Text { "{points}".without_trailing_zeros() }
 pub fn percent(part: Points, whole: Points) -> Int {
   require whole > 0
 
+  // It's never more than half a percent out, and exactly a half goes up.
+  spec excess = result * whole.units - part.units * 100
+  claim if part >= 0 { -whole.units < excess * 2 <= whole.units }
+  claim if 0 <= part <= whole { 0 <= result <= 100 }
+
   (part.units * 200 + whole.units) / (whole.units * 2)
 }

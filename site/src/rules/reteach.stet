@@ -16,6 +16,8 @@ pub data Problem { comment: Comment, students: Size }
 
 // The most widespread problem comes first.
 pub fn problems(bank: [Comment], essays: [Essay], threshold: Threshold) -> List<Problem> {
+  proved require bank.all_distinct(comment => comment.id)
+  claim result.all_distinct(problem => problem.comment.id)
   claim every problem in result {
     bank.has(problem.comment) and problem.students == students_with(problem.comment, essays)
   }
@@ -46,5 +48,9 @@ spec fn students_with(comment: Comment, essays: [Essay]) -> Int {
 
 // One student's problem is never the class's, however few essays have been marked.
 pub fn students_needed(started: Size, threshold: Threshold) -> Int {
+  claim every students: Size {
+    (students >= result) == (students >= 2 and students * threshold.one_in >= started)
+  }
+
   max(started.ceil_div(threshold.one_in), 2)
 }

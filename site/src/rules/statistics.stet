@@ -6,10 +6,14 @@ import ./rubric { Category, CommentId }
 import ./scoring
 
 pub fn started(class: Assignment) -> List<Essay> {
+  claim result == class.essays.filter(essay => essay.is_done or essay.marks.size > 0)
+
   class.essays.filter(essay => essay.is_started())
 }
 
 pub fn essays_using(class: Assignment, comment: CommentId) -> Int {
+  claim result == class.essays.count(essay => essay.marks.any(mark => mark.comment == comment))
+
   class.essays.count(essay => essay.uses(comment) > 0)
 }
 
@@ -19,14 +23,39 @@ pub fn cost_to_class(class: Assignment, comment: CommentId) -> Points {
 }
 
 pub fn mean_total(class: Assignment) -> Points? {
-  mean(started(class).map(essay => class.grade(essay).earned()))
+  claim is_mean(result, totals(class))
+
+  mean(totals(class))
+}
+
+fn totals(class: Assignment) -> List<Points> {
+  claim result.size == started(class).size
+  claim every i, essay in started(class) {
+    result[i].units == class.categories.sum(category => scoring.due(category, class.bank, essay))
+  }
+
+  started(class).map(essay => class.grade(essay).earned())
 }
 
 pub fn mean_in(class: Assignment, category: Category) -> Points? {
+  claim is_mean(
+    result,
+    started(class).map(essay => scoring.score(category, class.bank, essay).earned),
+  )
+
   mean(started(class).map(essay => scoring.score(category, class.bank, essay).earned))
 }
 
+// There's a mean if there are any values, and it's right to the nearest hundredth.
+spec fn is_mean(found: Points?, values: [Points]) -> Bool {
+  average = found else return values.is_empty()
+  excess = average.units * values.size - values.sum(value => value.units)
+  values.size > 0 and -values.size <= excess * 2 <= values.size
+}
+
 fn mean(values: [Points]) -> Points? {
+  claim is_mean(result, values)
+
   if values.is_empty() { none } else { values.sum().div(values.size, :half_up) }
 }
 
