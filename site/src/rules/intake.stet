@@ -1,5 +1,6 @@
 // Reads a stack of essays that were pasted together. A line of dashes comes between two essays, and
 // each begins with its student's name.
+import unicode
 import ./essay { Essay }
 import ./prose
 
@@ -10,8 +11,10 @@ pub const unnamed = "Unnamed student"
 // A longer first line is taken for the start of the essay.
 const max_name_words = 6
 
+const zero_width_space = "\u{200b}"
+
 pub fn split(pasted: Str) -> List<Submission> {
-  pasted.lines().split_where(is_divider).filter_map(read_one)
+  trimmed_lines(pasted).split_where(is_divider).filter_map(read_one)
 }
 
 // Leaves out an essay that's already in the stack under the same name, or was pasted twice.
@@ -27,48 +30,71 @@ pub fn without_repeats(found: [Submission], essays: [Essay]) -> List<Submission>
 
 // Adds a file's essay to the stack, and names its student after the file.
 pub fn with_file(pasted: Str, file_name: Str, contents: Str) -> Text {
-  student = file_name.cut_last('.').0.replace("_", " ")
+  stem = trimmed_lines(file_name.cut_last('.').0.replace("_", " ")).join(" ")
+  student: Text = if has_words(stem) { stem } else { unnamed }
 
   // A rule inside the file mustn't cut its essay in two.
   lines: List<Text> =
-    contents.lines().map(line => if is_divider(line) { "* * *" } else { "{line}" })
+    trimmed_lines(contents).map(line => if is_divider(line) { "* * *" } else { "{line}" })
   before = if pasted.is_blank() { "" } else { "{pasted.trim_end()}\n---\n" }
   "{before}Name: {student}\n{lines.join("\n")}"
 }
 
-// A Mac or a phone may turn hyphens into a long dash as they're typed.
+// Word and Pages have line breaks of their own, and an old Mac file has only carriage returns.
+fn trimmed_lines(text: Str) -> List<Text> {
+  var plain: Text = text
+  for ending in ["\r\n", "\r", "\u{b}", "\u{2028}", "\u{2029}"] {
+    plain = plain.replace(ending, "\n")
+  }
+
+  plain.lines().map(line => trimmed(line))
+}
+
+// A space that can't be seen mustn't hide a divider, or two students' essays would become one.
+fn trimmed(line: Str) -> Text {
+  var rest = line
+  loop {
+    shorter = unicode.trim(rest).trim_prefix(zero_width_space).trim_suffix(zero_width_space)
+    if shorter.size == rest.size { return rest }
+    rest = shorter
+  }
+}
+
+// Word, a Mac or a phone may turn hyphens into a long dash as they're typed.
 fn is_divider(line: Str) -> Bool {
-  dashes = line.trim().replace("—", "---")
+  dashes = line.replace("—", "---").replace("–", "--")
   dashes.size >= 3 and dashes.bytes.all(byte => byte == '-')
 }
 
-fn read_one(part: [Str]) -> Submission? {
+fn read_one(part: [Text]) -> Submission? {
   lines = part[try part.find_where(has_words)..]
   body = unwrapped(lines[1..])
-  if name_in(lines[0].trim()) is some(student) and not body.is_empty() {
+  if name_in(lines[0]) is some(student) and not body.is_empty() {
     return Submission { student, text: body }
   }
 
   Submission { student: unnamed, text: unwrapped(lines) }
 }
 
-fn has_words(line: Str) -> Bool { prose.word_count(line) > 0 }
+fn has_words(line: Str) -> Bool { not line.is_blank() }
 
 fn name_in(line: Str) -> Text? {
-  if line.strip_prefix("Name:") is some(name) and has_words(name) { return name.trim() }
+  if line.strip_prefix("Name:") is some(name) {
+    return if has_words(name) { trimmed(name) } else { none }
+  }
 
   // A name may end in an initial or in "Jr.", but any other stop makes it a sentence.
   words = prose.words(line)
   last = words[words.size - 1].text
-  is_sentence = prose.ends_with_stop(last) and (last.size > 3 or prose.starts_in_lower_case(last))
+  is_initial = last.ends_with(".") and last.size <= 3 and not prose.starts_in_lower_case(last)
+  is_sentence = prose.ends_with_stop(last) and not is_initial
   if words.size > max_name_words or is_sentence { none } else { line }
 }
 
 // Text that's copied from a PDF has a break after every line. This mends those in mid-sentence.
-fn unwrapped(lines: [Str]) -> Text {
+fn unwrapped(lines: [Text]) -> Text {
   var paragraphs = List<Text>(), is_unfinished = false
-  for untrimmed in lines {
-    line = untrimmed.trim()
+  for line in lines {
     if is_unfinished and prose.starts_in_lower_case(line) {
       paragraphs[paragraphs.size - 1].add(" {line}")
     } else if has_words(line) {

@@ -1,3 +1,5 @@
+import ./essay { EssayId }
+
 fn read_back(pasted: Str) -> List<Text> { split(pasted).map(it => "{it.student}|{it.text}") }
 
 test "a stack is divided at lines of dashes, and empty parts are skipped" {
@@ -8,12 +10,27 @@ test "a stack is divided at lines of dashes, and empty parts are skipped" {
 }
 
 test "a first line that isn't a name stays in the essay" {
-  text = each("Dogs are loyal.\nCats too.", "So am i.\nYes.", "a b c d e f g\nMore.", "Only a line")
+  text = each(
+    "Dogs are loyal.\nCats too.",
+    "So am i.\nYes.",
+    "a b c d e f g\nMore.",
+    "Only a line",
+    "No!\nNever.",
+    "我爱狗。\n它们很好。",
+    "Name:\nOne.",
+  )
   expect read_back(text) == ["{unnamed}|{text}"]
 }
 
 expect read_back("Ada\nOne.\n—-\nBen\nTwo.") == ["Ada|One.", "Ben|Two."]
 expect read_back("Ada K.\nOne.") == ["Ada K.|One."]
+
+test "a divider parts two students' essays, however it was spaced or typed" {
+  divider = each("\n---\u{a0}\n", "\n\u{feff}---\n\u{200b}\n", "\u{2028}---\u{2029}", "\n–-\n")
+  expect read_back("Ada\nOne.{divider}Ben\nTwo.") == ["Ada|One.", "Ben|Two."]
+}
+
+expect read_back("Ada\nOne.\n--\nTwo.") == ["Ada|One.\n--\nTwo."]
 
 test "lines that were broken in mid-sentence are joined" {
   expect read_back("Ada\nA Title\nIt was\na day.\nthen\n\nnight")
@@ -25,6 +42,128 @@ test "a file is one essay, whatever is in it" {
   expect read_back(pasted) == ["Ada|One.", "Ben Okri|Two.\n* * *\nThree."]
 }
 
+test "a file is one essay, whatever it's called" {
+  expect read_back(with_file("", "_.txt", "Two.")) == ["{unnamed}|Two."]
+  expect read_back(with_file("", "Ben\n---\nCy.txt", "Two.")) == ["Ben --- Cy|Two."]
+}
+
 test "whatever is pasted, each essay has a name and some words" (lines: List<Text>) {
-  expect split(lines.join("\n")).all(it => has_words(it.student) and has_words(it.text))
+  expect split(lines.join("\n")).all(it => has_words(it.student) and prose.word_count(it.text) > 0)
+}
+
+// What word processors and web pages leave at the ends of a line, where it can't be seen.
+table Padding      | text: Str {
+  nothing          | ""
+  spaces           | " \t"
+  no_break_space   | "\u{a0}"
+  wide_space       | "\u{3000}"
+  zero_width_space | "\u{200b}"
+  byte_order_mark  | "\u{feff}"
+}
+
+table Ending    | text: Str {
+  unix          | "\n"
+  windows       | "\r\n"
+  old_mac       | "\r"
+  soft_in_pages | "\u{2028}"
+  soft_in_word  | "\u{b}"
+}
+
+table Divider | text: Str {
+  hyphens     | "---"
+  long_rule   | "----------"
+  em_dash     | "—-"
+  en_dash     | "–-"
+}
+
+table Token | text: Str {
+  lower     | "dog"
+  upper     | "Dog"
+  stop      | "end."
+  quoted    | "“Why?”"
+  label     | "Name:"
+  dashed    | "café—naïve"
+  ruled     | "--- so ---"
+  chinese   | "你好。"
+}
+
+table Student | text: Str {
+  plain       | "Ada King"
+  initial     | "Ben Ö."
+  junior      | "Cy Young, Jr."
+  chinese     | "王芳"
+}
+
+// How a line is set out, apart from its words.
+data Layout { before: Padding, after: Padding, ending: Ending, blank_line: Padding? }
+
+data Line { first: Token, rest: List<Token>, layout: Layout }
+
+type Heading = bare(Student) | labeled(Student) | missing
+
+data Drawn { heading: Heading, first: Line, rest: List<Line>, divider: Divider, layout: Layout }
+
+const opening = "Nobody signed this."
+
+fn Layout.of(self, words: Str) -> Text {
+  blank = @blank_line.map(padding => "{padding.text}{@ending.text}") else ""
+  "{@before.text}{words}{@after.text}{@ending.text}{blank}"
+}
+
+fn Line.words(self) -> Text { ([@first] + @rest).map(token => token.text).join(" ") }
+
+fn Drawn.words(self) -> Text { ([@first] + @rest).map(line => line.words()).join(" ") }
+
+fn Drawn.body(self) -> Text {
+  ([@first] + @rest).map(line => line.layout.of(line.words())).join("")
+}
+
+fn Drawn.pasted(self) -> Text {
+  heading: Text = match @heading {
+    :bare(student) => student.text
+    :labeled(student) => "Name:{@layout.before.text}{student.text}"
+    :missing => opening
+  }
+
+  "{@layout.of(@divider.text)}{@layout.of(heading)}{@body()}"
+}
+
+fn Drawn.expected(self) -> Text {
+  match @heading {
+    :bare(student) | :labeled(student) => "{student.text}|{@words()}"
+    :missing => "{unnamed}|{opening} {@words()}"
+  }
+}
+
+fn words_read_back(pasted: Str) -> List<Text> { read_back(pasted).map(it => it.replace("\n", " ")) }
+
+test "pasting keeps every word of every essay, in order and under its own student" (
+  stack: List<Drawn>,
+) {
+  pasted = stack.map(essay => essay.pasted()).join("")
+  expect words_read_back(pasted) == stack.map(essay => essay.expected())
+}
+
+test "a dropped file keeps every word, and leaves the essays before it as they were" (
+  stack: List<Drawn>,
+  file: Drawn,
+) {
+  contents = "{file.body()}{file.layout.of(file.divider.text)}{file.body()}"
+  pasted = with_file(stack.map(essay => essay.pasted()).join(""), "Di_Ng.txt", contents)
+  expect words_read_back(pasted)
+    == stack.map(essay => essay.expected()) + ["Di Ng|{file.words()} * * * {file.words()}"]
+}
+
+test "only an essay with the same name and the same words is left out as a repeat" (
+  pasted: List<(Student, Bool)>,
+  known: List<(Student, Bool)>,
+) {
+  essays =
+    known.map(((student, text)) => Essay { id: EssayId(0), student: student.text, text: "{text}" })
+  fresh = Set.of(pasted).keys().filter(it => not known.has(it))
+  expect without_repeats(pasted.map(submitted), essays) == fresh.map(submitted)
+}
+
+fn submitted(drawn: (Student, Bool)) -> Submission {
+  Submission { student: drawn.0.text, text: "{drawn.1}" }
 }
