@@ -1,4 +1,6 @@
+import ./drawn { DrawnMark, Piece, Placed, marked, typed }
 import ./essay { Passage }
+import ./excerpt
 import ./helpers { category_worth, mistake }
 import ./rubric { CommentId }
 
@@ -31,4 +33,69 @@ test "highlights can overlap, and cross from one paragraph to the next" {
   expect runs.map(run => "{run.text()}: {run.notes.size}")
     == ["One: 0", "two: 1", "three: 2", "four.: 1", "Five: 1", "six.: 0"]
   expect page.paragraphs.map(it => it.text()) == ["One two three [1] four.", "Five [2] six."]
+}
+
+test "a copy has the essay's words and paragraphs, however it's marked" (
+  first: Piece,
+  rest: List<Piece>,
+  marks: List<DrawnMark>,
+) {
+  pieces = [first] + rest
+  (class, _) = marked(pieces, marks)
+  paragraphs = annotate(class, class.essays[0]).paragraphs.map(paragraph => {
+    "{paragraph.runs.map(run => run.text() + run.gap()).join("").trim_end()}"
+  })
+
+  expect paragraphs.join("\n")
+    == pieces.map(piece => "{piece.word}{piece.shown}").join("").trim_end()
+}
+
+test "a copy shows every mark once, on the words that it was put on" (
+  first: Piece,
+  rest: List<Piece>,
+  marks: List<DrawnMark>,
+) {
+  (class, placed) = marked([first] + rest, marks)
+  page = annotate(class, class.essays[0])
+  runs = page.paragraphs.flat_map(paragraph => paragraph.runs)
+  notes = page.paragraphs.flat_map(paragraph => paragraph.notes) + page.whole_essay_notes
+  expect notes.map(note => note.number) == List.filled_by(placed.size, at => at + 1)
+
+  for Placed { mark, words } in placed {
+    expect notes.count(it => it.mark == mark) == 1
+    note = notes.first_where(it => it.mark == mark) else panic("it was just counted")
+    expect note.comment.id == mark.comment
+    expect note.occurrence == notes[..note.number].count(it => it.comment == note.comment)
+    expect page.whole_essay_notes.has(note) == words.is_empty()
+
+    // Its words are highlighted, and its number follows the last of them.
+    highlighted = runs.filter(run => run.notes.has(note)).flat_map(run => run.words)
+    expect highlighted.map(word => word.index) == words
+    numbered = runs.filter(run => run.ending.has(note)).map(run => run.start + run.words.size - 1)
+    expect numbered == words.last_items(1)
+  }
+
+  for paragraph in page.paragraphs {
+    expect paragraph.notes == paragraph.runs.flat_map(run => run.ending)
+  }
+}
+
+test "a mistake is quoted by the first words that have it" (
+  first: Piece,
+  rest: List<Piece>,
+  marks: List<DrawnMark>,
+) {
+  pieces = [first] + rest
+  (class, placed) = marked(pieces, marks)
+  for comment in class.bank {
+    earliest = placed
+      .filter(it => it.mark.comment == comment.id and not it.words.is_empty())
+      .min_by(it => it.words[0])
+    expected = earliest.map(it => {
+      last = it.words[it.words.size - 1]
+      "{typed(pieces[it.words[0]..last])}{pieces[last].word}"
+    })
+
+    expect excerpt.first_in(class.essays[0], comment.id)?.marked == expected
+  }
 }

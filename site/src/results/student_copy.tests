@@ -1,0 +1,43 @@
+import json
+import test_tabs { BrowserTab, open_tab }
+import ../rules/assignment { Assignment }
+import ../rules/drawn { DrawnMark, Piece, marked }
+import ../steps { shown }
+
+with test_tabs
+
+fn open_copy(class: Assignment) -> BrowserTab {
+  tab = open_tab("/copies")
+  tab.store(:unsent, "assignment", json.encode(class))
+  tab.type("Whose copy", class.essays[0].student)
+  tab
+}
+
+test "the page draws every word, and each mark's highlight, number and note" (
+  first: Piece,
+  rest: List<Piece>,
+  marks: List<DrawnMark>,
+) {
+  set_time_limit(120s)
+  pieces = [first] + rest
+  (class, placed) = marked(pieces, marks)
+  tab = open_copy(class)
+
+  in_order = placed.sorted_by(it => it.words.last() else pieces.size)
+  expect shown(tab, ".aside") == in_order.map(it => it.mark.note)
+  expect shown(tab, ".note-number") == List.filled_by(placed.size, at => "{at + 1}")
+
+  var essay = "", highlighted = ""
+  for index, piece in pieces {
+    var word: Text = piece.word
+    for at, it in in_order {
+      if it.words.last() == index { word.add("{at + 1}") }
+    }
+
+    essay.add("{word}{piece.shown}")
+    if placed.any(it => it.words.has(index)) { highlighted.add(word) }
+  }
+
+  expect shown(tab, ".prose").join("\n") == essay.trim_end()
+  expect shown(tab, ".prose mark").join("").replace(" ", "") == highlighted
+}

@@ -1,0 +1,71 @@
+import ./essay { Mark, Passage }
+import ./helpers { category_worth, mistake, strength }
+import ./rubric { Comment }
+
+// Ada has four kinds of mistake and some praise. Ben has a mark and a note of his own.
+fn marked_class() -> Assignment {
+  var class = Assignment("Essay 1", category_worth(1, 20))
+  splice = class.add_comment(Comment { ..mistake(0, 1, 2, 3), title: "Splice", advice: "Stop." })
+  vague = class.add_comment(Comment { ..mistake(0, 1, 0.5, 3), title: "Vague" })
+  thesis = class.add_comment(Comment { ..mistake(0, 1, 4, 4), title: "Thesis" })
+  source = class.add_comment(Comment { ..mistake(0, 1, 1, 3), title: "Source" })
+  vivid = class.add_comment(Comment { ..strength(0, 1, 1, 1), title: "Vivid" })
+
+  ada = class.add_essay("Ada", "One two six.\nTen men.")
+  for (comment, start, end) in [
+    (splice, 13, 16),
+    (vague, 4, 7),
+    (splice, 0, 7),
+    (source, 8, 16),
+    (vivid, 17, 21),
+  ] {
+    class.add_mark(ada, Mark { comment, passage: Passage { start, end } })
+  }
+
+  class.add_mark(ada, Mark { comment: thesis, passage: none, note: "Which side?" })
+  ben = class.add_essay("Okri, \"Ben\"", "Other words.")
+  class.add_mark(ben, Mark { comment: vague, passage: none, note: "For Ben." })
+  class.set_closing_note(ben, "See me.")
+  class
+}
+
+test "a text copy has each mistake and each mark once, and nothing of another student's" {
+  class = marked_class()
+  expect feedback_text(class, class.essays[0]) == """
+    Essay 1
+    Ada: 12.5 / 20
+
+    FIX FIRST
+    1. Thesis: −4 (once).
+    2. Splice: −3 (2 × 2, capped at 3). Stop.
+    3. Source: −1 (once).
+
+    WHAT'S WORKING
+    Vivid: +1 (once).
+
+    FOR LATER
+    Vague: −0.5 (once).
+
+    RUBRIC
+    Category 1: 12.5 / 20
+
+    YOUR ESSAY
+    One two [1] [2] six.
+    Ten [3] [4] men. [5]
+
+    NOTES
+    [1] Vague
+    [2] Splice
+    [3] Splice
+    [4] Source
+    [5] Vivid
+    [6] Thesis: Which side?
+    """
+}
+
+test "a comma or a quote in a name doesn't move its grade to another column" {
+  expect csv.rows(grades_csv(marked_class()), ',')[1..].map(row => row.join("|")) == [
+    "Ada|In progress|12.5|63|12.5|Thesis; Splice; Source",
+    "Okri, \"Ben\"|In progress|19.5|98|19.5|Vague",
+  ]
+}
