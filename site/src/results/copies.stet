@@ -23,7 +23,7 @@ view Copies(edit essay: Int? = none) at "/copies" in Frame {
     <header class="screen-only">
       <hgroup>
         <h1>"Hand back"</h1>
-        <p>"Each copy prints on pages of its own."</p>
+        <p>"Print on one side, and each copy gets sheets of its own."</p>
       </hgroup>
       <div class="row">
         <select aria-label="Whose copy" value={edit @essay}>
