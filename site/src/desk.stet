@@ -4,15 +4,19 @@ import extra/undo
 import widgets/toasts
 import ./presets/starter
 import ./rules/assignment { Assignment, Refusal }
+import ./rules/essay { EssayId }
 
 // A version of the assignment, and the name of the change that made it.
 data Version { work: Assignment, made_by: Text }
+
+// Two students may have the same name, so a field's name alone doesn't say whose it is.
+data Field { essay: EssayId, name: Text }
 
 var history = undo.History<Version>.new(max_steps: 100)
 var last_change = ""
 
 // The field that the last change was typed in, if it was.
-var typing_in: Text? = none
+var typing_in: Field? = none
 
 live saved = storage.slot(
   "assignment",
@@ -31,21 +35,16 @@ pub live can_redo = @history.can_redo()
 // Makes a change and saves it. If the rules refuse it, this says why and returns false. The name
 // completes the sentence "Undid …".
 pub fn change(name: Str, make_change: pure fn(edit Assignment) fails Refusal) -> ignorable Bool {
-  before = save(make_change) else return false
-  if @work != before {
-    @history.record(Version { work: before, made_by: @last_change })
-    (@last_change, @typing_in) = (name, none)
-  }
-
-  true
+  save_as_step(name, none, make_change)
 }
 
 // Saves each key as it's typed, but makes a run of them in one field a single step to undo.
-pub fn type_in(field: Str, make_change: pure fn(edit Assignment) fails Refusal) {
+pub fn type_in(essay: EssayId, name: Str, make_change: pure fn(edit Assignment) fails Refusal) {
+  field = Field { essay, name }
   if @typing_in == field {
     _ = save(make_change)
-  } else if change("typing {field}", make_change) {
-    @typing_in = field
+  } else {
+    _ = save_as_step("typing {name}", field, make_change)
   }
 }
 
@@ -61,6 +60,20 @@ pub fn redo_change() {
   if not @history.redo(edit version) { return }
   toasts.show("Redid {version.made_by}.")
   restore(version)
+}
+
+fn save_as_step(
+  name: Str,
+  typed_in: Field?,
+  make_change: pure fn(edit Assignment) fails Refusal,
+) -> Bool {
+  before = save(make_change) else return false
+  if @work != before {
+    @history.record(Version { work: before, made_by: @last_change })
+    (@last_change, @typing_in) = (name, typed_in)
+  }
+
+  true
 }
 
 // Returns what the change was made to. That's newer than `work` if another tab has only just saved.

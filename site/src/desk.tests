@@ -1,5 +1,5 @@
-import test_tabs { open_tab }
-import ./steps { open_essay, open_sample, shown }
+import test_tabs { css, open_tab }
+import ./steps { attach, open_essay, open_sample, shown, word }
 
 with test_tabs
 
@@ -65,4 +65,55 @@ test "a change that another tab saved a moment before survives a regrade and its
   tab.press("ctrl+z")
   tab.click("Mark")
   expect tab.is_visible("4 of 7 marked")
+}
+
+test "undoing one student's note leaves that of another with the same name" {
+  tab = open_tab("/")
+  tab.click("Paste your essays")
+  tab.type("Pasted essays", "Sam\nOne.\n---\nSam\nTwo.")
+  tab.click("Add 2 essays")
+  tab.type("Closing note", "For the first.")
+  tab.click(css(".roster li:last-child a"))
+  tab.type("Closing note", "For the second.")
+  tab.click("Undo")
+  expect tab.value("Closing note") == ""
+  tab.click(css(".roster li:first-child a"))
+  expect tab.value("Closing note") == "For the first."
+}
+
+test "a run of typing is its own step to undo, even if its first key changed nothing" {
+  tab = open_sample()
+  tab.type("Closing note", "G")
+  tab.click(word(0))
+  attach(tab, "comma")
+  for text in ["G", "Good"] { tab.type("Closing note", text) }
+  tab.click("Undo")
+  expect tab.value("Closing note") == "G" and shown(tab, ".total") == ["46.5 / 50"]
+}
+
+test "undo goes back a hundred changes" {
+  set_time_limit(120s)
+  tab = open_sample()
+  for number in 0..=100 {
+    tab.type("Assignment's title", "Draft {number}")
+    tab.press("enter")
+  }
+
+  for _ in 0..100 { tab.click("Undo") }
+  expect tab.value("Assignment's title") == "Draft 0" and tab.is_disabled("Undo")
+}
+
+test "two tabs that mark at the same moment keep both marks, but charge one slip once" {
+  (other_word, total) = each((1, "45.5 / 50"), (0, "46.5 / 50"))
+  other = open_tab("/", browser: "other")
+  other.click("Try a sample class")
+  other.click(word(other_word))
+  attach(other, "comma")
+
+  tab = open_sample()
+  tab.click(word(0))
+  tab.store(:unsent, "assignment", other.stored(:unsent, "assignment"), is_heard: false)
+  attach(tab, "comma")
+  tab.reload()
+  expect shown(tab, ".total") == [total]
 }

@@ -40,7 +40,7 @@ pub view EssaySheet(essay: Essay, grade: Grade) {
 view Ending(essay: Essay) {
   fn write(note: Str) {
     id = essay.id
-    desk.type_in("the closing note to {essay.student}", work => work.set_closing_note(id, note))
+    desk.type_in(id, "the closing note to {essay.student}", work => work.set_closing_note(id, note))
   }
 
   fn finish() {

@@ -10,6 +10,7 @@ pub view MarginNote(essay: Essay, note: Note) {
   fn write(text: Str) {
     (id, mark) = (essay.id, note.mark.id())
     desk.type_in(
+      id,
       "note {note.number} for {essay.student}",
       work => work.set_mark_note(id, mark, text),
     )
