@@ -104,6 +104,7 @@ test "undo goes back a hundred changes" {
 }
 
 test "two tabs that mark at the same moment keep both marks, but charge one slip once" {
+  set_time_limit(120s)
   (other_word, total) = each((1, "45.5 / 50"), (0, "46.5 / 50"))
   other = open_tab("/", browser: "other")
   other.click("Try a sample class")

@@ -35,6 +35,18 @@ test "highlights can overlap, and cross from one paragraph to the next" {
   expect page.paragraphs.map(it => it.text()) == ["One two three [1] four.", "Five [2] six."]
 }
 
+test "a mark from a file that was edited by hand is still shown, if it's on no word" {
+  var class = marked([:plain], []).0
+  class.add_mark(class.essays[0].id, Mark {
+    comment: class.bank[0].id,
+    passage: Passage { start: 3, end: 99 },
+  })
+
+  page = annotate(class, class.essays[0])
+  expect page.paragraphs.map(it => it.text()) == ["the"] and page.whole_essay_notes.size == 1
+  expect excerpt.first_in(class.essays[0], class.bank[0].id) is none
+}
+
 test "a copy has the essay's words and paragraphs, however it's marked" (
   first: Piece,
   rest: List<Piece>,

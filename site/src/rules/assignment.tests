@@ -1,3 +1,4 @@
+import ./drawn { DrawnMark, Piece, marked }
 import ./essay { Passage }
 import ./helpers { category_worth, mistake }
 
@@ -74,4 +75,33 @@ test "JSON that breaks a rule isn't read" {
     (`"start":4`, `"start":1`),
   )
   expect json.try_decode<Assignment>(json.encode(marked_class()).replace(sound, broken)) is none
+}
+
+// The proofs about grades take it as given that ids differ, and only the reader checks a file's.
+test "JSON in which two comments or two categories share an id isn't read" {
+  var class = marked_class()
+  (added, taken) = if each(true, false) {
+    (Int(class.add_comment(mistake(0, 1, 1, 5))), Int(splice))
+  } else {
+    (Int(class.add_category(category_worth(0, 5))), 1)
+  }
+
+  sound = json.encode(class)
+  expect json.try_decode<Assignment>(sound) == class
+  expect json.try_decode<Assignment>(sound.replace("\"id\":{added}", "\"id\":{taken}")) is none
+}
+
+test "a backup keeps whatever was typed and marked" (
+  first: Piece,
+  rest: List<Piece>,
+  marks: List<DrawnMark>,
+  typed: Text,
+  threshold: Threshold,
+) {
+  var class = marked([first] + rest, marks).0
+  (class.title, class.reteach_at) = (typed, threshold)
+  id = class.add_essay(typed, typed)
+  class.set_closing_note(id, typed)
+  class.set_done(id, true)
+  expect json.try_decode<Assignment>(json.encode(class)) == class
 }
