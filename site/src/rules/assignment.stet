@@ -8,6 +8,8 @@ import ./reteach { Threshold }
 import ./rubric { Category, CategoryId, Comment, CommentId }
 import ./scoring
 
+part proofs/assignment
+
 pub table Refusal | message: Str {
   gone            | "That has been deleted, perhaps in another tab."
   repeated        | "That comment is already there, so it wasn't added again."
@@ -164,6 +166,7 @@ pub fn Assignment.remove_category(edit self, id: CategoryId) {
   at = @categories.find_where(category => category.id == id) else fail Refusal.gone
   if @categories.size == 1 { fail Refusal.last_category }
   if @bank.any(comment => comment.category == id) { fail Refusal.has_comments }
+  proof removing_is_filtering(@categories, at, category => category.id != id)
   _ = @categories.remove(at)
 }
 
@@ -212,6 +215,7 @@ pub fn Assignment.remove_comment(edit self, id: CommentId) {
 
   at = @bank.find_where(comment => comment.id == id) else fail Refusal.gone
   for edit essay in @essays { essay.marks.retain(mark => mark.comment != id) }
+  proof removing_is_filtering(@bank, at, comment => comment.id != id)
   _ = @bank.remove(at)
 }
 
@@ -231,7 +235,9 @@ pub fn Assignment.remove_essay(edit self, id: EssayId) {
   claim identical(self, Assignment { ..old self, essays: @essays })
   claim @essays == (old @essays).filter(essay => essay.id != id)
 
-  _ = @essays.remove(@position(id))
+  at = @position(id)
+  proof removing_is_filtering(@essays, at, essay => essay.id != id)
+  _ = @essays.remove(at)
 }
 
 pub fn Assignment.rename_student(edit self, id: EssayId, student: Str) {
