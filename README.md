@@ -7,10 +7,10 @@ browser.
 
 It's written in Stet. Stet's pages are experimental, and this one has been tried only in Chromium.
 
-    stet run --watch    # serves it at http://127.0.0.1:8080
-    stet test           # needs Node 22.15 or later, and Chromium
+    stet run --watch      # serves it at http://127.0.0.1:8080
+    stet test --scripts   # needs Node 22.15 or later, and Chromium
     stet prove
-    stet release        # writes site/dist, whose host has to serve index.html for unknown paths
+    stet release          # writes site/dist, whose host has to serve index.html for unknown paths
 
 ## Using it
 
@@ -30,27 +30,57 @@ with the same bank.
 
 ## The rules
 
-These are **proved**, for any rubric, bank and marks. The claims are in site/src/rules.
+### Proved
 
-- A repeated mistake is one group that counts all its marks, and never costs more than its cap.
-- No category falls below zero, or rises above what it's worth. Its score is exactly its worth, less
-  its capped mistakes down to zero, plus its capped praise. The costs that are listed add up to it.
-- Changing a comment changes nothing else, and afterward every essay that uses the mistake is charged
-  for it as it is now. No grade is stored, so none can go stale.
-- The priorities are three of the student's mistakes, or all of them if there are fewer, with the
-  costliest first. No mistake that's left out cost more than one that's chosen.
-- A mistake is listed for reteaching exactly when at least two students made it, and they're at least
-  the chosen share of the essays that have a mark or are done.
-- A new mark goes on just the essay that it's given to. Every mark has a comment, and every comment a
-  category. One comment is never on two passages that overlap.
+These hold for any rubric, bank and marks. The claims are in site/src/rules.
 
-It's also proved that the function which swaps in a backup, the sample or the next assignment runs
-only after the teacher has said yes, or after a check that she hasn't changed anything.
+- **Caps.** Each comment on an essay is one group, which counts all its marks. Over the whole grade, a
+  mistake never costs more than its cap.
+- **Categories.** None falls below zero, or rises above what it's worth. Its score is exactly its
+  worth, less its capped mistakes down to zero, plus its capped praise up to its worth.
+- **Totals.** A student's total is the sum of those scores, out of the sum of what they're worth. The
+  mistakes and praise that are listed account for every point.
+- **Regrading.** Once a comment has changed, every essay that uses it is charged for it as it is now.
+  No grade is stored, so none can go stale.
+- **Priorities.** They're three different mistakes of that student's, or all of them if there are
+  fewer, with the costliest first, and then the most frequent. None that's left out ranks above one
+  that's chosen. The priorities and the lesser mistakes together have each mistake exactly once.
+- **Reteaching.** A mistake is listed, once, exactly when at least two students made it, and they're
+  at least the chosen share of the essays that have a mark or are done.
+- **Averages** are of those same essays, to the nearest hundredth, and a percentage is to the nearest
+  whole one.
+- **Changes.** Adding, changing or removing a mark, a note, a student's name, an essay, a comment or a
+  category does just that, and leaves all else alone. A comment's marks go with it. The next assignment
+  has the same bank, rubric and share for reteaching, and no essays.
+- **Refusals.** A change is refused only if something that it names has gone, if it repeats a mark, or
+  if it deletes the last category or one that has comments. Then nothing changes.
+- **Marks.** Every mark has a comment, and every comment a category. One comment is never on two
+  passages that overlap.
+- **Replacing.** The function that swaps in a backup, the sample or the next assignment runs only after
+  the teacher has said yes, or after a check that she hasn't changed anything. That check is only
+  tested.
 
-Everything else is **only tested**: adding the categories into a total, percentages and averages, how
-ties are broken, splitting pasted essays, selecting and highlighting words, saving, undo, two tabs at
-once, backups, the text and CSV exports, and all that the page draws. Page breaks on paper have no
-test.
+The proofs stop at the functions that the screens call. They don't say that a screen passes the right
+essay, or draws what it's given. Nor do they rule out a panic, and they trust Stet's model of a page.
+
+### Checked as the page runs
+
+A backup, or the work that's saved in the browser, is refused as it's read if it breaks the rule about
+marks, gives two essays, comments or categories the same id, or has points that are out of range. An
+index or a sum that isn't proved safe is checked, and panics if it's out of range.
+
+### Only tested
+
+- **On generated input:** pasting keeps every word, in order and under its own student. A student's
+  copy shows every word, and every mark once, on the words that it was put on. A backup reads back the
+  same.
+- **By printing to PDF in Chromium:** each copy starts on a sheet of its own, and a class of thirty
+  loses no word on Letter or A4. That's test/printing.mjs. It's for printing on one side, as the page
+  asks, since nothing keeps a copy off the back of another.
+- **By examples:** ties that go by the rubric's order, which of two equal mistakes gets a category's
+  last points, how praise is shared out when there's too much, what a mistake cost the class, the
+  notice of whose grades moved, selecting words, saving, undo, two tabs at once, the text and CSV
+  exports, and the rest of what the page draws.
 
 ## Where the brief was silent
 
@@ -62,13 +92,17 @@ test.
 - **A cap is never less than the points for one use.** Raising the points past it in the bank's table
   raises the cap too, and the page says so.
 - **An essay that hasn't been read has no grade** in the stack, the averages or the CSV.
+- **Names and dividers are guessed,** so the page shows what it found before it adds any essay. A line
+  of three or more hyphens, or the dash that they're autocorrected to, starts a new essay. Its first
+  line is the name if it follows "Name:", or has up to six words and isn't a sentence. So a title with
+  no name above it is taken for one.
 - **An essay's text can't be edited,** so a highlight can't slip. Delete it and paste it again.
 
 ## The code
 
-In site/src, rules/ has the types and pure functions, desk.stet has the saved state and its history,
-and presets/ has the starter bank and the sample class. The screens are in marking/, bank/ and
-results/, and what they share is in parts/.
+In site/src, rules/ has the types and pure functions, with their lemmas in rules/proofs/. desk.stet
+has the saved state and its history, and presets/ has the starter bank and the sample class. The
+screens are in marking/, bank/ and results/, and what they share is in parts/.
 
 It uses Stet's look, data_table, undo, uploads, icons, dialog, toasts, menus, tooltips, shortcuts,
 floating and combobox. It leaves out tabs, since each screen is a link with its own address; panes,
