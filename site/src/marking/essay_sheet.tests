@@ -51,3 +51,14 @@ test "a note in the margin takes the teacher's own words, and can be removed" {
   expect not tab.is_visible("Remove comment") and shown(tab, ".aside").is_empty()
   expect shown(tab, ".total") == ["48.5 / 50"]
 }
+
+test "a note that's open stays on its own mark when Undo renumbers it" {
+  tab = open_sample()
+  tab.click(css(".note-title", text: "Missing citation"))
+  tab.click("Remove comment")
+  tab.click(css(".note-title", text: "Quote isn't explained"))
+  tab.focus("Close")
+  tab.press("ctrl+z")
+  tab.click("Remove comment")
+  expect shown(tab, ".note-title") == ["Missing citation"]
+}
