@@ -1,5 +1,5 @@
-import test_tabs { css }
-import ../steps { open_essay, open_sample, shown }
+import test_tabs { css, open_tab }
+import ../steps { attach, open_essay, open_sample, shown, word }
 
 with test_tabs
 
@@ -61,4 +61,21 @@ test "a note that's open stays on its own mark when Undo renumbers it" {
   tab.press("ctrl+z")
   tab.click("Remove comment")
   expect shown(tab, ".note-title") == ["Missing citation"]
+}
+
+test "what's typed in a note goes on its own mark, wherever another is added meanwhile" {
+  set_time_limit(120s)
+  tab = open_sample()
+  open_essay(tab, "Omar Haddad")
+  tab.click(word(5))
+  attach(tab, "vague")
+  tab.click(css(".note-title"))
+
+  other = open_tab(tab.address())
+  other.click(word(each(0, 5, 9, 90)))
+  attach(other, each("vague", "comma"))
+  tab.type("Add a word of your own", "Which?")
+
+  number = shown(tab, "mark:has(#word-5) sup")[0]
+  expect shown(tab, ".note:has(.aside) .note-number") == [number]
 }
