@@ -1,11 +1,19 @@
 // Lays an essay's marks over its text, as highlights and numbered notes for the margin.
 import ./assignment { Assignment }
-import ./essay { Essay, Mark }
+import ./essay { Essay, Mark, MarkId }
 import ./prose { Word }
 import ./rubric { Color, Comment }
 
-// A mark with its comment. `occurrence` is 1 for the essay's first use of that comment.
-pub data Note { key number: Int, mark: Mark, comment: Comment, color: Color, occurrence: Int }
+// A mark with its comment. `occurrence` is 1 for the essay's first use of that comment. Its key
+// isn't its number, since that changes as other marks come and go.
+pub data Note {
+  key id: MarkId,
+  number: Int,
+  mark: Mark,
+  comment: Comment,
+  color: Color,
+  occurrence: Int,
+}
 
 // Neighboring words that are all under the same notes. A note's number is shown where it ends.
 pub data Run { key start: Int, words: List<Word>, notes: List<Note>, ending: List<Note> }
@@ -37,6 +45,7 @@ fn numbered_notes(class: Assignment, essay: Essay) -> List<Note> {
   List.filled_by(marks.size, at => {
     comment = class.comment(marks[at].comment) else panic("every mark's comment is in the bank")
     Note {
+      id: marks[at].id(),
       number: at + 1,
       mark: marks[at],
       comment,
