@@ -118,3 +118,13 @@ test "two tabs that mark at the same moment keep both marks, but charge one slip
   tab.reload()
   expect shown(tab, ".total") == [total]
 }
+
+test "Undo keeps what another tab saved while this one was frozen" {
+  tab = open_sample()
+  tab.type("Closing note", "Mine.")
+  theirs = (tab.stored(:unsent, "assignment") else "").replace("Omar Haddad", "Omar H.")
+  tab.store(:unsent, "assignment", theirs, is_heard: false)
+  tab.click("Undo")
+  tab.reload()
+  expect shown(tab, ".roster .student")[5] == "Omar H."
+}
