@@ -1,4 +1,4 @@
-import test_tabs { css, open_tab }
+import test_tabs { BrowserTab, css, open_tab }
 import ./steps { attach, open_essay, open_sample, shown, word }
 
 with test_tabs
@@ -125,6 +125,35 @@ test "Undo keeps what another tab saved while this one was frozen" {
   theirs = (tab.stored(:unsent, "assignment") else "").replace("Omar Haddad", "Omar H.")
   tab.store(:unsent, "assignment", theirs, is_heard: false)
   tab.click("Undo")
+  tab.reload()
+  expect shown(tab, ".roster .student")[5] == "Omar H."
+}
+
+// Each way in which the desk writes to storage.
+type Write = change | typing | undo | redo
+
+fn make(tab: BrowserTab, write: Write, text: Str) {
+  match write {
+    :change => {
+      tab.type("Assignment's title", text)
+      tab.press("enter")
+    }
+    :typing => tab.type("Closing note", text)
+    :undo => if tab.is_enabled("Undo") { tab.click("Undo") }
+    :redo => if tab.is_enabled("Redo") { tab.click("Redo") }
+  }
+}
+
+test "no write erases another tab's work, whatever came before it" {
+  set_time_limit(120s)
+  tab = open_sample()
+  make(tab, :change, "One")
+  make(tab, each(Write.all), "Two")
+  theirs = (tab.stored(:unsent, "assignment") else "").replace("Omar Haddad", "Omar H.")
+  tab.store(:unsent, "assignment", theirs, is_heard: false)
+  make(tab, each(Write.all), "Three")
+  expect (tab.stored(:unsent, "assignment") else "").contains("Omar H.")
+  for _ in 0..2 { make(tab, :undo, "") }
   tab.reload()
   expect shown(tab, ".roster .student")[5] == "Omar H."
 }
