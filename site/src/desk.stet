@@ -49,6 +49,7 @@ pub fn type_in(essay: EssayId, name: Str, make_change: pure fn(edit Assignment) 
 }
 
 pub fn undo_change() {
+  if not catch_up() { return }
   var version = current_version()
   if not @history.undo(edit version) { return }
   toasts.show("Undid {@last_change}.")
@@ -56,6 +57,7 @@ pub fn undo_change() {
 }
 
 pub fn redo_change() {
+  if not catch_up() { return }
   var version = current_version()
   if not @history.redo(edit version) { return }
   toasts.show("Redid {version.made_by}.")
@@ -88,6 +90,15 @@ fn save(make_change: pure fn(edit Assignment) fails Refusal) -> Assignment? {
   }
 
   before
+}
+
+// A frozen tab doesn't hear what the others save. This returns false if it had missed something.
+fn catch_up() -> Bool {
+  known = copy @work
+  @saved.read_again()
+  if @work == known { return true }
+  toasts.show("Another tab has made a change since, so there's nothing to undo or redo.")
+  false
 }
 
 fn current_version() -> Version { Version { work: @work, made_by: @last_change } }
