@@ -143,3 +143,12 @@ test "a comment's advice and effect can be rewritten" {
     "4 grades changed: Maya Okafor 45 → 48, Daniel Reyes 35 → 37, Priya Raman 49 → 50 and 1 more."
   )
 }
+
+test "a form that was left open doesn't put back the points that another tab has changed" {
+  tab = open_bank()
+  tab.click("Edit Comma splice")
+  other = open_tab("/bank")
+  enter(other, "Points for Comma splice", "2")
+  enter(tab, "Name", "Splice")
+  expect grades(other) == ["45", "34", "48", "33", "47.5"]
+}
