@@ -152,3 +152,37 @@ test "a form that was left open doesn't put back the points that another tab has
   enter(tab, "Name", "Splice")
   expect grades(other) == ["45", "34", "48", "33", "47.5"]
 }
+
+// Each way to edit the bank or the rubric: the button that opens its form, if any, and a field.
+const comment_edits: List<(Text?, Text)> = [
+  (none, "Points for Comma splice"),
+  (none, "Cap for Comma splice"),
+  ("Edit Comma splice", "Name"),
+  ("Edit Comma splice", "Points each time"),
+]
+
+const category_edits: List<(Text?, Text)> = [
+  ("Edit Evidence", "Name"),
+  ("Edit Evidence", "Points it's worth"),
+]
+
+test "no edit is saved over a version that the teacher hasn't seen" {
+  set_time_limit(120s)
+  edits = each(comment_edits, category_edits)
+  (ours, theirs) = (each(edits), each(edits))
+  tab = open_bank()
+  if ours.0 is some(button) { tab.click(button) }
+
+  other = open_tab("/bank", browser: "other")
+  other.store(:unsent, "assignment", tab.stored(:unsent, "assignment"))
+  if theirs.0 is some(button) { other.click(button) }
+  enter(other, theirs.1, "2")
+  newest = other.stored(:unsent, "assignment")
+
+  // A form keeps the version that it opened with. The table is behind only if its tab was frozen.
+  tab.store(:unsent, "assignment", newest, is_heard: ours.0 is not none)
+  enter(tab, ours.1, "2.5")
+  expect tab.stored(:unsent, "assignment") == newest
+  expect tab.screen().contains("Another tab has changed that")
+  if ours.0 is not none { expect tab.value(ours.1) == "2.5" }
+}
