@@ -52,8 +52,9 @@ These hold for any rubric, bank and marks. The claims are in site/src/rules.
 - **Changes.** Adding, changing or removing a mark, a note, a student's name, an essay, a comment or a
   category does just that, and leaves all else alone. A comment's marks go with it. The next assignment
   has the same bank, rubric and share for reteaching, and no essays.
-- **Refusals.** A change is refused only if something that it names has gone, if it repeats a mark, or
-  if it deletes the last category or one that has comments. Then nothing changes.
+- **Refusals.** A change is refused only if something that it names has gone, if it repeats a mark, if
+  it edits a comment or a category that has changed since she saw it, or if it deletes the last
+  category or one that has comments. Then nothing changes.
 - **Marks.** Every mark has a comment, and every comment a category. One comment is never on two
   passages that overlap.
 - **Replacing.** The function that swaps in a backup, the sample or the next assignment runs only after

@@ -32,7 +32,7 @@ pub view EditComment(comment: Comment, on.close) {
   <CommentForm
     heading="Edit comment"
     initial={comment}
-    on.save={if changes.save_comment(value) { on.close() }}
+    on.save={if changes.save_comment(comment, value) { on.close() }}
     on.close={on.close()}
   />
 }

@@ -126,6 +126,7 @@ fn set_points(comment: Comment, typed: Str) {
   cap = max(each_time, comment.effect.cap)
   remark = if cap > comment.effect.cap { "Its cap rose to {points.plain(cap)} too. " } else { "" }
   changes.save_comment(
+    comment,
     Comment { ..comment, effect: Effect { points: each_time, cap } },
     remark: remark,
   )
@@ -134,5 +135,6 @@ fn set_points(comment: Comment, typed: Str) {
 fn set_cap(comment: Comment, typed: Str) {
   cap = points.parse(typed) else return toasts.show(points.advice, kind: :warning)
   if cap < comment.effect.points { return toasts.show(rubric.low_cap_advice, kind: :warning) }
-  changes.save_comment(Comment { ..comment, effect: Effect { points: comment.effect.points, cap } })
+  effect = Effect { points: comment.effect.points, cap }
+  changes.save_comment(comment, Comment { ..comment, effect })
 }

@@ -62,10 +62,10 @@ view CategoryForm(saved: Category?, on.close) {
       color: @color,
     }
 
-    is_saved = if saved is none {
-      desk.change("adding {category.name}", work => work.add_category(category))
+    is_saved = if saved is some(seen) {
+      desk.change("editing {category.name}", work => work.change_category(seen, category))
     } else {
-      desk.change("editing {category.name}", work => work.change_category(category))
+      desk.change("adding {category.name}", work => work.add_category(category))
     }
 
     if is_saved { on.close() }

@@ -12,6 +12,7 @@ part proofs/assignment
 
 pub table Refusal | message: Str {
   gone            | "That has been deleted, perhaps in another tab."
+  outdated        | "Another tab has changed that, so this wasn't saved. Start your edit again."
   repeated        | "That comment is already there, so it wasn't added again."
   last_category   | "A rubric needs at least one category."
   has_comments    | "Move this category's comments, or delete them, before you delete it."
@@ -144,13 +145,17 @@ pub fn Assignment.add_category(edit self, category: Category) -> ignorable Categ
   id
 }
 
-pub fn Assignment.change_category(edit self, changed: Category) {
-  claim fails == (old @category(changed.id) is none)
+// `seen` is the version that was edited. A newer one is never written over.
+pub fn Assignment.change_category(edit self, seen: Category, changed: Category) {
+  claim succeeds == (old @category(changed.id) == seen)
   claim identical(self, Assignment { ..old self, categories: @categories })
-  claim @categories
-    == (old @categories).map(category => if category.id == changed.id { changed } else { category })
+  claim if fails { identical(self, old self) }
+  claim if succeeds {
+    @categories == (old @categories).map(it => if it.id == changed.id { changed } else { it })
+  }
 
   at = @categories.find_where(category => category.id == changed.id) else fail Refusal.gone
+  if @categories[at] != seen { fail Refusal.outdated }
   @categories[at] = changed
 }
 
@@ -183,9 +188,9 @@ pub fn Assignment.add_comment(edit self, comment: Comment) -> ignorable CommentI
   id
 }
 
-pub fn Assignment.change_comment(edit self, changed: Comment) {
-  claim succeeds
-    == (old @comment(changed.id) is not none and @category(changed.category) is not none)
+// `seen` is the version that was edited. A newer one is never written over.
+pub fn Assignment.change_comment(edit self, seen: Comment, changed: Comment) {
+  claim succeeds == (old @comment(changed.id) == seen and @category(changed.category) is not none)
   claim identical(self, Assignment { ..old self, bank: @bank })
   claim if fails { identical(self, old self) }
   claim if succeeds {
@@ -193,6 +198,7 @@ pub fn Assignment.change_comment(edit self, changed: Comment) {
   }
 
   at = @bank.find_where(comment => comment.id == changed.id) else fail Refusal.gone
+  if @bank[at] != seen { fail Refusal.outdated }
   if not @categories.any(category => category.id == changed.category) { fail Refusal.gone }
   @bank[at] = changed
 }
@@ -333,6 +339,6 @@ pub proof fn a_change_regrades(before: Assignment, changed: Comment, at: Size, c
 
 spec fn with_change(before: Assignment, changed: Comment) -> Assignment? {
   var after = before
-  after.change_comment(changed) catch _ { return none }
+  after.change_comment(try before.comment(changed.id), changed) catch _ { return none }
   after
 }

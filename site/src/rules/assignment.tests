@@ -31,7 +31,7 @@ fn grades(class: Assignment) -> List<Text> {
 test "changing a comment's points regrades just the essays that use it" {
   var class = marked_class()
   expect grades(class) == ["18", "18.5", "20"]
-  class.change_comment(mistake(Int(splice), 1, 3, 5))
+  class.change_comment(marked_class().bank[0], mistake(Int(splice), 1, 3, 5))
   expect grades(class) == ["15", "16.5", "20"]
 }
 
