@@ -30,6 +30,11 @@ test "a divider parts two students' essays, however it was spaced or typed" {
   expect read_back("Ada\nOne.{divider}Ben\nTwo.") == ["Ada|One.", "Ben|Two."]
 }
 
+test "a divider that was copied from a PDF, or from right-to-left text, still parts two essays" {
+  divider = each("\u{200e}---", "\u{2010}\u{2010}\u{2010}", "-\u{ad}-\u{ad}-")
+  expect read_back("Ada\nOne.\n{divider}\nBen\nTwo.") == ["Ada|One.", "Ben|Two."]
+}
+
 expect read_back("Ada\nOne.\n--\nTwo.") == ["Ada|One.\n--\nTwo."]
 
 test "lines that were broken in mid-sentence are joined" {
