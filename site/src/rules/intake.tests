@@ -72,6 +72,8 @@ table Ending    | text: Str {
   old_mac       | "\r"
   soft_in_pages | "\u{2028}"
   soft_in_word  | "\u{b}"
+  page_break    | "\u{c}"
+  next_line     | "\u{85}"
 }
 
 table Divider | text: Str {
@@ -171,4 +173,16 @@ test "only an essay with the same name and the same words is left out as a repea
 
 fn submitted(drawn: (Student, Bool)) -> Submission {
   Submission { student: drawn.0.text, text: "{drawn.1}" }
+}
+
+// This asks Unicode, so that a test doesn't depend on which characters its author had heard of.
+fn characters_where(is_wanted: fn(Char) -> Bool) -> List<Char> {
+  List.filled_by(0x110000, code => Char.of(u32(code))).filter_map(it => it).filter(is_wanted)
+}
+
+test "no character that can't be seen changes whose essay is whose" {
+  for unseen in characters_where(it => it.is_space() or unicode.is_default_ignorable(it)) {
+    pasted = "{unseen}Name: Ada\nOne.\n{unseen}---{unseen}\n{unseen}\nBen\nTwo.\n---\n{unseen}"
+    expect read_back(pasted) == ["Ada|One.", "Ben|Two."]
+  }
 }
