@@ -11,8 +11,6 @@ pub const unnamed = "Unnamed student"
 // A longer first line is taken for the start of the essay.
 const max_name_words = 6
 
-const zero_width_space = "\u{200b}"
-
 pub fn split(pasted: Str) -> List<Submission> {
   trimmed_lines(pasted).split_where(is_divider).filter_map(read_one)
 }
@@ -43,27 +41,27 @@ pub fn with_file(pasted: Str, file_name: Str, contents: Str) -> Text {
 // Word and Pages have line breaks of their own, and an old Mac file has only carriage returns.
 fn trimmed_lines(text: Str) -> List<Text> {
   var plain: Text = text
-  for ending in ["\r\n", "\r", "\u{b}", "\u{2028}", "\u{2029}"] {
+  for ending in ["\r\n", "\r", "\u{b}", "\u{c}", "\u{85}", "\u{2028}", "\u{2029}"] {
     plain = plain.replace(ending, "\n")
   }
 
   plain.lines().map(line => trimmed(line))
 }
 
-// A space that can't be seen mustn't hide a divider, or two students' essays would become one.
+// Other unseen characters stay at the end of a line, where they may be part of an emoji.
 fn trimmed(line: Str) -> Text {
-  var rest = line
-  loop {
-    shorter = unicode.trim(rest).trim_prefix(zero_width_space).trim_suffix(zero_width_space)
-    if shorter.size == rest.size { return rest }
-    rest = shorter
-  }
+  rest = unicode.split_prefix_where(line, is_unseen).1
+  unicode.trim_where(rest, letter => letter.is_space() or letter is '\u{200b}' | '\u{feff}')
 }
 
-// Word, a Mac or a phone may turn hyphens into a long dash as they're typed.
+fn is_unseen(letter: Char) -> Bool { letter.is_space() or unicode.is_default_ignorable(letter) }
+
+// What can't be seen mustn't hide a divider, or two students' essays would become one. Word, a Mac
+// or a phone may turn hyphens into a long dash, and a PDF or a Chinese keyboard has its own.
 fn is_divider(line: Str) -> Bool {
-  dashes = line.replace("—", "---").replace("–", "--")
-  dashes.size >= 3 and dashes.bytes.all(byte => byte == '-')
+  spelled_out = unicode.trim_where(line, is_unseen).replace("—", "---").replace("–", "--")
+  seen = spelled_out.char_list().filter(letter => not unicode.is_default_ignorable(letter))
+  seen.size >= 3 and seen.all(letter => letter is '-' | '\u{2010}' | '\u{2011}' | '\u{ff0d}')
 }
 
 fn read_one(part: [Text]) -> Submission? {
