@@ -17,6 +17,10 @@ test "a first line that isn't a name stays in the essay" {
     "Only a line",
     "No!\nNever.",
     "我爱狗。\n它们很好。",
+    "“我爱狗。”\n它们很好。",
+    "هل تحب الكلاب؟\nنعم.",
+    "मुझे कुत्ते पसंद हैं।\nहाँ।",
+    "«J'aime les chiens.»\nOui.",
     "Name:\nOne.",
   )
   expect read_back(text) == ["{unnamed}|{text}"]
@@ -40,6 +44,7 @@ expect read_back("Ada\nOne.\n--\nTwo.") == ["Ada|One.\n--\nTwo."]
 test "lines that were broken in mid-sentence are joined" {
   expect read_back("Ada\nA Title\nIt was\na day.\nthen\n\nnight")
     == ["Ada|A Title\nIt was a day.\nthen\nnight"]
+  expect read_back("Ada\nIl est allé\nà Paris.") == ["Ada|Il est allé à Paris."]
 }
 
 test "a file is one essay, whatever is in it" {
