@@ -191,3 +191,14 @@ test "no character that can't be seen changes whose essay is whose" {
     expect read_back(pasted) == ["Ada|One.", "Ben|Two."]
   }
 }
+
+test "a short opening sentence stays in its essay, whichever script's stop and quotes end it" {
+  ranges = unicode.property_ranges("Sentence_Terminal") else panic("Unicode defines it")
+  for code in ranges {
+    stop = Char.of(u32(code)) else panic("a range begins and ends with a character")
+    for closer in ["", "\"", "”", "“", "»", "」", ")", "）"] {
+      text = "Dogs bark{stop}{closer}\nCats don't."
+      expect read_back(text) == ["{unnamed}|{text}"]
+    }
+  }
+}
