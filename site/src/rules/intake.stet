@@ -85,7 +85,7 @@ fn name_in(line: Str) -> Text? {
   words = prose.words(line)
   last = words[words.size - 1].text
   is_initial = last.ends_with(".") and last.size <= 3 and not prose.starts_in_lower_case(last)
-  is_sentence = prose.ends_with_stop(last) and not is_initial
+  is_sentence = prose.ends_with_stop(line) and not is_initial
   if words.size > max_name_words or is_sentence { none } else { line }
 }
 

@@ -1,4 +1,5 @@
 // Divides an essay into words, sentences and paragraphs.
+import unicode
 import ./essay { Passage }
 
 pub data Word {
@@ -66,9 +67,21 @@ fn is_sentence_break(word: Str, next: Str) -> Bool {
     and not abbreviations.has(word.trim_prefix("(").lower_ascii())
 }
 
+// The first and last code of each range of stops, in every script.
+const stops = unicode.property_ranges("Sentence_Terminal") else panic("Unicode defines it")
+
 pub fn ends_with_stop(text: Str) -> Bool {
-  last = text.char_list().last_where(letter => letter is not '"' | '\'' | '”' | '’' | ')' | ']')
-  last is some('.' | '!' | '?' | '…' | '。' | '！' | '？')
+  last = text.char_list().last_where(letter => not may_follow_stop(letter)) else return false
+  last == '…' or stops.chunks(2).any(range => range[0] <= Int(last) <= range[1])
 }
 
-pub fn starts_in_lower_case(text: Str) -> Bool { text.get(0) is some('a'..='z') }
+// German closes a quotation with the mark that opens one in English.
+fn may_follow_stop(letter: Char) -> Bool {
+  letter is '"' | '\''
+    or unicode.category(letter) is :close_punctuation | :final_punctuation | :initial_punctuation
+    or unicode.is_default_ignorable(letter)
+}
+
+pub fn starts_in_lower_case(text: Str) -> Bool {
+  text.char_list().first() is some(letter) and unicode.is_lower(letter)
+}
