@@ -64,13 +64,16 @@ pub fn describe_regrade(before: Assignment, after: Assignment) -> Text {
   var changes = List<Text>()
   for essay in after.essays {
     earlier = before.essay(essay.id) else continue
-    (was, now) = (before.grade(earlier).earned(), after.grade(essay).earned())
-    if was != now {
-      changes.push("{essay.student} {points.plain(was)} → {points.plain(now)}")
-    }
+    (was, now) = (standing(before, earlier), standing(after, essay))
+    if was != now { changes.push("{essay.student} {was} → {now}") }
   }
 
   if changes.is_empty() { return "No grade changed." }
   rest = if changes.size > 3 { " and {changes.size - 3} more" } else { "" }
   "{changes.size.with_noun("grade", "grades")} changed: {changes.first_items(3).join(", ")}{rest}."
+}
+
+// An unfinished essay that loses its last mark is waiting again.
+fn standing(class: Assignment, essay: Essay) -> Text {
+  if essay.is_started() { points.plain(class.grade(essay).earned()) } else { "no grade" }
 }
