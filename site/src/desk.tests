@@ -157,3 +157,11 @@ test "no write erases another tab's work, whatever came before it" {
   tab.reload()
   expect shown(tab, ".roster .student")[5] == "Omar H."
 }
+
+test "a reload asks before it drops work that the browser had no room for" {
+  tab = open_sample()
+  tab.set_storage_full(true)
+  tab.type("Closing note", "Keep this")
+  tab.reload()
+  expect tab.browser_messages() == ["Leave site?"]
+}

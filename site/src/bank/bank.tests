@@ -186,3 +186,15 @@ test "no edit is saved over a version that the teacher hasn't seen" {
   expect tab.screen().contains("Another tab has changed that")
   if ours.0 is not none { expect tab.value(ours.1) == "2.5" }
 }
+
+test "Escape asks before it drops a comment that's half written" {
+  tab = open_bank()
+  tab.click("New comment")
+  tab.type("What the student should know", "Say who did it.")
+  tab.press("escape")
+  tab.click("Keep editing")
+  expect tab.value("What the student should know") == "Say who did it."
+  tab.press("escape")
+  tab.click("Discard")
+  expect not tab.is_visible("Save comment")
+}

@@ -46,3 +46,11 @@ test "dropped text files become essays, and other files are refused" {
   expect shown(tab, ".found li") == ["Ben Okri · 2 words"]
   expect tab.is_visible("Cy.rtf has no plain text to read. Open it, and paste its essay instead.")
 }
+
+test "a reload asks before it drops a stack that hasn't been added" {
+  tab = open_sample()
+  tab.click("Add essays")
+  tab.type("Pasted essays", stack)
+  tab.reload()
+  expect tab.browser_messages() == ["Leave site?"]
+}
