@@ -1,4 +1,4 @@
-import test_tabs { css, open_tab }
+import test_tabs { BrowserTab, css, open_tab }
 import ./steps { open_sample }
 
 with test_tabs
@@ -24,4 +24,58 @@ test "no screen breaks under random use" {
   tab = open_sample()
   tab.click(each("Mark", "Bank", "Hand back"))
   tab.run_random_steps(40)
+}
+
+// The fields that aren't saved key by key, with the screen and the button that lead to each.
+table Entry     | screen: Str | button: Str?        | label: Str {
+  student       | "Mark"      | none                | "Student's name"
+  title         | "Mark"      | none                | "Assignment's title"
+  stack         | "Mark"      | "Add essays"        | "Pasted essays"
+  points        | "Bank"      | none                | "Points for Comma splice"
+  cap           | "Bank"      | none                | "Cap for Comma splice"
+  new_name      | "Bank"      | "New comment"       | "Name"
+  new_advice    | "Bank"      | "New comment"       | "What the student should know"
+  edited_points | "Bank"      | "Edit Comma splice" | "Points each time"
+  edited_cap    | "Bank"      | "Edit Comma splice" | "Cap in one essay"
+  category      | "Bank"      | "New category"      | "Name"
+  worth         | "Bank"      | "Edit Evidence"     | "Points it's worth"
+}
+
+fn open_at(entry: Entry) -> BrowserTab {
+  tab = open_sample()
+  for screen in ["Reteach", entry.screen] { tab.click(screen) }
+  if entry.button is some(button) { tab.click(button) }
+  tab
+}
+
+test "nothing that's been typed is dropped unasked" {
+  set_time_limit(120s)
+  entry = each(Entry.all)
+  tab = open_at(entry)
+  tab.type(entry.label, "2.5")
+  tab.back()
+  expect tab.browser_messages().size == 1 and tab.value(entry.label) == "2.5"
+
+  tab.press("escape")
+  if tab.is_visible("Keep editing") {
+    tab.click("Keep editing")
+  } else if entry.button is some(button) {
+    tab.click(button)
+  }
+
+  expect tab.value(entry.label) == "2.5"
+  tab.reload()
+  expect tab.browser_messages()[1..] == ["Leave site?"]
+}
+
+test "nothing is asked when there's nothing to lose" {
+  set_time_limit(120s)
+  entry = each(Entry.all)
+  tab = open_at(entry)
+
+  // A field that's not in a dialog is saved as the focus leaves it.
+  if entry.button is none { tab.type(entry.label, "2.5") } else { tab.press("escape") }
+  tab.click("Reteach")
+  tab.reload()
+  expect tab.browser_messages().is_empty()
 }
