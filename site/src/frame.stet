@@ -7,6 +7,7 @@ import widgets/toasts
 import widgets/tooltips
 import ./assignment_menu { AssignmentMenu }
 import ./desk
+import ./parts/unsaved { Unsaved }
 
 type Action = undo | redo
 
@@ -86,6 +87,7 @@ view StorageAlert() {
     <p class="alert danger storage-alert screen-only" role="alert">
       "This browser couldn't save your last change. Save a backup before you close the page."
     </p>
+    <Unsaved question="Your work isn't saved, and closing the page will lose it. Go on?"/>
   } else if desk.is_unreadable {
     <p class="alert danger storage-alert screen-only" role="alert">
       "The work that was saved in this browser can't be read. Open a backup, if you have one."

@@ -1,6 +1,6 @@
 // The dialogs for writing a comment, and for rewriting one.
-import widgets/dialog
 import ../desk
+import ../parts/unsaved { FormDialog }
 import ../rules/points
 import ../rules/rubric { CategoryId, Comment, CommentId, Effect }
 import ./changes
@@ -64,7 +64,7 @@ view CommentForm(heading: Str, initial: Comment, on.save: Comment, on.close) {
     })
   }
 
-  <dialog.AlertDialog aria-label={heading} on.close={on.close()}>
+  <FormDialog heading={heading} on.close={on.close()}>
     <form on.submit={submit()}>
       <h2>{heading}</h2>
       <label>"Name" <input autofocus placeholder="Comma splice" value={edit @title}/></label>
@@ -96,5 +96,5 @@ view CommentForm(heading: Str, initial: Comment, on.save: Comment, on.close) {
         <button class="primary">"Save comment"</button>
       </footer>
     </form>
-  </dialog.AlertDialog>
+  </FormDialog>
 }

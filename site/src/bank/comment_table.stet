@@ -4,6 +4,7 @@ import icons { Icon }
 import extra/data_table
 import widgets/toasts
 import ../desk
+import ../parts/unsaved { InPlaceField }
 import ../rules/points { Points }
 import ../rules/rubric { Comment, CommentId, Effect }
 import ../rules/statistics
@@ -111,11 +112,11 @@ view RowButtons(comment: Comment, on.open) {
 view AmountField(comment: Comment, label: Str, amount: Points, on.change: Text) {
   <span class="amount" class.success={comment.kind == :praise}>
     if comment.kind == :praise { "+" } else { "−" }
-    <input
+    <InPlaceField
       inputmode="decimal"
       aria-label="{label} for {comment.title}"
-      value={points.plain(amount)}
-      on.change={on.change(value)}
+      saved={points.plain(amount)}
+      on.save={on.change(value)}
     />
   </span>
 }

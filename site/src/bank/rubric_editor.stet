@@ -1,7 +1,7 @@
 // The rubric's categories, and the dialog that changes one.
 import icons { Icon }
-import widgets/dialog
 import ../desk
+import ../parts/unsaved { FormDialog }
 import ../rules/points
 import ../rules/rubric { Category, CategoryId, Color, Worth }
 
@@ -77,7 +77,7 @@ view CategoryForm(saved: Category?, on.close) {
     }
   }
 
-  <dialog.AlertDialog aria-label={@heading} on.close={on.close()}>
+  <FormDialog heading={@heading} on.close={on.close()}>
     <form on.submit={submit()}>
       <h2>{@heading}</h2>
       <label>"Name" <input autofocus value={edit @name}/></label>
@@ -101,5 +101,5 @@ view CategoryForm(saved: Category?, on.close) {
         <button class="primary">"Save"</button>
       </footer>
     </form>
-  </dialog.AlertDialog>
+  </FormDialog>
 }

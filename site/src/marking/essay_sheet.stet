@@ -4,6 +4,7 @@ import router
 import widgets/toasts
 import ../desk
 import ../parts/figures { Total }
+import ../parts/unsaved { InPlaceField }
 import ../rules/essay { Essay }
 import ../rules/grading { Grade }
 import ../rules/prose
@@ -20,11 +21,11 @@ pub view EssaySheet(essay: Essay, grade: Grade) {
     <header>
       <div class="heading">
         <h1>
-          <input
+          <InPlaceField
             class="in-place"
             aria-label="Student's name"
-            value={essay.student}
-            on.change={rename(value)}
+            saved={essay.student}
+            on.save={rename(value)}
           />
         </h1>
         <p class="muted">{prose.word_count(essay.text).with_noun("word", "words")}</p>

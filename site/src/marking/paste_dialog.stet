@@ -5,6 +5,7 @@ import uploads
 import widgets/dialog
 import widgets/toasts
 import ../desk
+import ../parts/unsaved { Unsaved }
 import ../rules/intake { Submission }
 import ../rules/prose
 
@@ -74,6 +75,7 @@ pub view PasteDialog(on.close) {
       </footer>
     </form>
   </dialog.AlertDialog>
+  if not @fresh.is_empty() { <Unsaved/> }
 }
 
 view Found(fresh: [Submission], repeats: Int) {

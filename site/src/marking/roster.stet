@@ -2,6 +2,7 @@
 import icons { Icon }
 import ../assignment_menu
 import ../desk
+import ../parts/unsaved { InPlaceField }
 import ../presets/sample
 import ../rules/essay { Essay, EssayId }
 import ../rules/points
@@ -23,11 +24,11 @@ pub view Roster(open: EssayId) {
 
   <section class="roster" aria-label="Essays">
     <h2>
-      <input
+      <InPlaceField
         class="in-place"
         aria-label="Assignment's title"
-        value={desk.work.title}
-        on.change={retitle(value)}
+        saved={desk.work.title}
+        on.save={retitle(value)}
       />
     </h2>
     <label class="progress">
