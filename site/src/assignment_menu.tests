@@ -45,3 +45,10 @@ test "the sample class says how to clear it" {
   tab.click("Go ahead")
   expect tab.is_visible("Paste your essays")
 }
+
+test "the sample doesn't replace saved work unasked, just because it can't be read" {
+  tab = open_tab("/")
+  tab.store(:unsent, "assignment", "damaged")
+  tab.click("Try a sample class")
+  expect tab.stored(:unsent, "assignment") == "damaged"
+}
