@@ -52,3 +52,23 @@ test "the sample doesn't replace saved work unasked, just because it can't be re
   tab.click("Try a sample class")
   expect tab.stored(:unsent, "assignment") == "damaged"
 }
+
+test "every way to replace saved work asks first, even in a tab that looks empty" {
+  set_time_limit(120s)
+  other = steps.open_sample()
+  backup = other.stored(:unsent, "assignment") else ""
+  other.click("Done with this essay")
+  saved = each(other.stored(:unsent, "assignment"), some("damaged"))
+
+  tab = open_tab("/", browser: "home")
+  tab.store(:unsent, "assignment", saved, is_heard: false)
+  match each(0..3) {
+    0 => tab.click("Try a sample class")
+    1 => choose_backup(tab, backup)
+    else => for button in ["Assignment", "Start the next assignment"] { tab.click(button) }
+  }
+
+  expect tab.stored(:unsent, "assignment") == saved
+  tab.click("Go ahead")
+  expect tab.stored(:unsent, "assignment") != saved
+}
