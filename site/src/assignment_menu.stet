@@ -67,6 +67,7 @@ pub action start_next() {
   skip if running
 
   menus.close_popover()
+  desk.catch_up()
   question = "Clear {desk.work.essays.size.with_noun("essay", "essays")}?"
   detail =
     "Your comment bank and rubric stay. Save a backup first if you'll want these essays again."
@@ -87,7 +88,10 @@ fn may_replace(question: Str, detail: Str) -> Bool {
     or await dialog.confirm(question, detail: detail, accept: "Go ahead", is_destructive: true)
 }
 
-pub fn is_untouched() -> Bool { desk.work == starter.blank }
+pub fn is_untouched() -> Bool {
+  desk.catch_up()
+  desk.work == starter.blank and not desk.is_unreadable
+}
 
 pub fn replace_assignment(next: Assignment) {
   desk.change("starting “{next.title}”", work => work = next)

@@ -53,7 +53,9 @@ test "the sample doesn't replace saved work unasked, just because it can't be re
   expect tab.stored(:unsent, "assignment") == "damaged"
 }
 
-test "every way to replace saved work asks first, even in a tab that looks empty" {
+type Replacement = sample | backup | next
+
+test "saved work is never replaced unasked, even in a tab that looks empty" {
   set_time_limit(120s)
   other = steps.open_sample()
   backup = other.stored(:unsent, "assignment") else ""
@@ -62,13 +64,19 @@ test "every way to replace saved work asks first, even in a tab that looks empty
 
   tab = open_tab("/", browser: "home")
   tab.store(:unsent, "assignment", saved, is_heard: false)
-  match each(0..3) {
-    0 => tab.click("Try a sample class")
-    1 => choose_backup(tab, backup)
-    else => for button in ["Assignment", "Start the next assignment"] { tab.click(button) }
+  replacement = each(Replacement.all)
+  match replacement {
+    :sample => tab.click("Try a sample class")
+    :backup => choose_backup(tab, backup)
+    :next => for button in ["Assignment", "Start the next assignment"] { tab.click(button) }
   }
 
   expect tab.stored(:unsent, "assignment") == saved
-  tab.click("Go ahead")
-  expect tab.stored(:unsent, "assignment") != saved
+  if saved == "damaged" {
+    // The assignment after a blank one is the same, so there's nothing to save.
+    tab.click("Go ahead")
+    expect (tab.stored(:unsent, "assignment") == saved) == (replacement == :next)
+  } else {
+    expect tab.is_visible("5 of 7 marked")
+  }
 }

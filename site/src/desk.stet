@@ -49,7 +49,7 @@ pub fn type_in(essay: EssayId, name: Str, make_change: pure fn(edit Assignment) 
 }
 
 pub fn undo_change() {
-  if not catch_up() { return }
+  if not is_history_current() { return }
   var version = current_version()
   if not @history.undo(edit version) { return }
   toasts.show("Undid {@last_change}.")
@@ -57,7 +57,7 @@ pub fn undo_change() {
 }
 
 pub fn redo_change() {
-  if not catch_up() { return }
+  if not is_history_current() { return }
   var version = current_version()
   if not @history.redo(edit version) { return }
   toasts.show("Redid {version.made_by}.")
@@ -92,10 +92,12 @@ fn save(make_change: pure fn(edit Assignment) fails Refusal) -> Assignment? {
   before
 }
 
-// A frozen tab doesn't hear what the others save. This returns false if it had missed something.
-fn catch_up() -> Bool {
+// A frozen tab doesn't hear what the others save.
+pub fn catch_up() { @saved.read_again() }
+
+fn is_history_current() -> Bool {
   known = copy @work
-  @saved.read_again()
+  catch_up()
   if @work == known { return true }
   toasts.show("Another tab has made a change since, so there's nothing to undo or redo.")
   false
