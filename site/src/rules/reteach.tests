@@ -25,3 +25,9 @@ test "essays that are still waiting don't water a problem down, but clean ones d
 }
 
 expect common([], :third).is_empty() and common([[1]], :third).is_empty()
+
+// The claims take each share from the same table as the code, so they can't tell if it's wrong.
+test "each share is the one that its label says" {
+  expect Threshold.all.map(share => "{share.label}: {students_needed(30, share)}")
+    == ["a quarter: 8", "a third: 10", "half: 15"]
+}
