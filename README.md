@@ -12,6 +12,23 @@ It's written in Stet. Stet's pages are experimental, and this one has been tried
     stet prove
     stet release          # writes site/dist, whose host has to serve index.html for unknown paths
 
+## Questions for the owner
+
+- **Do teachers print on both sides?** Then a copy can start on the back of another student's, grade
+  and all. Chromium ignores `break-before: right`, so the page only says to print on one side. It could
+  open a print job for each student instead.
+- **Should a name need "Name:"?** With no name above it, a short title, a greeting or a short broken
+  line is taken for the name, and is left out of the essay. The preview shows that. Asking for the label
+  would end the guessing, but she'd have to type it thirty times.
+- **Should an unread essay have a copy?** If she picks one by name, it prints with full points, and
+  only the screen says that it's unfinished. It could have no grade, or be refused.
+- **Should praise change the priorities?** They go by cost before praise, so a mistake whose points
+  were all won back can still come first.
+- **Should a cap rise by itself?** Typing 20 points for 2 raises the cap to 20, with a notice. Typing 2
+  again leaves it there. The table could refuse, as the comment's form does.
+- **Should saved work that can't be read be offered as a file?** The page warns of it, but her next
+  change ends the warning, and moves that work to the key "assignment.unread", which no screen shows.
+
 ## Using it
 
 Choose **Try a sample class** to look around, or paste in your own essays, or drop their text files.
@@ -59,8 +76,8 @@ These hold for any rubric, bank and marks. The claims are in site/src/rules.
 - **Marks.** Every mark has a comment, and every comment a category. One comment is never on two
   passages that overlap.
 - **Replacing.** The function that swaps in a backup, the sample or the next assignment runs only after
-  the teacher has said yes, or after a check that she hasn't changed anything. That check is only
-  tested.
+  the teacher has said yes, or after a check that nothing of hers is saved. That check is only
+  tested, and the claim doesn't stop new code from replacing the work without that function.
 
 The proofs stop at the functions that the screens call. They don't say that a screen passes the right
 essay, or draws what it's given. Nor do they rule out a panic, and they trust Stet's model of a page.
@@ -68,21 +85,22 @@ essay, or draws what it's given. Nor do they rule out a panic, and they trust St
 ### Checked as the page runs
 
 A backup, or the work that's saved in the browser, is refused as it's read if it breaks the rule about
-marks, gives two essays, comments or categories the same id, or has points that are out of range. An
-index or a sum that isn't proved safe is checked, and panics if it's out of range.
+marks, gives two essays, comments or categories the same id, or has points that are out of range. It
+isn't checked that an essay has words, or that a passage fits its essay, which only editing the file by
+hand could break. An index or a sum that isn't proved safe is checked, and panics if it's out of range.
 
 ### Only tested
 
 - **On generated input:** pasting keeps every word, in order and under its own student. A student's
   copy shows every word, and every mark once, on the words that it was put on. A backup reads back the
-  same.
+  same. The notice of a student's new grade agrees with the CSV.
 - **By printing to PDF in Chromium:** each copy starts on a sheet of its own, and a class of thirty
   loses no word on Letter or A4. That's test/printing.mjs. It's for printing on one side, as the page
   asks, since nothing keeps a copy off the back of another.
 - **By examples:** ties that go by the rubric's order, which of two equal mistakes gets a category's
   last points, how praise is shared out when there's too much, what a mistake cost the class, the
-  notice of whose grades moved, selecting words, saving, undo, two tabs at once, the text and CSV
-  exports, and the rest of what the page draws.
+  size of each share for reteaching, selecting words, saving, asking before typing is dropped, undo,
+  two tabs at once, the text and CSV exports, and the rest of what the page draws.
 
 ## Where the brief was silent
 

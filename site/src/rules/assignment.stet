@@ -40,7 +40,8 @@ pub type Assignment {
   claim are_issued(@categories.map(category => Int(category.id)), @next_id)
   claim are_issued(@bank.map(comment => Int(comment.id)), @next_id)
   claim are_issued(@essays.map(essay => Int(essay.id)), @next_id)
-  // Ids only go up, so a change that's meant for a deleted essay can't reach a new one.
+  // No method gives out a deleted essay's id again. Undo or a backup can, as it swaps in a whole
+  // assignment.
   claim every method { @next_id >= old @next_id }
 
 pub Assignment is Json
