@@ -1,5 +1,5 @@
 import test_tabs { css, open_tab }
-import ../steps { open_sample, shown }
+import ../steps { open_essay, open_sample, shown }
 
 with test_tabs
 
@@ -75,4 +75,40 @@ test "the address of a copy that's gone shows the rest" {
   tab = open_sample()
   tab.visit("/copies?essay=999")
   expect tab.is_enabled("Print 4 copies")
+}
+
+test "an essay that hasn't been read has no copy, however it's reached" {
+  tab = open_sample()
+  open_essay(tab, "Omar Haddad")
+  address = tab.attribute("Student's copy", "href") else ""
+  match each("list", "address", "link") {
+    "list" => {
+      tab.click("Hand back")
+      tab.type("Whose copy", "Omar Haddad")
+    }
+    "address" => tab.visit(address)
+    else => tab.click("Student's copy")
+  }
+
+  expect not tab.screen().contains("/ 50") and not tab.screen().contains("Copy as text")
+  expect tab.is_visible("Omar Haddad's essay hasn't been marked, so it has no copy yet.")
+  expect tab.is_disabled("Print 0 copies")
+  tab.set_printing(true)
+  expect not tab.screen().contains("/ 50")
+  tab.set_printing(false)
+
+  tab.type("Whose copy", "Hana Sato")
+  expect tab.screen().contains("/ 50") and tab.screen().contains("Copy as text")
+  expect shown(tab, ".total") == ["47.5 / 50"] and tab.is_visible("You haven't finished this essay")
+}
+
+test "an essay that's done has a copy, even with no comments" {
+  tab = open_sample()
+  open_essay(tab, "Omar Haddad")
+  tab.click("Done with this essay")
+  tab.click("Hand back")
+  expect shown(tab, ".total") == ["45 / 50", "35 / 50", "49 / 50", "34 / 50", "50 / 50"]
+  expect shown(tab, "article h2")[4] == "Omar Haddad"
+  tab.click("Undo")
+  expect tab.is_enabled("Print 4 copies") and tab.count(css("article")) == 4
 }
