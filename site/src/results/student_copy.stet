@@ -3,12 +3,12 @@ import ../desk
 import ../parts/figures { CategoryBar, Total }
 import ../parts/paper { NoteText, Paper, Quotation }
 import ../rules/annotation
-import ../rules/essay { Essay }
+import ../rules/essay { Essay, ReadEssay }
 import ../rules/excerpt
 import ../rules/scoring { Group }
 import ../rules/wording
 
-pub view StudentCopy(essay: Essay) {
+pub view StudentCopy(essay: ReadEssay) {
   live grade = desk.work.grade(essay)
 
   <article class="sheet">

@@ -70,6 +70,9 @@ pub fn Essay.uses(self, comment: CommentId) -> Int {
 // An essay that hasn't been looked at has full points, so it's left out of the class's figures.
 pub fn Essay.is_started(self) -> Bool { @is_done or not @marks.is_empty() }
 
+// A student's copy takes one of these, so it can't give a grade to an essay that hasn't been read.
+pub type ReadEssay = Essay where it.is_done or it.marks.size > 0
+
 pub fn Essay.status(self) -> Text {
   if @is_done { "Done" } else if @is_started() { "In progress" } else { "Waiting" }
 }

@@ -2,13 +2,13 @@
 import csv
 import ./annotation { Note }
 import ./assignment { Assignment }
-import ./essay { Essay }
+import ./essay { Essay, ReadEssay }
 import ./points
 import ./scoring { Group }
 import ./wording
 
 // A student's whole copy, for an email or for the feedback box of a school's own system.
-pub fn feedback_text(class: Assignment, essay: Essay) -> Text {
+pub fn feedback_text(class: Assignment, essay: ReadEssay) -> Text {
   grade = class.grade(essay)
   page = annotation.annotate(class, essay)
   scores = grade.scores.map(score => {
