@@ -20,8 +20,6 @@ It's written in Stet. Stet's pages are experimental, and this one has been tried
 - **Should a name need "Name:"?** With no name above it, a short title, a greeting or a short broken
   line is taken for the name, and is left out of the essay. The preview shows that. Asking for the label
   would end the guessing, but she'd have to type it thirty times.
-- **Should an unread essay have a copy?** If she picks one by name, it prints with full points, and
-  only the screen says that it's unfinished. It could have no grade, or be refused.
 - **Should praise change the priorities?** They go by cost before praise, so a mistake whose points
   were all won back can still come first.
 - **Should a cap rise by itself?** Typing 20 points for 2 raises the cap to 20, with a notice. Typing 2
@@ -67,6 +65,8 @@ These hold for any rubric, bank and marks. The claims are in site/src/rules.
   at least the chosen share of the essays that have a mark or are done.
 - **Averages** are of those same essays, to the nearest hundredth, and a percentage is to the nearest
   whole one.
+- **Copies.** Hand back has the essays that are done, or else the one that she chose, if it has a mark
+  or is done. A copy, printed or as text, can't be made of any other essay.
 - **Changes.** Adding, changing or removing a mark, a note, a student's name, an essay, a comment or a
   category does just that, and leaves all else alone. A comment's marks go with it. The next assignment
   has the same bank, rubric and share for reteaching, and no essays.
@@ -111,7 +111,9 @@ hand could break. An index or a sum that isn't proved safe is checked, and panic
   its own cap. It's never extra credit.
 - **A cap is never less than the points for one use.** Raising the points past it in the bank's table
   raises the cap too, and the page says so.
-- **An essay that hasn't been read has no grade** in the stack, the averages or the CSV.
+- **An essay that hasn't been read has no grade** in the stack, the averages or the CSV, and has no
+  copy. It counts as read once it has a mark or is done. An unfinished one that has marks has a copy
+  if she picks it by name, with a warning on the screen.
 - **Names and dividers are guessed,** so the page shows what it found before it adds any essay. A line
   of three or more hyphens, or the dash that they're autocorrected to, starts a new essay. Its first
   line is the name if it follows "Name:", or has up to six words and isn't a sentence. So a title with

@@ -4,16 +4,16 @@ import widgets/toasts
 import ../desk
 import ../frame { Frame }
 import ../parts/nothing_yet { NothingYet }
-import ../rules/essay { Essay }
+import ../rules/essay { EssayId, ReadEssay }
 import ../rules/exports
 import ./student_copy { StudentCopy }
 
 view Copies(edit essay: Int? = none) at "/copies" in Frame {
-  live chosen =
-    desk.work.essays.filter(it => if @essay is some(id) { Int(it.id) == id } else { it.is_done })
+  live chosen = exports.to_hand_back(desk.work, @essay.map(id => EssayId(id)))
+  live named = desk.work.essays.first_where(it => some(Int(it.id)) == @essay)
 
   task forget_missing_essay {
-    run while @essay is not none and @chosen.is_empty()
+    run while @essay is not none and @named is none
 
     @essay = none
   }
@@ -38,7 +38,13 @@ view Copies(edit essay: Int? = none) at "/copies" in Frame {
       </div>
     </header>
     if @chosen.is_empty() {
-      <NothingYet>"A student's copy appears here when you're done with their essay."</NothingYet>
+      <NothingYet>
+        if @named is some(unread) {
+          "{unread.student}'s essay hasn't been marked, so it has no copy yet."
+        } else {
+          "A student's copy appears here when you're done with their essay."
+        }
+      </NothingYet>
     }
     for shown in @chosen {
       <div class="copy">
@@ -60,7 +66,7 @@ view Copies(edit essay: Int? = none) at "/copies" in Frame {
   </main>
 }
 
-action copy_as_text(essay: Essay) {
+action copy_as_text(essay: ReadEssay) {
   queue if running
 
   if await Clipboard.write(exports.feedback_text(desk.work, essay)) {

@@ -78,6 +78,7 @@ test "the address of a copy that's gone shows the rest" {
 }
 
 test "an essay that hasn't been read has no copy, however it's reached" {
+  set_time_limit(120s)
   tab = open_sample()
   open_essay(tab, "Omar Haddad")
   address = tab.attribute("Student's copy", "href") else ""

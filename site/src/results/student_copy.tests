@@ -6,7 +6,9 @@ import ../steps { shown }
 
 with test_tabs
 
-fn open_copy(class: Assignment) -> BrowserTab {
+// An essay with no marks has a copy only once it's done.
+fn open_copy(take class: Assignment) -> BrowserTab {
+  class.set_done(class.essays[0].id, class.essays[0].marks.is_empty())
   tab = open_tab("/copies")
   tab.store(:unsent, "assignment", json.encode(class))
   tab.type("Whose copy", class.essays[0].student)

@@ -1,11 +1,27 @@
-// What leaves the page as plain text.
+// What leaves the page: whose copies are handed back, and each export as plain text.
 import csv
 import ./annotation { Note }
 import ./assignment { Assignment }
-import ./essay { Essay, ReadEssay }
+import ./essay { Essay, EssayId, ReadEssay }
 import ./points
 import ./scoring { Group }
 import ./wording
+
+// The chosen student's essay, or else every one that's finished.
+pub fn to_hand_back(class: Assignment, chosen: EssayId?) -> List<ReadEssay> {
+  claim every essay in result {
+    class.essays.has(essay) and (chosen is none or essay.id == chosen)
+  }
+
+  claim every essay in class.essays {
+    is_due = if chosen is none { essay.is_done } else { essay.id == chosen and essay.is_started() }
+    result.any(it => it.id == essay.id) == is_due
+  }
+
+  class.essays
+    .filter(essay => if chosen is some(id) { essay.id == id } else { essay.is_done })
+    .filter_map(essay => ReadEssay.of(essay))
+}
 
 // A student's whole copy, for an email or for the feedback box of a school's own system.
 pub fn feedback_text(class: Assignment, essay: ReadEssay) -> Text {
