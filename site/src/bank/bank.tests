@@ -36,11 +36,25 @@ test "a new cap regrades the essays that were over it" {
   expect tab.is_visible("1 grade changed: Maya Okafor 45 → 43.5.")
 }
 
-test "points that go over the cap take it with them, and the page says so" {
+test "points above the cap are refused, and change nothing" {
   tab = open_bank()
-  enter(tab, "Points for Thesis takes no side", "20")
-  expect tab.is_visible("Its cap rose to 20 too. 1 grade changed: Daniel Reyes 35 → 30.5.")
-  expect tab.value("Cap for Thesis takes no side") == "20"
+  tab.reload()
+  enter(tab, "Points for Comma splice", "11")
+  expect tab.value("Points for Comma splice") == "1" and tab.value("Cap for Comma splice") == "3"
+  expect tab.is_visible("The points can't be more than the cap of 3. Raise the cap first.")
+  expect tab.is_disabled("Undo") and grades(tab) == ["45", "35", "49", "34", "47.5"]
+
+  tab.click("Bank")
+  enter(tab, "Points for Comma splice", "3")
+  expect tab.value("Cap for Comma splice") == "3" and tab.is_enabled("Undo")
+  expect grades(tab) == ["45", "33", "47", "32", "47.5"]
+}
+
+test "points can follow a cap that's been raised" {
+  tab = open_bank()
+  enter(tab, "Cap for Comma splice", "4")
+  enter(tab, "Points for Comma splice", "4")
+  expect grades(tab) == ["44", "32", "46", "32", "47.5"]
 }
 
 test "an entry that can't be used is explained, and put back" {
