@@ -1,4 +1,7 @@
+import json
 import test_tabs { BrowserTab, open_tab }
+import ../presets/sample
+import ../rules/assignment { Assignment }
 import ../steps { open_essay, open_sample, shown }
 
 with test_tabs
@@ -199,6 +202,21 @@ test "no edit is saved over a version that the teacher hasn't seen" {
   expect tab.stored(:unsent, "assignment") == newest
   expect tab.screen().contains("Another tab has changed that")
   if ours.0 is not none { expect tab.value(ours.1) == "2.5" }
+}
+
+test "no edit moves a cap, unless it's typed in that cap's own field" {
+  set_time_limit(120s)
+  (button, field) = each((comment_edits + category_edits).filter(it => not it.1.starts_with("Cap")))
+  tab = open_bank()
+  for typed in ["0", "3", "3.01", "1000", "1"] {
+    if button is some(opener) and not tab.is_visible("Cancel") { tab.click(opener) }
+    enter(tab, field, typed)
+    saved = json.decode<Assignment>(tab.stored(:unsent, "assignment") else "")
+    expect saved.bank.map(it => it.effect.cap) == sample.class.bank.map(it => it.effect.cap)
+
+    // A new name would change the button's label.
+    if field == "Name" { tab.click("Undo") }
+  }
 }
 
 test "Escape asks before it drops a comment that's half written" {
