@@ -22,8 +22,6 @@ It's written in Stet. Stet's pages are experimental, and this one has been tried
   would end the guessing, but she'd have to type it thirty times.
 - **Should praise change the priorities?** They go by cost before praise, so a mistake whose points
   were all won back can still come first.
-- **Should a cap rise by itself?** Typing 20 points for 2 raises the cap to 20, with a notice. Typing 2
-  again leaves it there. The table could refuse, as the comment's form does.
 - **Should saved work that can't be read be offered as a file?** The page warns of it, but her next
   change ends the warning, and moves that work to the key "assignment.unread", which no screen shows.
 
@@ -99,8 +97,8 @@ hand could break. An index or a sum that isn't proved safe is checked, and panic
   asks, since nothing keeps a copy off the back of another.
 - **By examples:** ties that go by the rubric's order, which of two equal mistakes gets a category's
   last points, how praise is shared out when there's too much, what a mistake cost the class, the
-  size of each share for reteaching, selecting words, saving, asking before typing is dropped, undo,
-  two tabs at once, the text and CSV exports, and the rest of what the page draws.
+  size of each share for reteaching, that no other edit moves a cap, selecting words, saving, asking
+  before typing is dropped, undo, two tabs at once, the text and CSV exports, and the rest of what the page draws.
 
 ## Where the brief was silent
 
@@ -109,8 +107,8 @@ hand could break. An index or a sum that isn't proved safe is checked, and panic
   goes to the more frequent mistake, and then to the rubric's order.
 - **A point effect can be positive.** Praise wins back points that were lost in its own category, up to
   its own cap. It's never extra credit.
-- **A cap is never less than the points for one use.** Raising the points past it in the bank's table
-  raises the cap too, and the page says so.
+- **A cap changes only when she changes that cap,** and is never less than the points for one use.
+  Points above it are refused, in the bank's table as in the comment's form, until she raises it.
 - **An essay that hasn't been read has no grade** in the stack, the averages or the CSV, and has no
   copy. It counts as read once it has a mark or is done. An unfinished one that has marks has a copy
   if she picks it by name, with a warning on the screen.

@@ -6,8 +6,8 @@ import ../rules/assignment { Assignment, Refusal }
 import ../rules/rubric { Comment, CommentId }
 import ../rules/statistics
 
-pub fn save_comment(seen: Comment, changed: Comment, remark: Str = "") -> ignorable Bool {
-  regrade("editing “{changed.title}”", remark, work => work.change_comment(seen, changed))
+pub fn save_comment(seen: Comment, changed: Comment) -> ignorable Bool {
+  regrade("editing “{changed.title}”", "", work => work.change_comment(seen, changed))
 }
 
 pub fn add_comment(comment: Comment) -> CommentId? {

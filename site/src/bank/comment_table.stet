@@ -121,16 +121,15 @@ view AmountField(comment: Comment, label: Str, amount: Points, on.change: Text) 
   </span>
 }
 
-// The cap limits repeats, so it rises with the points if a single use would go over it.
 fn set_points(comment: Comment, typed: Str) {
   each_time = points.parse(typed) else return toasts.show(points.advice, kind: :warning)
-  cap = max(each_time, comment.effect.cap)
-  remark = if cap > comment.effect.cap { "Its cap rose to {points.plain(cap)} too. " } else { "" }
-  changes.save_comment(
-    comment,
-    Comment { ..comment, effect: Effect { points: each_time, cap } },
-    remark: remark,
-  )
+  cap = comment.effect.cap
+  if each_time > cap {
+    advice = "The points can't be more than the cap of {points.plain(cap)}. Raise the cap first."
+    return toasts.show(advice, kind: :warning)
+  }
+
+  changes.save_comment(comment, Comment { ..comment, effect: Effect { points: each_time, cap } })
 }
 
 fn set_cap(comment: Comment, typed: Str) {
