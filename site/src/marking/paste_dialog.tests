@@ -54,3 +54,25 @@ test "a reload asks before it drops a stack that hasn't been added" {
   tab.reload()
   expect tab.browser_messages() == ["Leave site?"]
 }
+
+test "a stack that Escape has put away is asked about at a reload, and not between screens" {
+  tab = open_sample()
+  tab.click("Add essays")
+  tab.type("Pasted essays", "Ada King\nOne two.")
+  tab.press("escape")
+  for link in ["Bank", "Mark", "Add essays"] { tab.click(link) }
+  expect tab.value("Pasted essays") == "Ada King\nOne two." and tab.browser_messages().is_empty()
+  tab.press("escape")
+  tab.reload()
+  expect tab.browser_messages() == ["Leave site?"]
+}
+
+test "Cancel throws the stack away" {
+  tab = open_sample()
+  tab.click("Add essays")
+  tab.type("Pasted essays", "Ada King\nOne two.")
+  for button in ["Cancel", "Add essays"] { tab.click(button) }
+  expect tab.value("Pasted essays") == ""
+  tab.reload()
+  expect tab.browser_messages().is_empty()
+}
