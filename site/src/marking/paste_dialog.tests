@@ -76,3 +76,35 @@ test "Cancel throws the stack away" {
   tab.reload()
   expect tab.browser_messages().is_empty()
 }
+
+type Ending = left_open | escaped | canceled | added
+
+test "leaving the page asks exactly when essays are waiting, wherever she has gone since" {
+  set_time_limit(120s)
+  (tab, opener) = if each(true, false) {
+    (open_sample(), "Add essays")
+  } else {
+    (open_tab("/"), "Paste your essays")
+  }
+
+  tab.click(opener)
+  tab.type("Pasted essays", stack)
+  ending = each(Ending.all)
+  match ending {
+    :left_open => {}
+    :escaped => tab.press("escape")
+    :canceled => tab.click("Cancel")
+    :added => tab.click("Add 2 essays")
+  }
+
+  if ending != :left_open {
+    for screen in ["Bank", "Hand back", "Reteach"] { tab.click(screen) }
+    tab.back()
+    tab.click(each("Mark", "Bank"))
+  }
+
+  expect tab.browser_messages().is_empty()
+  tab.reload()
+  is_waiting = ending is :left_open | :escaped
+  expect tab.browser_messages().size == if is_waiting { 1 } else { 0 }
+}
