@@ -40,7 +40,9 @@ Choose **Try a sample class** to look around, or paste in your own essays, or dr
 Undo goes back 100 changes, until the page is reloaded or another tab makes a change. The page holds
 one assignment at a time. The folder button saves or opens a backup, or starts the next assignment
 with the same bank. Notes are saved key by key, and the page asks before Escape, Back or a reload
-drops a name, points, a comment or essays that are still being typed.
+drops a name, points or a comment that's still being typed. Pasted essays wait until she adds them or
+presses Cancel, even if Escape has closed their dialog. Meanwhile a reload or closing the tab asks
+first, and with the dialog closed, moving between screens doesn't.
 
 ## The rules
 

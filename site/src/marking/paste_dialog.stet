@@ -1,4 +1,5 @@
 // Takes a stack of essays, and shows how it will be divided before any is added.
+import browser
 import icons { Icon }
 import router
 import uploads
@@ -13,6 +14,17 @@ const example = "Ada King\nThe first essay goes here.\n---\nBen Okri\nThe second
 
 // This outlasts the dialog, so that a stray Escape doesn't lose thirty essays.
 var pasted = ""
+
+live found = intake.split(@pasted)
+live fresh = intake.without_repeats(@found, desk.work.essays)
+
+// `Unsaved` would ask at each link too, and moving within the page loses nothing.
+task ask_before_unloading {
+  run while not @fresh.is_empty()
+
+  window.on_beforeunload(event => event.prevent_default())
+  await until false
+}
 
 action read_file(file: File) {
   queue if running
@@ -30,8 +42,11 @@ action read_file(file: File) {
 }
 
 pub view PasteDialog(on.close) {
-  live found = intake.split(@pasted)
-  live fresh = intake.without_repeats(@found, desk.work.essays)
+  fn cancel() {
+    read_file.stop()
+    @pasted = ""
+    on.close()
+  }
 
   fn add_all() {
     (added, first) = (copy @fresh, desk.work.essays.size)
@@ -68,7 +83,7 @@ pub view PasteDialog(on.close) {
         >
           <Icon name={icons.file_up}/>"Choose or drop text files"
         </uploads.FileButton>
-        <button type="button" on.click={on.close()}>"Cancel"</button>
+        <button type="button" on.click={cancel()}>"Cancel"</button>
         <button class="primary" disabled={@fresh.is_empty()}>
           "Add {@fresh.size.with_noun("essay", "essays")}"
         </button>
