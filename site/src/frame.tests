@@ -1,4 +1,4 @@
-import test_tabs { BrowserTab, open_tab }
+import test_tabs { BrowserTab, css, open_tab, wait }
 import ./steps { shown }
 
 with test_tabs
@@ -26,4 +26,78 @@ test "saved work that can't be read is offered as a file, until she discards it"
   expect not is_warned(tab)
   tab.reload()
   expect not is_warned(tab) and shown(tab, ".roster .student") == ["Ada King"]
+}
+
+// What may happen while there's work that can't be read.
+type Event =
+  | damage
+  | missed_damage
+  | change
+  | undo
+  | redo
+  | reload
+  | other_tab_saves
+  | say_no
+  | discard
+
+fn add_category(tab: BrowserTab) {
+  tab.click("New category")
+  tab.type("Name", "Voice")
+  tab.press("enter")
+}
+
+fn button_for(at: Int, label: Str) -> Text {
+  css(".storage-alert:nth-child({at + 1} of .storage-alert) button", text: label)
+}
+
+// Downloads all that's on offer.
+fn offered(tab: BrowserTab) -> List<Text> {
+  earlier = tab.downloads().size
+  for at in 0..tab.count(css(".storage-alert")) { tab.click(button_for(at, "Download it")) }
+  wait(2s)
+  tab.downloads()[earlier..].map(file => file.text())
+}
+
+type Events = List<Event> where it.size <= 6
+
+test "whatever happens, she's offered just the unreadable work that she hasn't discarded" (
+  events: Events,
+) {
+  set_time_limit(120s)
+  tab = open_tab("/bank")
+  var kept = List<Text>()
+  for number, event in [Event.damage] + events {
+    text = "\u{feff} \{\"title\": \"Café {number}\r\n"
+    match event {
+      :damage | :missed_damage => {
+        // This saves first, since the page can't keep what's overwritten behind its back.
+        add_category(tab)
+        tab.store(:unsent, "assignment", text, is_heard: event == :damage)
+        if event == :missed_damage { add_category(tab) }
+        kept.push(text)
+      }
+      :change => add_category(tab)
+      :undo => if tab.is_enabled("Undo") { tab.click("Undo") }
+      :redo => if tab.is_enabled("Redo") { tab.click("Redo") }
+      :reload => tab.reload()
+      :other_tab_saves => {
+        other = open_tab("/bank")
+        add_category(other)
+        other.close()
+      }
+      :say_no | :discard => {
+        if kept.is_empty() { continue }
+        (chosen, rubric) = (offered(tab)[number % kept.size], shown(tab, ".categories .name"))
+        tab.click(button_for(number % kept.size, "Discard it"))
+        tab.click(if event == :discard { "Discard for good" } else { "Keep it" })
+        if event == :discard { kept.retain(it => it != chosen) }
+        expect shown(tab, ".categories .name") == rubric
+      }
+    }
+
+    expect tab.count(css(".storage-alert")) == kept.size
+  }
+
+  tab.reload()
+  expect offered(tab).sorted() == kept.sorted()
 }
