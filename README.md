@@ -22,8 +22,6 @@ It's written in Stet. Stet's pages are experimental, and this one has been tried
   would end the guessing, but she'd have to type it thirty times.
 - **Should praise change the priorities?** They go by cost before praise, so a mistake whose points
   were all won back can still come first.
-- **Should saved work that can't be read be offered as a file?** The page warns of it, but her next
-  change ends the warning, and moves that work to the key "assignment.unread", which no screen shows.
 
 ## Using it
 
@@ -43,6 +41,11 @@ with the same bank. Notes are saved key by key, and the page asks before Escape,
 drops a name, points or a comment that's still being typed. Pasted essays wait until she adds them or
 presses Cancel, even if Escape has closed their dialog. Meanwhile a reload or closing the tab asks
 first, and with the dialog closed, moving between screens doesn't.
+
+If work that was saved in the browser can't be read, a warning stays at the top of every screen, and
+offers it as a file, exactly as it was saved. She can go on marking. The warning ends only when she
+discards that work and confirms it, which Undo can't take back. If it happens twice, each piece of
+work has its own warning.
 
 ## The rules
 
@@ -78,6 +81,8 @@ These hold for any rubric, bank and marks. The claims are in site/src/rules.
 - **Replacing.** The function that swaps in a backup, the sample or the next assignment runs only after
   the teacher has said yes, or after a check that nothing of hers is saved. That check is only
   tested, and the claim doesn't stop new code from replacing the work without that function.
+- **Discarding.** The function that discards work that can't be read runs only after she has said yes.
+  Finding that work, and removing just that, are only tested.
 
 The proofs stop at the functions that the screens call. They don't say that a screen passes the right
 essay, or draws what it's given. Nor do they rule out a panic, and they trust Stet's model of a page.

@@ -36,6 +36,12 @@
 .tools { --gap: 0.15rem; flex-wrap: nowrap }
 h2 { font-family: var(--font-serif) }
 .storage-alert { position: fixed; inset: 3.75rem 1rem auto; z-index: 5; width: fit-content; margin: 0 auto; box-shadow: var(--paper-shadow) }
+
+/* This one may be up for days, so it covers nothing, and the other doesn't cover its buttons. */
+.storage-alert.unreadable { position: static; display: flex; flex-wrap: wrap; align-items: center; gap: 0.5rem; width: auto; margin: 0.75rem 1.25rem 0; box-shadow: none }
+.storage-alert.unreadable p { flex: 1 1 24rem; margin: 0 }
+.storage-alert:not(.unreadable):has(~ .unreadable) { position: sticky; width: auto; margin: 0.75rem 1.25rem 0 }
+
 dialog h2 { font-size: 1.4rem }
 
 .sheet {

@@ -2,6 +2,7 @@ import calls { CallError }
 import widgets/dialog
 import ./assignment_menu
 import ./bank/bank
+import ./desk
 import ./frame { Frame }
 import ./marking/marking
 import ./results/copies
@@ -12,6 +13,9 @@ import ./results/lessons
 claim before assignment_menu.replace_assignment(_) {
   dialog.confirm returned true or assignment_menu.is_untouched returned true
 }
+
+// Nor is work that can't be read ever discarded.
+claim before desk.discard_unreadable(_) { dialog.confirm returned true }
 
 view NotFound(error: CallError) at else in Frame {
   <title>"Not found"</title>

@@ -1,4 +1,5 @@
 // The page's one piece of lasting state, which is the assignment being marked, and its history.
+import json
 import storage
 import extra/undo
 import widgets/toasts
@@ -12,6 +13,8 @@ data Version { work: Assignment, made_by: Text }
 // Two students may have the same name, so a field's name alone doesn't say whose it is.
 data Field { essay: EssayId, name: Text }
 
+const saved_key = "assignment"
+
 var history = undo.History<Version>.new(max_steps: 100)
 var last_change = ""
 
@@ -19,12 +22,23 @@ var last_change = ""
 var typing_in: Field? = none
 
 live saved = storage.slot(
-  "assignment",
+  saved_key,
   starter.blank,
   area: :unsent,
   shows_notice: false,
   on.outside_change: forget_history(),
 )
+
+// Each piece of saved work that can't be read, exactly as it was saved.
+pub var unreadable: List<Text> = []
+
+live other_tabs = storage.watch(saved_key, on.outside_change: find_unreadable())
+
+task follow_unreadable {
+  restart on @saved.is_unreadable
+
+  find_unreadable()
+}
 
 pub live work = @saved.value
 pub live is_unreadable = @saved.is_unreadable
@@ -89,6 +103,7 @@ fn save(make_change: pure fn(edit Assignment) fails Refusal) -> Assignment? {
     return none
   }
 
+  find_unreadable()
   before
 }
 
@@ -107,6 +122,7 @@ fn current_version() -> Version { Version { work: @work, made_by: @last_change }
 
 fn restore(version: Version) {
   @saved.set(version.work)
+  find_unreadable()
   (@last_change, @typing_in) = (version.made_by, none)
 }
 
@@ -114,4 +130,35 @@ fn restore(version: Version) {
 fn forget_history() {
   @history.clear()
   @typing_in = none
+}
+
+// The slot leaves what it can't read in place until the next save, and then sets it aside under
+// "assignment.unread", "assignment.unread.2" and so on.
+fn unreadable_under(key: Str) -> Text? {
+  if key.starts_with("{saved_key}.unread") { return Storage.get(:unsent, key) }
+  if key != saved_key or not @saved.is_unreadable { return none }
+
+  // Another tab may have saved good work there since the slot last looked.
+  text = try Storage.get(:unsent, key)
+  if json.try_decode<Assignment>(text) is none { text } else { none }
+}
+
+fn find_unreadable() {
+  var found = List<Text>()
+  for key in Storage.keys(:unsent) { found.push_unique(unreadable_under(key) else continue) }
+  @unreadable = found
+}
+
+// It goes by the text, since that may have moved to another key while she was being asked.
+pub fn discard_unreadable(text: Str) {
+  shown = copy @work
+  for key in Storage.keys(:unsent) {
+    if unreadable_under(key) != text { continue }
+    _ = Storage.set(:unsent, key, none)
+
+    // The work on the screen had nowhere to be saved while that was in its place.
+    if key == saved_key { @saved.set(shown) }
+  }
+
+  find_unreadable()
 }

@@ -1,4 +1,5 @@
 // The bar that goes above every screen.
+import browser
 import icons { Icon }
 import router
 import widgets/dialog
@@ -52,8 +53,8 @@ pub view Frame(children: view()) {
         <AssignmentMenu/>
       </div>
     </header>
+    <StorageAlerts/>
     children()
-    <StorageAlert/>
     <dialog.ConfirmDialog/>
     <toasts.ToastList/>
     <tooltips.Tooltips/>
@@ -82,15 +83,36 @@ view Screens() {
   </nav>
 }
 
-view StorageAlert() {
+view StorageAlerts() {
   if desk.has_save_failed {
     <p class="alert danger storage-alert screen-only" role="alert">
       "This browser couldn't save your last change. Save a backup before you close the page."
     </p>
     <Unsaved question="Your work isn't saved, and closing the page will lose it. Go on?"/>
-  } else if desk.is_unreadable {
-    <p class="alert danger storage-alert screen-only" role="alert">
-      "The work that was saved in this browser can't be read. Open a backup, if you have one."
-    </p>
   }
+  for at, text in desk.unreadable key at {
+    which = if desk.unreadable.size > 1 { " ({at + 1} of {desk.unreadable.size})" } else { "" }
+    <div class="alert danger storage-alert unreadable screen-only" role="alert">
+      <p>
+        "The work that was saved in this browser earlier{which} can't be read. Someone may be able to rescue it from a file. Open a backup, if you have one."
+      </p>
+      <button class="small" on.click={Files.download(File([text], "Unreadable work{which}.json"))}>
+        "Download it"
+      </button>
+      <button class="small" on.click={ask_to_discard(text)}>"Discard it"</button>
+    </div>
+  }
+}
+
+action ask_to_discard(text: Text) {
+  skip if running
+
+  is_sure = await dialog.confirm(
+    "Discard the work that can't be read?",
+    detail: "Undo won't bring it back, so download it first if you may want it. The essays that you can see stay.",
+    accept: "Discard for good",
+    decline: "Keep it",
+    is_destructive: true,
+  )
+  if is_sure { desk.discard_unreadable(text) }
 }

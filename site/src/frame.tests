@@ -28,6 +28,45 @@ test "saved work that can't be read is offered as a file, until she discards it"
   expect not is_warned(tab) and shown(tab, ".roster .student") == ["Ada King"]
 }
 
+test "work that was set aside before the page opened is offered too, once, and isn't printed" {
+  tab = open_tab("/")
+  for key in ["assignment", "assignment.unread"] { tab.store(:unsent, key, "damaged") }
+  tab.store(:unsent, "assignment.unread.2", "older")
+  tab.reload()
+  expect offered(tab) == ["damaged", "older"]
+  tab.set_printing(true)
+  expect not is_warned(tab)
+}
+
+test "with no room to set it aside, it's still offered, and discarding it keeps the new work" {
+  tab = open_tab("/bank")
+  tab.store(:unsent, "assignment", "damaged")
+  tab.set_storage_full(true)
+  add_category(tab)
+  expect tab.count(css(".storage-alert")) == 2
+  tab.click("Download it")
+  expect tab.downloads()[0].text() == "damaged"
+
+  tab.set_storage_full(false)
+  for button in ["Discard it", "Discard for good"] { tab.click(button) }
+  expect shown(tab, ".storage-alert").is_empty()
+  tab.reload()
+  expect shown(tab, ".storage-alert").is_empty() and tab.is_visible("60 points")
+}
+
+test "a discard takes only what she was asked about, whatever another tab saves meanwhile" {
+  tab = open_tab("/bank")
+  tab.store(:unsent, "assignment", "damaged")
+  other = open_tab("/bank")
+  tab.click("Discard it")
+  add_category(other)
+  other.store(:unsent, "assignment.unread.2", "newer")
+  tab.click("Discard for good")
+  expect offered(tab) == ["newer"] and offered(other) == ["newer"]
+  tab.reload()
+  expect tab.is_visible("60 points")
+}
+
 // What may happen while there's work that can't be read.
 type Event =
   | damage
@@ -58,15 +97,11 @@ fn offered(tab: BrowserTab) -> List<Text> {
   tab.downloads()[earlier..].map(file => file.text())
 }
 
-type Events = List<Event> where it.size <= 6
-
-test "whatever happens, she's offered just the unreadable work that she hasn't discarded" (
-  events: Events,
-) {
+test "whatever happens, she's offered just the unreadable work that she hasn't discarded" {
   set_time_limit(120s)
   tab = open_tab("/bank")
   var kept = List<Text>()
-  for number, event in [Event.damage] + events {
+  for number, event in [Event.damage, each(Event.all), each(Event.all)] {
     text = "\u{feff} \{\"title\": \"Café {number}\r\n"
     match event {
       :damage | :missed_damage => {
