@@ -1,4 +1,11 @@
+import json
+import random
 import test_tabs { BrowserTab, css, open_tab }
+import ../presets/starter
+import ../rules/assignment { Assignment }
+import ../rules/essay { Mark }
+import ../rules/prose
+import ../rules/selection { Selection }
 import ../steps { attach, shown, word }
 
 with test_tabs
@@ -49,4 +56,63 @@ test "three notes on one word follow one another, and a phone has them under the
   paragraph = tab.bounding_box(css(".prose"))
   expect shown(tab, ".note-title") == ["Comma splice", "Vague wording", "Too informal"]
   expect tab.bounding_boxes(css(".note")).all(note => note.y >= paragraph.y + paragraph.height)
+}
+
+// The positions of a passage's first and last words.
+data Span { first: Int, last: Int }
+
+const word_count = 400
+
+// Each word holds its own position, as in "word12x". Some of the passages are inside others or
+// cross a paragraph's end, and some of the notes are tall.
+fn scattered(seed: Int, stem: Str) -> (Assignment, List<Span>) {
+  var rng = random.new(seed), class = starter.blank, spans = List<Span>()
+  text = List.filled_by(word_count, at => "{stem}{at}x{if at % 90 == 89 { "\n" } else { " " }}")
+  id = class.add_essay("Ada", text.join(""))
+  words = prose.words(class.essays[0].text)
+  for _ in 0..30 {
+    first = rng.below(word_count)
+    last = min(first + rng.below(if rng.below(5) == 0 { 60 } else { 4 }), word_count - 1)
+    mark = Mark {
+      comment: class.bank[rng.below(class.bank.size)].id,
+      passage: Selection { anchor: first, focus: last }.passage(words),
+      note: if rng.below(5) == 0 { "Look at this again. ".repeat(3) } else { "" },
+    }
+
+    class.add_mark(id, mark) catch :repeated { continue }
+    spans.push(Span { first, last })
+  }
+
+  class.add_mark(id, Mark { comment: class.bank[0].id, passage: none })
+  (class, spans.sorted_by(span => span.last))
+}
+
+test "each note is level with its highlight's start, or just below the last, and covers nothing" {
+  set_time_limit(120s)
+  (seed, stem) = each((1, "word"), (2, "well-to-do"), (3, "كلمة"))
+  (class, spans) = scattered(seed, stem)
+  tab = open_tab("/")
+  tab.store(:unsent, "assignment", json.encode(class))
+  go_to(tab, each(Place.all))
+
+  for width in [641, 700, 830, 1000, 1280] {
+    tab.resize(width, 800)
+    (notes, marks) = (tab.bounding_boxes(css(".note")), tab.bounding_boxes(css(".prose mark")))
+    (marked, paragraphs) = (shown(tab, ".prose mark"), tab.bounding_boxes(css(".prose")))
+    expect shown(tab, ".note-number") == List.filled_by(spans.size + 1, at => "{at + 1}")
+    expect notes.all(note => not paragraphs.any(paragraph => note.overlaps(paragraph)))
+    expect not tab.overflows_horizontally(css("html"))
+
+    var taken = notes[0].y - 1000.0
+    for at, note in notes {
+      expect note.y > taken - 0.1
+      if spans.get(at) is some(span) {
+        start = marked.find_where(text => text.starts_with("{stem}{span.first}x"))
+          else panic("a highlight starts there")
+        expect (note.y - max(marks[start].y, taken)).abs() < slack
+      }
+
+      taken = note.y + note.height
+    }
+  }
 }
