@@ -47,6 +47,11 @@ offers it as a file, exactly as it was saved. She can go on marking. The warning
 discards that work and confirms it, which Undo can't take back. If it happens twice, each piece of
 work has its own warning.
 
+A note in the margin starts level with the line where its highlight starts, on Mark, on a copy and in
+print. If the note before it is in the way, it starts below that one, and no more than a line below.
+Notes keep the order of their numbers, which is the order in which their passages end. A phone has
+them under the paragraph.
+
 ## The rules
 
 ### Proved
@@ -100,8 +105,9 @@ hand could break. An index or a sum that isn't proved safe is checked, and panic
   copy shows every word, and every mark once, on the words that it was put on. A backup reads back the
   same. The notice of a student's new grade agrees with the CSV.
 - **By printing to PDF in Chromium:** each copy starts on a sheet of its own, and a class of thirty
-  loses no word on Letter or A4. That's test/printing.mjs. It's for printing on one side, as the page
+  loses no word on Letter or A4. A note starts on its highlight's line and sheet. That's test/printing.mjs. It's for printing on one side, as the page
   asks, since nothing keeps a copy off the back of another.
+- **By measuring in Chromium:** where each note is, at several widths and in both directions of writing.
 - **By examples:** ties that go by the rubric's order, which of two equal mistakes gets a category's
   last points, how praise is shared out when there's too much, what a mistake cost the class, the
   size of each share for reteaching, that no other edit moves a cap, selecting words, saving, asking

@@ -1,10 +1,10 @@
 #!/usr/bin/env node
-// No student is handed part of another's copy. A page test isn't split into sheets of paper, so this
-// prints the built site to PDF, and reads back each sheet.
+// No student is handed part of another's copy, and each note stays by its passage. A page test isn't
+// split into sheets of paper, so this prints the built site to PDF, and reads back each sheet.
 import assert from "node:assert/strict";
 import { test } from "node:test";
 import { withTab } from "./support/browser.mjs";
-import { pageTexts } from "./support/pdf.mjs";
+import { pageLetters, pageTexts } from "./support/pdf.mjs";
 
 const letter = { paperWidth: 8.5, paperHeight: 11 };
 const a4 = { paperWidth: 8.27, paperHeight: 11.69 };
@@ -54,6 +54,62 @@ test("thirty pasted essays print whole, and no sheet has two students on it", ()
       }
     }
   }));
+
+for (const filler of ["word", "שלום"]) {
+  test(`a printed note starts on its highlight's line and sheet, among words like "${filler}"`, () =>
+    withTab(async (tab) => {
+      await tab.visit("/");
+      await tab.click("button", "Try a sample class");
+      await tab.see(".roster a", "Maya Okafor");
+      await tab.run(saveEssay, essayWithMarks(filler, 120));
+      await tab.visit("/copies");
+      await tab.see("button", "Print 1 copy");
+
+      for (const paper of [letter, a4]) {
+        const sheets = pageLetters(await tab.print(paper));
+
+        // "Fix first" comes before the essay, and has the same words.
+        const words = placesOf(sheets, /Marked/g).slice(-120);
+        const notes = placesOf(sheets, /\dCommasplice/g).slice(-120);
+        assert.deepEqual([words.length, notes.length], [120, 120]);
+        for (const [at, word] of words.entries()) {
+          assert.equal(notes[at].sheet, word.sheet, `note ${at + 1}'s sheet`);
+          assert.ok(Math.abs(notes[at].baseline - word.baseline) < 8, `note ${at + 1}'s height`);
+        }
+      }
+    }));
+}
+
+// Its passages are a few lines apart, so that they fall at all heights of a sheet.
+function essayWithMarks(filler, count) {
+  let text = "";
+  const passages = Array.from({ length: count }, (_, at) => {
+    text += `${filler} `.repeat(45 + (at % 13));
+    const start = Buffer.byteLength(text);
+    text += at % 4 === 3 ? "Marked\n" : "Marked ";
+    return { start, end: start + "Marked".length };
+  });
+  return { text, passages };
+}
+
+// This runs in the page. Each note has a second line, so some fall across the end of a sheet.
+function saveEssay({ text, passages }) {
+  const key = Object.keys(localStorage).find((it) => it.endsWith("/assignment"));
+  const work = JSON.parse(localStorage[key]);
+  const comment = work.bank.find((it) => it.title === "Comma splice").id;
+  const marks = passages.map((passage) => ({ comment, passage, note: "Look again." }));
+  work.essays = [{ ...work.essays[0], text, marks }];
+  localStorage[key] = JSON.stringify(work);
+}
+
+// Where each match ends, in reading order.
+function placesOf(sheets, pattern) {
+  return sheets.flatMap((letters, sheet) =>
+    [...letters.map((it) => it.letter).join("").matchAll(pattern)]
+      .map((found) => ({ sheet, baseline: letters[found.index + found[0].length - 1].baseline }))
+      .sort((a, b) => b.baseline - a.baseline),
+  );
+}
 
 // Its name and each of its words say whose they are. The lengths differ, so that the essays end at
 // all heights of a sheet.

@@ -102,6 +102,12 @@ function tab(send, origin) {
       await reach(selector, "", "focus");
       await send("Input.insertText", { text });
     },
+    // Calls a function inside the page, with a value that can be written as JSON.
+    async run(code, argument) {
+      const expression = `(${code})(${JSON.stringify(argument)})`;
+      const { exceptionDetails } = await send("Runtime.evaluate", { expression });
+      if (exceptionDetails) throw new Error(exceptionDetails.exception.description);
+    },
     print: async (paper) => Buffer.from((await send("Page.printToPDF", paper)).data, "base64"),
   };
 }

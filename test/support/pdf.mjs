@@ -3,6 +3,12 @@ import { inflateSync } from "node:zlib";
 
 // Gives each page's text without its spaces, since a PDF has none where a line was broken.
 export function pageTexts(pdf) {
+  return pageLetters(pdf).map((letters) => letters.map((it) => it.letter).join(""));
+}
+
+// Gives each page's letters in the order they're drawn, with how many CSS pixels each one's baseline
+// is above the foot of the page.
+export function pageLetters(pdf) {
   const found = pdf.toString("latin1").matchAll(/(\d+) 0 obj\n(.*?)\nendobj\n/gs);
   const objects = new Map([...found].map(([, id, body]) => [id, body]));
   const follow = (body, key) => objects.get(body.match(`/${key} (\\d+) 0 R`)[1]);
@@ -15,16 +21,26 @@ export function pageTexts(pdf) {
 
   const catalog = [...objects.values()].find((body) => body.includes("/Type /Catalog"));
   return pagesUnder(follow(catalog, "Pages")).map((page) => {
-    let text = "";
-    let letters;
-    const drawing = stream(follow(page, "Contents"));
-    for (const [, font, glyphs] of drawing.matchAll(/\/(F\d+) \S+ Tf|<(\w+)> Tj/g)) {
+    const drawn = [];
+    const saved = [];
+    let [scale, offset] = [1, 0];
+    let letters, baseline;
+    const steps = /\/(F\d+) \S+ Tf|<(\w+)> Tj|^([qQ])$|(\S+) \S+ (\S+) (cm|Tm)$/gm;
+    for (const step of stream(follow(page, "Contents")).matchAll(steps)) {
+      const [, font, glyphs, state, stretch, shift, matrix] = step;
       if (font) letters = lettersByGlyph(stream(follow(follow(page, font), "ToUnicode")));
-      else text += glyphs.replace(/..../g, (glyph) => letters.get(hex(glyph)));
+      if (state === "q") saved.push([scale, offset]);
+      if (state === "Q") [scale, offset] = saved.pop();
+      if (matrix === "cm") [scale, offset] = [scale * stretch, offset + scale * shift];
+      if (matrix === "Tm") baseline = ((offset + scale * shift) * 96) / 72;
+      if (glyphs) {
+        // This takes apart a ligature such as "fi".
+        const text = glyphs.replace(/..../g, (glyph) => letters.get(hex(glyph))).normalize("NFKC");
+        for (const letter of text.replace(/\s/g, "").split("")) drawn.push({ letter, baseline });
+      }
     }
 
-    // This takes apart a ligature such as "fi".
-    return text.normalize("NFKC").replace(/\s/g, "");
+    return drawn;
   });
 }
 

@@ -174,6 +174,9 @@ test "one highlight inside another leaves the words as they were" {
   attach(tab, "spelling")
   tab.double_click(word(1))
   attach(tab, "vivid")
+
+  // On a phone, the paragraph holds no notes.
+  tab.resize(390, 800)
   expect shown(tab, ".prose")[0].starts_with(
     "Every morning I set1 four alarms, and every morning I sleep through three.2 School"
   )

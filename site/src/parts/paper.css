@@ -48,6 +48,29 @@ sup {
 }
 
 .margin > li { margin: 0; break-inside: avoid }
+.under > li { display: none }
+
+/* When a highlight's first word wraps, its notes have to go with it. The empty box keeps them from
+   being left at the end of the line above, and the word joiner ties that box to the word. */
+.pin { white-space: nowrap }
+.pin::before { content: ""; display: inline-block }
+.pin::after { content: "\2060" }
+
+/* Its margins cancel its width, so it takes no room from the text. */
+.beside {
+  position: relative;
+  top: 0.25rem;
+  float: right;
+  clear: right;
+  width: 13.45rem;
+  margin: 0 -15.25rem 0 1.8rem;
+  font: var(--font-size)/1.5 var(--font-sans);
+  white-space: normal;
+  -webkit-user-select: none;
+  user-select: none;
+}
+
+.beside > span { display: block }
 
 .note {
   display: grid;
@@ -74,10 +97,42 @@ sup {
 .repeat { color: var(--muted-foreground); font-size: 0.72rem; white-space: nowrap }
 .aside { display: block; color: var(--primary-text); font: italic 0.95rem/1.25 var(--font-serif) }
 
+/* Chromium stacks a line's floats from left to right, which is out of order in Arabic or Hebrew.
+   There they only keep the room, and each note of the list is anchored to its pin or the note before.
+   That takes three times as long to print, so other essays don't use it. */
+@supports (anchor-scope: all) {
+  @media print, (width > 640px) {
+    .anchored {
+      position: relative;
+      anchor-scope: all;
+
+      .pin::before { height: 0.9em; anchor-name: var(--pin) }
+      .beside { visibility: hidden }
+
+      .under > li {
+        display: block;
+        position: absolute;
+        top: max(anchor(var(--pin) top, 0px), anchor(--note bottom, 0px));
+        right: 0;
+        width: 13.45rem;
+        anchor-name: --note;
+        break-inside: auto;
+      }
+    }
+  }
+}
+
 @media screen and (max-width: 640px) {
   .paragraph { display: block }
   .prose { padding: 0 0 0.75rem }
+  .pin { display: none }
+  .under > li { display: list-item }
   .whole { text-align: start }
   .margin { margin-bottom: 1rem; padding-block: 0 }
   .margin:not(:has(li)) { display: none }
+}
+
+/* Padding that didn't fit at the foot of a sheet would take the whole note to the next. */
+@media print {
+  .note { margin-bottom: 0.32rem; padding-block: 0 }
 }

@@ -13,7 +13,7 @@ with test_tabs
 fn open_long_paragraph() -> BrowserTab {
   tab = open_tab("/")
   tab.click("Paste your essays")
-  tab.type("Pasted essays", "Ada King\n{"Every word counts here ".repeat(40)}")
+  tab.paste("Pasted essays", "Ada King\n{"Every word counts here ".repeat(40)}")
   tab.click("Add 1 essay")
   tab
 }
@@ -25,7 +25,8 @@ fn go_to(tab: BrowserTab, place: Place) {
   if place == :printed { tab.set_printing(true) }
 }
 
-// In pixels. A line of an essay is over three times this high, even in print.
+// In pixels.
+const line_height = 33.0
 const slack = 8.0
 
 test "a note on a long paragraph's last word is level with it" {
@@ -35,6 +36,18 @@ test "a note on a long paragraph's last word is level with it" {
   attach(tab, "comma")
   go_to(tab, each(Place.all))
   expect (tab.bounding_box(css(".note")).y - tab.bounding_box(css(".prose mark")).y).abs() < slack
+}
+
+test "a note can be opened where it stands, in either direction of writing" {
+  set_time_limit(120s)
+  tab = open_tab("/")
+  tab.store(:unsent, "assignment", json.encode(scattered(1, each("word", "كلمة")).0))
+  before = shown(tab, ".note").size
+  note = tab.bounding_box(css(".note-number", text: "1"))
+  tab.click(css(".note-number", text: "1"))
+  expect (tab.bounding_box(css(".details")).y - note.y).abs() < 200.0
+  tab.click("Remove comment")
+  expect shown(tab, ".note").size == before - 1
 }
 
 test "three notes on one word follow one another, and a phone has them under the paragraph" {
@@ -109,7 +122,12 @@ test "each note is level with its highlight's start, or just below the last, and
       if spans.get(at) is some(span) {
         start = marked.find_where(text => text.starts_with("{stem}{span.first}x"))
           else panic("a highlight starts there")
-        expect (note.y - max(marks[start].y, taken)).abs() < slack
+        if taken < marks[start].y - 1.0 {
+          expect (note.y - marks[start].y).abs() < slack
+        } else {
+          // If the last note reaches into this one's line, the browser starts it at the next.
+          expect note.y - taken < line_height
+        }
       }
 
       taken = note.y + note.height

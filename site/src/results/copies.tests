@@ -21,7 +21,7 @@ test "a copy has three priorities, each with the student's own words, and accoun
   expect shown(tab, ".priorities mark")[0] == "not lazy, their bodies"
   expect shown(tab, ".remarks .cost strong") == ["0", "+1", "+0.5", "−0.5"]
   expect shown(tab, ".earned") == ["10 / 10", "14 / 15", "9 / 10", "8 / 8", "4 / 7"]
-  expect tab.count(css(".note")) == 11
+  expect shown(tab, ".note").size == 11
   expect shown(tab, ".closing")[0].starts_with("Your opening image")
 }
 

@@ -26,9 +26,13 @@ test "the page draws every word, and each mark's highlight, number and note" (
   tab = open_copy(class)
 
   in_order = placed.sorted_by(it => it.words.last() else pieces.size)
-  expect shown(tab, ".aside") == in_order.map(it => it.mark.note)
-  expect shown(tab, ".note-number") == List.filled_by(placed.size, at => "{at + 1}")
+  for width in [1280, 390] {
+    tab.resize(width, 800)
+    expect shown(tab, ".aside") == in_order.map(it => it.mark.note)
+    expect shown(tab, ".note-number") == List.filled_by(placed.size, at => "{at + 1}")
+  }
 
+  // At a phone's width, the paragraphs hold no notes.
   var essay = "", highlighted = ""
   for index, piece in pieces {
     var word: Text = piece.word

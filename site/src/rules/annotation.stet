@@ -16,26 +16,40 @@ pub data Note {
 }
 
 // Neighboring words that are all under the same notes. A note's number is shown where it ends.
-pub data Run { key start: Int, words: List<Word>, notes: List<Note>, ending: List<Note> }
+// The notes `beside` it go in the margin, level with its first word.
+pub data Run {
+  key start: Int,
+  words: List<Word>,
+  notes: List<Note>,
+  ending: List<Note>,
+  beside: List<Note>,
+}
 
 // Its notes are those that end in it.
 pub data Paragraph { key index: Int, runs: List<Run>, notes: List<Note> }
 
-pub data Annotated { paragraphs: List<Paragraph>, whole_essay_notes: List<Note> }
+pub data Annotated {
+  paragraphs: List<Paragraph>,
+  whole_essay_notes: List<Note>,
+  has_right_to_left: Bool = false,
+}
 
 pub fn annotate(class: Assignment, essay: Essay) -> Annotated {
   words = prose.words(essay.text)
   notes = numbered_notes(class, essay)
+  margin = notes_by_word(words, notes)
   paragraphs = words.chunks_by(word => word.paragraph).map(part => {
-    runs = part
-      .chunks_by(word => notes.map(note => note.covers(word)))
-      .map(run => { run_of(run, words.get(run[0].index + run.size), notes) })
+    runs = part.chunks_by(word => notes.map(note => note.covers(word))).map(run => {
+      run_of(run, words.get(run[0].index + run.size), notes, margin)
+    })
+
     Paragraph { index: part[0].paragraph, runs, notes: runs.flat_map(run => run.ending) }
   })
 
   Annotated {
     paragraphs,
     whole_essay_notes: notes.filter(note => not words.any(word => note.covers(word))),
+    has_right_to_left: prose.has_right_to_left(essay.text),
   }
 }
 
@@ -55,10 +69,22 @@ fn numbered_notes(class: Assignment, essay: Essay) -> List<Note> {
   })
 }
 
-fn run_of(words: [Word], next: read Word?, all_notes: [Note]) -> Run {
+// A note goes beside its passage's first word. Notes keep their order, so one whose passage has
+// another inside it waits for that one's note.
+fn notes_by_word(words: [Word], notes: [Note]) -> Map<Int, List<Note>> {
+  var margin = Map<Int, List<Note>>(), reached = 0
+  for note in notes {
+    reached = max(reached, words.find_where(word => note.covers(word)) else continue)
+    margin.get_or_insert(reached, []).push(note)
+  }
+
+  margin
+}
+
+fn run_of(words: [Word], next: read Word?, all_notes: [Note], margin: Map<Int, List<Note>>) -> Run {
   notes = all_notes.filter(note => note.covers(words[0]))
   ending = notes.filter(note => not (next is some(word) and note.covers(word)))
-  Run { start: words[0].index, words, notes, ending }
+  Run { start: words[0].index, words, notes, ending, beside: margin.get(words[0].index) else [] }
 }
 
 fn Note.covers(self, word: Word) -> Bool {

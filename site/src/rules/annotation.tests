@@ -35,6 +35,13 @@ test "highlights can overlap, and cross from one paragraph to the next" {
   expect page.paragraphs.map(it => it.text()) == ["One two three [1] four.", "Five [2] six."]
 }
 
+test "a note goes beside its passage's first word, unless an earlier note is further on" {
+  page = annotated([(2, "One two three"), (3, "two"), (3, "four.\nFive"), (2, "")])
+  runs = page.paragraphs.flat_map(it => it.runs)
+  expect runs.flat_map(run => run.beside.map(note => "{run.text()} {note.number}"))
+    == ["two 1", "two 2", "four. 3"]
+}
+
 test "a mark from a file that was edited by hand is still shown, if it's on no word" {
   var class = marked([:plain], []).0
   class.add_mark(class.essays[0].id, Mark {

@@ -85,3 +85,16 @@ fn may_follow_stop(letter: Char) -> Bool {
 pub fn starts_in_lower_case(text: Str) -> Bool {
   text.char_list().first() is some(letter) and unicode.is_lower(letter)
 }
+
+// These are the blocks that Unicode keeps for scripts such as Arabic and Hebrew.
+pub fn has_right_to_left(text: Str) -> Bool {
+  for letter in text.chars {
+    match letter {
+      '\u{590}'..='\u{8ff}' | '\u{fb1d}'..='\u{fdff}' | '\u{fe70}'..='\u{fefc}' => return true
+      '\u{10800}'..='\u{10fff}' | '\u{1e800}'..='\u{1efff}' => return true
+      else => {}
+    }
+  }
+
+  false
+}
