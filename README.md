@@ -12,17 +12,6 @@ It's written in Stet. Stet's pages are experimental, and this one has been tried
     stet prove
     stet release          # writes site/dist, whose host has to serve index.html for unknown paths
 
-## Questions for the owner
-
-- **Do teachers print on both sides?** Then a copy can start on the back of another student's, grade
-  and all. Chromium ignores `break-before: right`, so the page only says to print on one side. It could
-  open a print job for each student instead.
-- **Should a name need "Name:"?** With no name above it, a short title, a greeting or a short broken
-  line is taken for the name, and is left out of the essay. The preview shows that. Asking for the label
-  would end the guessing, but she'd have to type it thirty times.
-- **Should praise change the priorities?** They go by cost before praise, so a mistake whose points
-  were all won back can still come first.
-
 ## Using it
 
 Choose **Try a sample class** to look around, or paste in your own essays, or drop their text files.
@@ -45,18 +34,19 @@ first, and with the dialog closed, moving between screens doesn't.
 If work that was saved in the browser can't be read, a warning stays at the top of every screen, and
 offers it as a file, exactly as it was saved. She can go on marking. The warning ends only when she
 discards that work and confirms it, which Undo can't take back. If it happens twice, each piece of
-work has its own warning.
+work has its own warning. If the browser has no room for both that and her new work, it keeps the old,
+and says that it couldn't save.
 
 A note in the margin starts level with the line where its highlight starts, on Mark, on a copy and in
 print. If the note before it is in the way, it starts below that one, and no more than a line below.
-Notes keep the order of their numbers, which is the order in which their passages end. A phone has
-them under the paragraph.
+Notes keep the order of their numbers, which is the order in which their passages end, so the note
+on a long passage comes after those on any inside it. A phone has them under the paragraph.
 
 ## The rules
 
 ### Proved
 
-These hold for any rubric, bank and marks. The claims are in site/src/rules.
+These hold for any rubric, bank and marks. The claims are in site/src/rules and site/src/app.stet.
 
 - **Caps.** Each comment on an essay is one group, which counts all its marks. Over the whole grade, a
   mistake never costs more than its cap.
@@ -74,7 +64,7 @@ These hold for any rubric, bank and marks. The claims are in site/src/rules.
 - **Averages** are of those same essays, to the nearest hundredth, and a percentage is to the nearest
   whole one.
 - **Copies.** Hand back has the essays that are done, or else the one that she chose, if it has a mark
-  or is done. A copy, printed or as text, can't be made of any other essay.
+  or is done.
 - **Changes.** Adding, changing or removing a mark, a note, a student's name, an essay, a comment or a
   category does just that, and leaves all else alone. A comment's marks go with it. The next assignment
   has the same bank, rubric and share for reteaching, and no essays.
@@ -87,7 +77,8 @@ These hold for any rubric, bank and marks. The claims are in site/src/rules.
   the teacher has said yes, or after a check that nothing of hers is saved. That check is only
   tested, and the claim doesn't stop new code from replacing the work without that function.
 - **Discarding.** The function that discards work that can't be read runs only after she has said yes.
-  Finding that work, and removing just that, are only tested.
+  Finding that work, and removing just that, are only tested, and the claim doesn't stop new code
+  from removing it without that function.
 
 The proofs stop at the functions that the screens call. They don't say that a screen passes the right
 essay, or draws what it's given. Nor do they rule out a panic, and they trust Stet's model of a page.
@@ -98,26 +89,29 @@ A backup, or the work that's saved in the browser, is refused as it's read if it
 marks, gives two essays, comments or categories the same id, or has points that are out of range. It
 isn't checked that an essay has words, or that a passage fits its essay, which only editing the file by
 hand could break. An index or a sum that isn't proved safe is checked, and panics if it's out of range.
+So does any attempt to make a copy, printed or as text, of an essay that has no mark and isn't done.
 
 ### Only tested
 
 - **On generated input:** pasting keeps every word, in order and under its own student. A student's
   copy shows every word, and every mark once, on the words that it was put on. A backup reads back the
   same. The notice of a student's new grade agrees with the CSV.
-- **By printing to PDF in Chromium:** each copy starts on a sheet of its own, and a class of thirty
-  loses no word on Letter or A4. A note starts on its highlight's line and sheet. That's test/printing.mjs. It's for printing on one side, as the page
-  asks, since nothing keeps a copy off the back of another.
+- **By printing to PDF in Chromium:** each copy starts on a sheet of its own, a class of thirty loses
+  no word on Letter or A4, and a note starts on its highlight's line and sheet. That's
+  test/printing.mjs.
 - **By measuring in Chromium:** where each note is, at several widths and in both directions of writing.
 - **By examples:** ties that go by the rubric's order, which of two equal mistakes gets a category's
   last points, how praise is shared out when there's too much, what a mistake cost the class, the
-  size of each share for reteaching, that no other edit moves a cap, selecting words, saving, asking
-  before typing is dropped, undo, two tabs at once, the text and CSV exports, and the rest of what the page draws.
+  size of each share for reteaching, that no other edit moves a cap, selecting words, saving, keeping
+  and offering work that can't be read, asking before typing or a pasted stack is dropped, undo, two
+  tabs at once, the text and CSV exports, and the rest of what the page draws.
 
 ## Where the brief was silent
 
 - **A mistake's cost is what it really took.** When a category runs out, its largest mistakes are
-  charged first, and the rest cost what's left. Priorities go by that cost, before any praise. A tie
-  goes to the more frequent mistake, and then to the rubric's order.
+  charged first, and the rest cost what's left. Priorities go by that cost, before any praise, since
+  good evidence in one place doesn't mend a mistake in another. A tie goes to the more frequent
+  mistake, and then to the rubric's order.
 - **A point effect can be positive.** Praise wins back points that were lost in its own category, up to
   its own cap. It's never extra credit.
 - **A cap changes only when she changes that cap,** and is never less than the points for one use.
@@ -127,8 +121,11 @@ hand could break. An index or a sum that isn't proved safe is checked, and panic
   if she picks it by name, with a warning on the screen.
 - **Names and dividers are guessed,** so the page shows what it found before it adds any essay. A line
   of three or more hyphens, or the dash that they're autocorrected to, starts a new essay. Its first
-  line is the name if it follows "Name:", or has up to six words and isn't a sentence. So a title with
-  no name above it is taken for one.
+  line is the name if it follows "Name:", or has up to six words and isn't a sentence. A name
+  doesn't need that label, so a short title or greeting with no name above it is taken for one, and is
+  left out of the essay. The preview is where she catches that.
+- **Copies are for printing on one side,** as the page says. On both sides, a copy can start on the
+  back of another student's.
 - **An essay's text can't be edited,** so a highlight can't slip. Delete it and paste it again.
 
 ## The code
