@@ -10,6 +10,10 @@ import { setTimeout as sleep } from "node:timers/promises";
 const contentTypes = { ".js": "text/javascript", ".css": "text/css", ".svg": "image/svg+xml" };
 const patienceMs = 60_000;
 
+// On a busy machine, Chromium 156's compositor thread can miss that a frame's tiles are done, and
+// the tab then waits for it forever. That thread only draws the screen, and has no part in a PDF.
+const switchedOff = ["--disable-threaded-compositing", "--disable-background-networking"];
+
 // Each call gets a browser of its own, with nothing saved in it.
 export async function withTab(use) {
   const program = findChromium();
@@ -19,7 +23,7 @@ export async function withTab(use) {
   const profile = mkdtempSync(join(tmpdir(), "essay-marker-"));
   const flags = ["--headless", "--remote-debugging-pipe", `--user-data-dir=${profile}`];
   if (process.env.STET_NO_BROWSER_SANDBOX === "1") flags.push("--no-sandbox");
-  const chromium = spawn(program, [...flags, "--disable-background-networking"], {
+  const chromium = spawn(program, [...flags, ...switchedOff], {
     stdio: ["ignore", "ignore", "pipe", "pipe", "pipe"],
     timeout: 4 * patienceMs,
   });
