@@ -42,6 +42,44 @@ print. If the note before it is in the way, it starts below that one, and no mor
 Notes keep the order of their numbers, which is the order in which their passages end, so the note
 on a long passage comes after those on any inside it. A phone has them under the paragraph.
 
+## Revisions
+
+A student can have any number of drafts. Each is graded alone, with its own caps, by the one bank and
+rubric. Work that was saved before there were drafts opens with every essay as a first draft.
+
+- **Adding.** She ticks **These are revisions** as she pastes or drops essays. Each is paired with the
+  student of that name, ignoring case and extra spaces, unless none or several match. For any essay
+  she can choose a student, make it a new student or leave it out, and nothing is added until each is
+  settled. Two revisions for one student are refused, and so is one for a student whose newest draft
+  isn't done. The stack is one step of Undo. A new draft has no marks or closing note, and isn't done.
+- **Marking.** The stack has one row for each student, which opens their newest draft and is marked
+  when that's done. She can switch to an earlier draft, and still change it. Renaming covers all their
+  drafts, and only the newest can be deleted.
+- **Which draft counts.** On Grades she chooses the latest finished draft, which is the default, or the
+  best finished one, with a tie going to the later. If none is finished, the first counts. That draft
+  gives the student's grade in the stack, Grades, the averages, Reteach, the CSV and the bank's notice.
+  The next assignment keeps her choice.
+- **Progress.** Beside a revision, Mark lists the priorities of the draft just before, with the passages
+  that she marked then, and how many marks each had then and has now. Once the revision is done, each
+  is "Fixed" with no marks now, "Better" with fewer, and otherwise "Still to fix". That goes by marks,
+  since a cap can hide progress. **Those priorities follow the bank as it is now, so a regrade can
+  change them,** and they may then differ from the ones on the copy that the student was handed.
+- **Handing back.** Hand back has each student's latest finished draft, whichever counts, and she can
+  narrow that to revisions, or pick any draft that she has read. Where a student has several drafts, a
+  copy gives its number, and if another counts, it says which, with that total. A revision's copy has
+  "Since your last draft" above its own priorities: the earlier total, if she has read that draft, and
+  the progress, without the passages.
+- **Grades.** Once anyone has a revision, the table and the CSV end with "Draft", the number of the one
+  that counts, and "First draft", the first one's total. Each is blank if its draft is unread.
+
+These always hold:
+
+- Each student counts once, by one draft. An unfinished revision changes no grade that counts, no
+  average and nothing on Reteach.
+- Nobody is told that a mistake is fixed while it's marked on that revision, or before she has
+  finished it.
+- Adding, marking or deleting a revision leaves the earlier drafts' text, marks and totals as they were.
+
 ## The rules
 
 ### Proved
