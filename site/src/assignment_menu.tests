@@ -3,6 +3,11 @@ import ./steps { shown }
 
 with test_tabs
 
+// The sample class, as the page saved and exported it before a student could have several drafts.
+const old_backup: [u8] = embed "before_drafts/backup.json"
+const old_grades: [u8] = embed "before_drafts/grades.csv"
+const old_copies: [u8] = embed "before_drafts/copies.txt"
+
 fn choose_backup(tab: BrowserTab, contents: Str) {
   tab.add_file("backup.json", "application/json", contents.bytes)
   tab.click("Assignment")
@@ -16,6 +21,30 @@ test "a backup carries the work to another browser" {
   home = open_tab("/", browser: "home")
   choose_backup(home, school.downloads()[0].text())
   expect shown(home, ".roster .points") == ["45", "35", "49", "34", "47.5"]
+}
+
+test "work from before there were drafts opens, and gives the same CSV and copies" {
+  set_time_limit(120s)
+  tab = open_tab("/")
+  if each(true, false) {
+    choose_backup(tab, old_backup.utf8_lossy())
+  } else {
+    tab.store(:unsent, "assignment", old_backup.utf8_lossy())
+  }
+
+  expect tab.is_visible("4 of 7 marked") and shown(tab, ".roster .student").size == 7
+  tab.click("Hand back")
+  var copies = List<Text>()
+  for student in ["Maya Okafor", "Daniel Reyes", "Priya Raman", "Tyler Brandt", "Hana Sato"] {
+    tab.type("Whose copy", student)
+    tab.click("Copy as text for {student}")
+    copies.push(tab.copied() else "")
+  }
+
+  expect copies.join("\n=====\n") == old_copies.utf8_lossy()
+  tab.click("Grades")
+  tab.click("Download CSV")
+  expect tab.downloads()[0].text() == old_grades.utf8_lossy()
 }
 
 test "a file that isn't a backup changes nothing" {
