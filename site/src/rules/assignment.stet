@@ -1,7 +1,7 @@
 // Everything that the teacher has entered, and each way to change it. No grade is kept here. Grades
 // are always worked out from the marks and the bank, so they can't go stale.
 import json { Json }
-import ./essay { Essay, EssayId, Mark, MarkId }
+import ./essay { Essay, EssayId, Mark, MarkId, StudentId }
 import ./grading { Grade }
 import ./points { Points }
 import ./reteach { Threshold }
@@ -16,6 +16,8 @@ pub table Refusal | message: Str {
   repeated        | "That comment is already there, so it wasn't added again."
   last_category   | "A rubric needs at least one category."
   has_comments    | "Move this category's comments, or delete them, before you delete it."
+  unfinished      | "That student's newest draft isn't done, so it can't have a revision yet."
+  has_revision    | "Only a student's newest draft can be deleted."
 }
 
 pub type Assignment {
@@ -23,6 +25,7 @@ pub type Assignment {
   pub reteach_at: Threshold = :third,
   pub readonly categories: List<Category>,
   pub readonly bank: List<Comment> = [],
+  // Every draft of every student, in the order that they were added.
   pub readonly essays: List<Essay> = [],
   next_id: Int,
 }
@@ -35,6 +38,11 @@ pub type Assignment {
   // allow(slow-guard): A bank has some dozens of comments.
   claim every essay in @essays {
     every mark in essay.marks { @bank.any(comment => comment.id == mark.comment) }
+  }
+  // Every revision comes after its student's first draft, and has the same name on it.
+  // allow(slow-guard): A class has some dozens of students.
+  claim every at, essay in @essays {
+    not essay.is_revision() or any earlier in 0..at { is_first_draft_of(essay, @essays[earlier]) }
   }
   // Nothing shares an id, so no mark is counted twice.
   claim are_issued(@categories.map(category => Int(category.id)), @next_id)
@@ -51,6 +59,12 @@ fn are_issued(ids: [Int], next_id: Int) -> Bool {
   every i, id in ids {
     id < next_id and every j in 0..i { ids[j] != id }
   }
+}
+
+fn is_first_draft_of(revision: Essay, first: Essay) -> Bool {
+  not first.is_revision()
+    and first.author() == revision.author()
+    and first.student == revision.student
 }
 
 // The first category keeps its id. Anything that's added later is given a new one.
@@ -92,6 +106,29 @@ pub fn Assignment.essay(self, id: EssayId) -> Essay? {
   claim if result is some(found) { found.id == id and @essays.has(found) }
 
   @essays.first_where(essay => essay.id == id)
+}
+
+// There's one for each student, in the stack's order.
+pub fn Assignment.first_drafts(self) -> List<Essay> {
+  claim result.all_distinct(first => first.author())
+  claim every essay in @essays { result.any(first => first.author() == essay.author()) }
+
+  @essays.filter(essay => not essay.is_revision())
+}
+
+// The first draft comes first.
+pub fn Assignment.drafts(self, student: StudentId) -> List<Essay> {
+  @essays.filter(essay => essay.author() == student)
+}
+
+pub fn Assignment.newest_draft(self, student: StudentId) -> Essay? {
+  claim result == @drafts(student).last()
+
+  @essays.last_where(essay => essay.author() == student)
+}
+
+pub fn Assignment.is_newest(self, essay: Essay) -> Bool {
+  @newest_draft(essay.author())?.id == essay.id
 }
 
 // The next essay that isn't done, going round to the top of the stack if need be.
@@ -237,22 +274,54 @@ pub fn Assignment.add_essay(edit self, student: Str, text: Str) -> ignorable Ess
   id
 }
 
+pub fn Assignment.add_revision(edit self, student: StudentId, text: Str) -> ignorable EssayId {
+  claim succeeds == ((old self).newest_draft(student) is some(newest) and newest.is_done)
+  claim identical(self, Assignment { ..old self, essays: @essays, next_id: @next_id })
+  claim if fails { identical(self, old self) }
+  claim if succeeds and (old self).newest_draft(student) is some(newest) {
+    blank = Essay { id: result, student: newest.student, text, marks: [], closing_note: "" }
+    @essays == old @essays + [Essay { ..blank, is_done: false, revised_by: student }]
+  }
+
+  claim if succeeds { Int(result) >= old @next_id }
+
+  newest = @newest_draft(student) else fail Refusal.gone
+  if not newest.is_done { fail Refusal.unfinished }
+  id = EssayId(@next_id)
+  @essays.push(Essay { id, student: newest.student, text, revised_by: student })
+  @next_id += 1
+  id
+}
+
 pub fn Assignment.remove_essay(edit self, id: EssayId) {
-  claim fails == (old @essay(id) is none)
+  claim succeeds == (old @essay(id) is some(was) and (old self).is_newest(was))
   claim identical(self, Assignment { ..old self, essays: @essays })
-  claim @essays == (old @essays).filter(essay => essay.id != id)
+  claim if fails { identical(self, old self) }
+  claim if succeeds { @essays == (old @essays).filter(essay => essay.id != id) }
 
   at = @position(id)
+  if not @is_newest(@essays[at]) { fail Refusal.has_revision }
   proof removing_is_filtering(@essays, at, essay => essay.id != id)
   _ = @essays.remove(at)
 }
 
 pub fn Assignment.rename_student(edit self, id: EssayId, student: Str) {
   claim fails == (old @essay(id) is none)
-  claim only_essay_differs(id, old self, self)
-  claim if old @essay(id) is some(was) { @essay(id) == Essay { ..was, student } }
+  claim identical(self, Assignment { ..old self, essays: @essays })
+  claim if fails { identical(self, old self) }
 
-  @essays[@position(id)].student = student
+  // All of that student's drafts get the name, and nobody else's does.
+  claim @essays.size == old @essays.size
+  claim if old @essay(id) is some(named) {
+    every i, was in old @essays {
+      @essays[i] == if was.author() == named.author() { Essay { ..was, student } } else { was }
+    }
+  }
+
+  author = @essays[@position(id)].author()
+  for edit essay in @essays {
+    if essay.author() == author { essay.student = student }
+  }
 }
 
 pub fn Assignment.set_closing_note(edit self, id: EssayId, note: Str) {
@@ -304,7 +373,8 @@ pub fn Assignment.set_mark_note(edit self, id: EssayId, noted: MarkId, note: Str
   marks[at].note = note
 }
 
-// Every other student's essay is as it was, and so are the bank, the rubric and the stack's order.
+// Every other essay is as it was, even that student's other drafts, and so are the bank, the rubric
+// and the stack's order.
 spec fn only_essay_differs(id: EssayId, before: Assignment, after: Assignment) -> Bool {
   identical(after, Assignment { ..before, essays: after.essays })
     and after.essays.size == before.essays.size

@@ -105,3 +105,58 @@ test "a backup keeps whatever was typed and marked" (
   class.set_done(id, true)
   expect json.try_decode<Assignment>(json.encode(class)) == class
 }
+
+// Ada's second draft is done, and her third has just come in.
+fn revised_class() -> Assignment {
+  var class = marked_class()
+  class.set_done(ada, true)
+  second = class.add_revision(class.essays[0].author(), "Four five.")
+  class.set_closing_note(second, "Better.")
+  class.set_done(second, true)
+  class.add_revision(class.essays[0].author(), "Six.")
+  class
+}
+
+test "a revision has its student's name, and nothing else of the draft before" {
+  class = revised_class()
+  student = class.essays[0].author()
+  expect class.drafts(student).map(it => it.text) == ["One two three.", "Four five.", "Six."]
+  expect class.newest_draft(student)
+    == Essay { id: class.essays[4].id, student: "Ada", text: "Six.", revised_by: student }
+  expect class.first_drafts().map(it => it.student) == ["Ada", "Ben", "Cy"]
+  expect grades(class) == ["18", "18.5", "20", "20", "20"]
+}
+
+test "a revision is refused until the newest draft is done" {
+  var class = revised_class()
+  for first in class.first_drafts() {
+    expect class.add_revision(first.author(), "Seven.") fails Refusal.unfinished
+  }
+
+  expect class.add_revision(StudentId(99), "Seven.") fails Refusal.gone
+}
+
+test "only the newest draft can be deleted" {
+  var class = revised_class()
+  (second, third) = (class.essays[3].id, class.essays[4].id)
+  for id in [ada, second] { expect class.remove_essay(id) fails Refusal.has_revision }
+  for id in [third, second, ada] { class.remove_essay(id) }
+  expect class.essays == marked_class().essays[1..]
+}
+
+test "renaming covers all of a student's drafts, and nobody else of that name" {
+  var class = revised_class()
+  class.rename_student(ben, "Ada")
+  class.rename_student(class.essays[each(0, 3, 4)].id, "Ada K.")
+  expect class.essays.map(it => it.student) == ["Ada K.", "Ada", "Cy", "Ada K.", "Ada K."]
+}
+
+test "a backup keeps the drafts, and isn't read if a revision isn't its student's" {
+  sound = json.encode(revised_class())
+  expect json.try_decode<Assignment>(sound) == revised_class()
+
+  // These are Ben, Ada's own second draft, and nobody.
+  other = each(5, 7, 99)
+  expect json.try_decode<Assignment>(sound.replace(`"revised_by":4`, "\"revised_by\":{other}"))
+    is none
+}

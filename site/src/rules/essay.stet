@@ -1,8 +1,11 @@
-// One student's essay, and the marks on it.
+// One draft of a student's essay, and the marks on it.
 import json { Json }
 import ./rubric { CommentId }
 
 pub type EssayId = distinct Int
+
+// Two students may have the same name, so each is known by the id of their first draft.
+pub type StudentId = distinct Int
 
 // A stretch of an essay's text, as offsets in bytes.
 pub data Passage is Json { start: Size, end: Size } where start < end
@@ -53,7 +56,13 @@ pub data Essay is Json {
   marks: List<Mark> = [],
   closing_note: Text = "",
   is_done: Bool = false,
+  // This is none for a first draft.
+  revised_by: StudentId? = none,
 }
+
+pub fn Essay.is_revision(self) -> Bool { @revised_by is not none }
+
+pub fn Essay.author(self) -> StudentId { @revised_by else StudentId(Int(@id)) }
 
 pub fn Essay.has_no_repeats(self) -> Bool {
   every later, mark in @marks {
