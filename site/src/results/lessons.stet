@@ -4,6 +4,8 @@ import ../desk
 import ../frame { Frame }
 import ../parts/nothing_yet { NothingYet }
 import ../parts/paper { Quotation }
+import ../rules/drafts
+import ../rules/essay { Essay }
 import ../rules/excerpt
 import ../rules/points
 import ../rules/reteach { Problem, Threshold }
@@ -11,7 +13,8 @@ import ../rules/statistics
 
 view Lessons() at "/reteach" in Frame {
   live started = statistics.started(desk.work).size
-  live problems = reteach.problems(desk.work.bank, desk.work.essays, desk.work.reteach_at)
+  live counted = drafts.counted(desk.work)
+  live problems = reteach.problems(desk.work.bank, @counted, desk.work.reteach_at)
   live needed = reteach.students_needed(@started, desk.work.reteach_at)
 
   <title>"Reteach · Essay Feedback Marker"</title>
@@ -32,7 +35,7 @@ view Lessons() at "/reteach" in Frame {
     </header>
     if @problems.is_empty() { <NothingYet>"No mistake is that common yet."</NothingYet> }
     for problem in @problems key problem.comment.id {
-      <Lesson problem={problem} started={@started}/>
+      <Lesson problem={problem} counted={@counted} started={@started}/>
     }
   </main>
 }
@@ -49,10 +52,10 @@ view ThresholdField() {
   </select>
 }
 
-view Lesson(problem: Problem, started: Int) {
+view Lesson(problem: Problem, counted: [Essay], started: Int) {
   live comment = problem.comment
   live category = desk.work.category(@comment.category)
-  live essays = desk.work.essays.filter(essay => essay.uses(@comment.id) > 0)
+  live essays = counted.filter(essay => essay.uses(@comment.id) > 0)
   live cost = statistics.cost_to_class(desk.work, @comment.id)
 
   <article class="sheet lesson" data-color={@category?.color}>

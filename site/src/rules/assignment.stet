@@ -1,6 +1,7 @@
 // Everything that the teacher has entered, and each way to change it. No grade is kept here. Grades
 // are always worked out from the marks and the bank, so they can't go stale.
 import json { Json }
+import ./drafts { Counting }
 import ./essay { Essay, EssayId, Mark, MarkId, StudentId }
 import ./grading { Grade }
 import ./points { Points }
@@ -23,6 +24,7 @@ pub table Refusal | message: Str {
 pub type Assignment {
   pub title: Text,
   pub reteach_at: Threshold = :third,
+  pub counting: Counting = :latest,
   pub readonly categories: List<Category>,
   pub readonly bank: List<Comment> = [],
   // Every draft of every student, in the order that they were added.
@@ -77,6 +79,7 @@ pub fn Assignment.successor(self, title: Str) -> Assignment {
   claim result.categories == @categories
     and result.bank == @bank
     and result.reteach_at == @reteach_at
+    and result.counting == @counting
   claim result.title == title and result.essays.is_empty()
   claim result.next_id >= @next_id
 
@@ -117,12 +120,12 @@ pub fn Assignment.first_drafts(self) -> List<Essay> {
 }
 
 // The first draft comes first.
-pub fn Assignment.drafts(self, student: StudentId) -> List<Essay> {
+pub fn Assignment.drafts_by(self, student: StudentId) -> List<Essay> {
   @essays.filter(essay => essay.author() == student)
 }
 
 pub fn Assignment.newest_draft(self, student: StudentId) -> Essay? {
-  claim result == @drafts(student).last()
+  claim result == @drafts_by(student).last()
 
   @essays.last_where(essay => essay.author() == student)
 }
@@ -171,6 +174,16 @@ pub fn Assignment.grade(self, essay: Essay) -> Grade {
   prove graded.scores.sum(score => score.category.worth.units)
     == @categories.sum(category => category.worth.units)
   graded
+}
+
+// An essay that hasn't been read has no total.
+pub fn Assignment.total(self, essay: Essay) -> Points? {
+  claim (result is none) == (not essay.is_done and essay.marks.is_empty())
+  claim if result is some(earned) {
+    earned.units == @categories.sum(category => scoring.due(category, @bank, essay))
+  }
+
+  if essay.is_started() { @grade(essay).earned() } else { none }
 }
 
 pub fn Assignment.add_category(edit self, category: Category) -> ignorable CategoryId {

@@ -120,7 +120,7 @@ fn revised_class() -> Assignment {
 test "a revision has its student's name, and nothing else of the draft before" {
   class = revised_class()
   student = class.essays[0].author()
-  expect class.drafts(student).map(it => it.text) == ["One two three.", "Four five.", "Six."]
+  expect class.drafts_by(student).map(it => it.text) == ["One two three.", "Four five.", "Six."]
   expect class.newest_draft(student)
     == Essay { id: class.essays[4].id, student: "Ada", text: "Six.", revised_by: student }
   expect class.first_drafts().map(it => it.student) == ["Ada", "Ben", "Cy"]

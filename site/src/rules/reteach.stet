@@ -17,6 +17,8 @@ pub data Problem { comment: Comment, students: Size }
 // The most widespread problem comes first.
 pub fn problems(bank: [Comment], essays: [Essay], threshold: Threshold) -> List<Problem> {
   proved require bank.all_distinct(comment => comment.id)
+  // No student counts twice, for two of their drafts.
+  proved require essays.all_distinct(essay => essay.author())
   claim result.all_distinct(problem => problem.comment.id)
   claim every problem in result {
     bank.has(problem.comment) and problem.students == students_with(problem.comment, essays)

@@ -1,16 +1,19 @@
-// Figures about the whole class. They leave out the essays that nobody has looked at yet.
+// Figures about the whole class. They have the one draft that counts for each student, and leave
+// out those that nobody has looked at yet.
 import ./assignment { Assignment }
+import ./drafts
 import ./essay { Essay }
 import ./points { Points }
 import ./rubric { Category, CommentId }
 import ./scoring
 
 pub fn started(class: Assignment) -> List<Essay> {
-  claim result == class.essays.filter(essay => essay.is_done or essay.marks.size > 0)
+  claim result == drafts.counted(class).filter(essay => essay.is_done or essay.marks.size > 0)
 
-  class.essays.filter(essay => essay.is_started())
+  drafts.counted(class).filter(essay => essay.is_started())
 }
 
+// This has every draft, since deleting the comment takes it off them all.
 pub fn essays_using(class: Assignment, comment: CommentId) -> Int {
   claim result == class.essays.count(essay => essay.marks.any(mark => mark.comment == comment))
 
@@ -18,7 +21,7 @@ pub fn essays_using(class: Assignment, comment: CommentId) -> Int {
 }
 
 pub fn cost_to_class(class: Assignment, comment: CommentId) -> Points {
-  mistakes = class.essays.flat_map(essay => class.grade(essay).mistakes())
+  mistakes = started(class).flat_map(essay => class.grade(essay).mistakes())
   mistakes.filter(group => group.comment.id == comment).sum(group => group.points)
 }
 
@@ -62,8 +65,9 @@ fn mean(values: [Points]) -> Points? {
 // Says what a change to the bank did to the grades.
 pub fn describe_regrade(before: Assignment, after: Assignment) -> Text {
   var changes = List<Text>()
-  for essay in after.essays {
-    earlier = before.essay(essay.id) else continue
+  counted_before = drafts.counted(before)
+  for essay in drafts.counted(after) {
+    earlier = counted_before.first_where(draft => draft.author() == essay.author()) else continue
     (was, now) = (standing(before, earlier), standing(after, essay))
     if was != now { changes.push("{essay.student} {was} → {now}") }
   }
@@ -75,5 +79,5 @@ pub fn describe_regrade(before: Assignment, after: Assignment) -> Text {
 
 // An unfinished essay that loses its last mark is waiting again.
 fn standing(class: Assignment, essay: Essay) -> Text {
-  if essay.is_started() { points.plain(class.grade(essay).earned()) } else { "no grade" }
+  class.total(essay).map(points.plain) else "no grade"
 }

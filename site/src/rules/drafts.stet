@@ -1,0 +1,56 @@
+// Picks out one of a student's drafts, such as the one that gives their grade.
+import json { Json }
+import ./assignment { Assignment }
+import ./essay { Essay, StudentId }
+import ./scoring
+
+pub table Counting | label: Str {
+  latest           | "Latest finished draft"
+  best             | "Best finished draft"
+}
+
+pub Counting is Json
+
+// The drafts that give the students their grades, in the stack's order.
+pub fn counted(class: Assignment) -> List<Essay> {
+  claim result.size == class.first_drafts().size
+  claim every i, first in class.first_drafts() { counts_for(first, result[i], class) }
+
+  // Each student counts once, and never by a revision that isn't finished.
+  claim result.all_distinct(draft => draft.author())
+  claim every essay in class.essays { result.any(draft => draft.author() == essay.author()) }
+  claim every draft in result { draft.is_done or not draft.is_revision() }
+
+  class.first_drafts().map(first => counted_for(class, first))
+}
+
+pub fn counted_for(class: Assignment, first: Essay) -> Essay {
+  claim counts_for(first, result, class)
+  claim result.author() == first.author() and (result.is_done or result == first)
+
+  done = finished(class, first.author())
+  if class.counting == :latest or done.size < 2 { return done.last() else first }
+
+  // max_by takes the first of a tie.
+  done.reversed().max_by(draft => class.grade(draft).earned().units) else panic("there are several")
+}
+
+// It's the latest finished draft, or the best with a tie going to the later, or else the first.
+spec fn counts_for(first: Essay, draft: Essay, class: Assignment) -> Bool {
+  done = class.essays.filter(essay => essay.author() == first.author() and essay.is_done)
+  if done.is_empty() { return draft == first }
+  if class.counting == :latest { return draft == done[done.size - 1] }
+  any at in 0..done.size {
+    draft == done[at]
+      and every earlier in 0..at { due(class, done[earlier]) <= due(class, draft) }
+      and every later in at + 1..done.size { due(class, done[later]) < due(class, draft) }
+  }
+}
+
+spec fn due(class: Assignment, essay: Essay) -> Int {
+  class.categories.sum(category => scoring.due(category, class.bank, essay))
+}
+
+fn finished(class: Assignment, student: StudentId) -> List<Essay> {
+  class.essays.filter(essay => essay.author() == student and essay.is_done)
+}
