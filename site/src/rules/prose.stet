@@ -2,6 +2,8 @@
 import unicode
 import ./essay { Passage }
 
+const opening_words = 6
+
 pub data Word {
   key index: Int,
   text: Text,
@@ -34,6 +36,12 @@ pub fn words(text: Str) -> List<Word> {
 pub fn quote(text: Str, passage: Passage) -> Text { text.slice(passage.start, passage.end) else "" }
 
 pub fn word_count(text: Str) -> Int { word_passages(text).size }
+
+// The first few words, by which the teacher can know an essay.
+pub fn opening(text: Str) -> Text {
+  passages = word_passages(text)
+  if passages.size <= opening_words { text } else { "{text[..passages[opening_words - 1].end]}…" }
+}
 
 fn word_passages(text: Str) -> List<Passage> {
   var found = List<Passage>(), start = 0, at = 0
