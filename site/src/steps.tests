@@ -22,3 +22,17 @@ pub fn attach(tab: BrowserTab, typed: Str) {
   tab.type("Find a comment", typed)
   tab.press("enter")
 }
+
+pub const revised_text = "One two three four five six."
+
+// Leaves the preview open, with a revision under each of these names.
+pub fn paste_revisions(tab: BrowserTab, names: [Text]) {
+  tab.click("Add essays")
+  tab.type("Pasted essays", names.map(name => "{name}\n{revised_text}").join("\n---\n"))
+  tab.click("These are revisions")
+}
+
+pub fn add_revision(tab: BrowserTab, name: Text) {
+  paste_revisions(tab, [name])
+  tab.click("Add 1 essay")
+}

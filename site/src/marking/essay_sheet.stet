@@ -45,9 +45,9 @@ view Ending(essay: Essay) {
   }
 
   fn finish() {
-    id = essay.id
+    (id, author) = (essay.id, essay.author())
     desk.change("finishing {essay.student}'s essay", work => work.set_done(id, true))
-    if desk.work.next_waiting(after: id) is some(next) { return router.push("/essays/{Int(next)}") }
+    if desk.work.next_waiting(after: author) is some(next) { return router.push("/essays/{Int(next)}") }
     toasts.show("That's the whole stack marked.", kind: :success)
     router.push("/copies")
   }

@@ -14,7 +14,7 @@ var last_opened: EssayId? = none
 // always names the one that's open.
 view Home() at "/" in Frame {
   live resumed = desk.work.essays.first_where(essay => some(essay.id) == @last_opened)?.id
-  live first = @resumed else desk.work.next_waiting() else desk.work.essays.first()?.id
+  live first = @resumed else desk.work.next_waiting() else desk.work.stack().first()?.id
 
   task open_first {
     restart on @first
@@ -45,7 +45,7 @@ view Workspace(essay: Essay) {
 
   <title>"{essay.student} · Essay Feedback Marker"</title>
   <main class="workspace">
-    <div class="stack-column"><Roster open={essay.id}/></div>
+    <div class="stack-column"><Roster open={essay.author()}/></div>
     <EssaySheet essay={essay} grade={@grade}/>
     <div class="grade-column"><Scorecard grade={@grade}/></div>
   </main>

@@ -8,19 +8,30 @@ import widgets/toasts
 import ../desk
 import ../parts/unsaved { Unsaved }
 import ../rules/intake { Submission }
+import ../rules/pairing { Choice, Pasted }
 import ../rules/prose
+import ./pairings { Pairings }
 
 const example = "Ada King\nThe first essay goes here.\n---\nBen Okri\nThe second goes here."
 
-// This outlasts the dialog, so that a stray Escape doesn't lose thirty essays.
+// These outlast the dialog, so that a stray Escape doesn't lose thirty essays.
 var pasted = ""
+var are_revisions = false
+var chosen = Map<Pasted, Choice>()
 
 live found = intake.split(@pasted)
 live fresh = intake.without_repeats(@found, desk.work.essays)
 
+// No revision is left out as a repeat, since a student may hand in the same words again.
+live lines = if @are_revisions { pairing.preview(desk.work, @found, @chosen) } else { [] }
+
+live has_essays = not @fresh.is_empty() or not @lines.is_empty()
+live to_add = if @are_revisions { @lines.count(it => it.choice != :left_out) } else { @fresh.size }
+live can_add = @to_add > 0 and @lines.all(line => line.obstacle is none)
+
 // `Unsaved` would ask at each link too, and moving within the page loses nothing.
 task ask_before_unloading {
-  run while not @fresh.is_empty()
+  run while @has_essays
 
   window.on_beforeunload(event => event.prevent_default())
   await until false
@@ -41,20 +52,26 @@ action read_file(file: File) {
   }
 }
 
+fn clear() { (@pasted, @are_revisions, @chosen) = ("", false, Map()) }
+
 pub view PasteDialog(on.close) {
   fn cancel() {
     read_file.stop()
-    @pasted = ""
+    clear()
     on.close()
   }
 
   fn add_all() {
-    (added, first) = (copy @fresh, desk.work.essays.size)
-    desk.change("adding {added.size.with_noun("essay", "essays")}", work => {
+    if not @can_add { return }
+    (added, paired, are_paired) = (copy @fresh, copy @lines, @are_revisions)
+    first = desk.work.essays.size
+    is_added = desk.change("adding {@to_add.with_noun("essay", "essays")}", work => {
+      if are_paired { return pairing.add_all(edit work, paired) }
       for submission in added { work.add_essay(submission.student, submission.text) }
     })
 
-    @pasted = ""
+    if not is_added { return desk.catch_up() }
+    clear()
     on.close()
     if desk.work.essays.get(first) is some(essay) { router.push("/essays/{Int(essay.id)}") }
   }
@@ -74,7 +91,14 @@ pub view PasteDialog(on.close) {
           value={edit @pasted}
         ></textarea>
       </uploads.DropZone>
-      <Found fresh={@fresh} repeats={@found.size - @fresh.size}/>
+      <label class="revisions">
+        <input type="checkbox" checked={edit @are_revisions}/>"These are revisions"
+      </label>
+      if @are_revisions {
+        <Pairings lines={@lines} on.choose={@chosen[value.0] = value.1}/>
+      } else {
+        <Found fresh={@fresh} repeats={@found.size - @fresh.size}/>
+      }
       <footer>
         <uploads.FileButton
           class="ghost files"
@@ -84,13 +108,13 @@ pub view PasteDialog(on.close) {
           <Icon name={icons.file_up}/>"Choose or drop text files"
         </uploads.FileButton>
         <button type="button" on.click={cancel()}>"Cancel"</button>
-        <button class="primary" disabled={@fresh.is_empty()}>
-          "Add {@fresh.size.with_noun("essay", "essays")}"
+        <button class="primary" disabled={not @can_add}>
+          "Add {@to_add.with_noun("essay", "essays")}"
         </button>
       </footer>
     </form>
   </dialog.AlertDialog>
-  if not @fresh.is_empty() { <Unsaved/> }
+  if @has_essays { <Unsaved/> }
 }
 
 view Found(fresh: [Submission], repeats: Int) {

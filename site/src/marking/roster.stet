@@ -1,10 +1,11 @@
-// The stack of essays, and how far the marking has got.
+// The stack of essays, with a row for each student, and how far the marking has got.
 import icons { Icon }
 import ../assignment_menu
 import ../desk
 import ../parts/unsaved { InPlaceField }
 import ../presets/sample
-import ../rules/essay { Essay, EssayId }
+import ../rules/drafts
+import ../rules/essay { Essay, StudentId }
 import ../rules/points
 import ./paste_dialog { PasteDialog }
 
@@ -14,9 +15,10 @@ fn retitle(typed: Str) {
   }
 }
 
-pub view Roster(open: EssayId) {
+pub view Roster(open: StudentId) {
   var is_pasting = false
-  live essays = desk.work.essays
+  live essays = desk.work.stack()
+  live counted = drafts.counted(desk.work)
   live done = @essays.count(essay => essay.is_done)
 
   // Each essay's screen draws the list afresh, so a long one has to be scrolled back to its place.
@@ -39,9 +41,11 @@ pub view Roster(open: EssayId) {
       <Icon name={icons.plus}/>"Add essays"
     </button>
     <ul class="bare-list">
-      for essay in @essays { <RosterRow essay={essay} is_open={essay.id == open}/> }
+      for at, essay in @essays key essay.author() {
+        <RosterRow essay={essay} counted={@counted[at]} is_open={essay.author() == open}/>
+      }
     </ul>
-    if @essays.all(essay => sample.includes(essay)) {
+    if desk.work.essays.all(essay => sample.includes(essay)) {
       <small class="muted sample">
         "These essays are made up. "
         <button class="link" on.click={assignment_menu.start_next()}>
@@ -53,8 +57,9 @@ pub view Roster(open: EssayId) {
   if @is_pasting { <PasteDialog on.close={@is_pasting = false}/> }
 }
 
-view RosterRow(essay: Essay, is_open: Bool) {
-  <li id="essay-{Int(essay.id)}">
+// It opens the student's newest draft, and has the grade of the one that counts.
+view RosterRow(essay: Essay, counted: Essay, is_open: Bool) {
+  <li id="essay-{Int(essay.author())}">
     <a
       href="/essays/{Int(essay.id)}"
       aria-current={if is_open { "page" }}
@@ -62,9 +67,7 @@ view RosterRow(essay: Essay, is_open: Bool) {
     >
       <Icon name={if essay.is_done { icons.circle_check } else { icons.circle_dashed }}/>
       <span class="student">{essay.student}</span>
-      if essay.is_started() {
-        <span class="points">{points.plain(desk.work.grade(essay).earned())}</span>
-      }
+      if desk.work.total(counted) is some(total) { <span class="points">{points.plain(total)}</span> }
       if essay.is_done { <span class="sr-only">"Marked"</span> }
     </a>
   </li>

@@ -134,11 +134,17 @@ pub fn Assignment.is_newest(self, essay: Essay) -> Bool {
   @newest_draft(essay.author())?.id == essay.id
 }
 
-// The next essay that isn't done, going round to the top of the stack if need be.
-pub fn Assignment.next_waiting(self, after: EssayId? = none) -> EssayId? {
-  start = (@essays.find_where(essay => some(essay.id) == after) else -1) + 1
-  @essays[start..].first_where(essay => not essay.is_done)?.id
-    else @essays[..start].first_where(essay => not essay.is_done)?.id
+// Each student's newest draft, in the stack's order.
+pub fn Assignment.stack(self) -> List<Essay> {
+  @first_drafts().map(first => @newest_draft(first.author()) else panic("it's one of the drafts"))
+}
+
+// The next essay in the stack that isn't done, going round to the top if need be.
+pub fn Assignment.next_waiting(self, after: StudentId? = none) -> EssayId? {
+  stack = @stack()
+  start = (stack.find_where(essay => some(essay.author()) == after) else -1) + 1
+  stack[start..].first_where(essay => not essay.is_done)?.id
+    else stack[..start].first_where(essay => not essay.is_done)?.id
 }
 
 pub fn Assignment.worth(self) -> Points {

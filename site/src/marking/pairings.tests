@@ -1,0 +1,125 @@
+import test_tabs { BrowserTab, css }
+import ../steps { add_revision, open_essay, open_sample, paste_revisions, revised_text, shown }
+
+with test_tabs
+
+fn choose(tab: BrowserTab, number: Int, name: Str, choice: Str) {
+  tab.type("Student for essay {number}, {name}", choice)
+}
+
+test "a revision joins its student's row, and changes no grade until it's done" {
+  tab = open_sample()
+  paste_revisions(tab, ["maya okafor"])
+  expect shown(tab, ".pairings strong") == ["maya okafor"] and shown(tab, ".obstacle").is_empty()
+  tab.click("Add 1 essay")
+  expect tab.value("Student's name") == "Maya Okafor" and tab.value("Closing note") == ""
+  expect shown(tab, ".prose") == [revised_text] and shown(tab, ".note").is_empty()
+  expect shown(tab, ".roster .student").size == 7 and tab.is_visible("3 of 7 marked")
+  expect shown(tab, ".roster [aria-current] .student") == ["Maya Okafor"]
+  expect shown(tab, ".roster .points") == ["45", "35", "49", "34", "47.5"]
+  tab.click("Grades")
+  expect shown(tab, ".total") == ["42.1 / 50"]
+  tab.click("Undo")
+  tab.click("Mark")
+  expect tab.is_visible("4 of 7 marked")
+}
+
+test "nothing is added until each revision is settled, and one Undo takes the stack back" {
+  set_time_limit(120s)
+  tab = open_sample()
+  tab.click("Add essays")
+  tab.type("Pasted essays", "Daniel Reyes\nI am the other one.")
+  tab.click("Add 1 essay")
+  before = tab.stored(:unsent, "assignment")
+
+  paste_revisions(tab, ["Daniel Reyes", "Zed Quill", "Hana Sato", "Tyler Brandt", "Tyler Brandt"])
+  expect shown(tab, ".obstacle") == [
+    "More than one student has this name. Choose whose it is.",
+    "No student has this name. Choose whose it is.",
+    "This student's newest draft isn't done, so it can't have a revision yet.",
+    "This student has more than one revision here, and can only be given one.",
+    "This student has more than one revision here, and can only be given one.",
+  ]
+  expect tab.is_visible("Settle 5 essays above before any can be added.")
+
+  choose(tab, 1, "Daniel Reyes", "Daniel Reyes, 8th in the stack: “I am the other one.”")
+  expect shown(tab, ".obstacle")[0].contains("isn't done")
+  choose(
+    tab,
+    1,
+    "Daniel Reyes",
+    "Daniel Reyes, 2nd in the stack: “There are many opinions about when…”",
+  )
+  choose(tab, 2, "Zed Quill", "Make it a new student")
+  choose(tab, 3, "Hana Sato", "Leave it out")
+  expect tab.is_disabled("Add 4 essays")
+  choose(tab, 5, "Tyler Brandt", "Leave it out")
+  tab.click("Add 3 essays")
+
+  expect shown(tab, ".roster .student")[6..] == ["Lucía Fernández", "Daniel Reyes", "Zed Quill"]
+  expect tab.is_visible("2 of 9 marked")
+  expect shown(tab, ".roster .done .student") == ["Maya Okafor", "Priya Raman"]
+  tab.click("Undo")
+  expect tab.stored(:unsent, "assignment") == before and tab.is_visible("4 of 8 marked")
+}
+
+test "dropped files can be revisions, and one can be given to a student of another name" {
+  tab = open_sample()
+  tab.click("Add essays")
+  tab.click("These are revisions")
+  for name in ["priya_raman.txt", "final.txt"] { tab.add_file(name, "text/plain", "Again.".bytes) }
+  tab.drop_files(css("#pasted"), ["priya_raman.txt", "final.txt"])
+  choose(tab, 2, "final", "Tyler Brandt")
+  tab.click("Add 2 essays")
+  expect shown(tab, ".roster .done .student") == ["Maya Okafor", "Daniel Reyes"]
+  expect shown(tab, ".roster .student").size == 7
+}
+
+test "Escape keeps her choices, a reload asks, and Cancel forgets them" {
+  tab = open_sample()
+  add_revision(tab, "Maya Okafor")
+
+  // As an ordinary essay, this would be a repeat, with nothing to lose.
+  paste_revisions(tab, ["Maya Okafor"])
+  choose(tab, 1, "Maya Okafor", "Priya Raman")
+  tab.press("escape")
+  tab.click("Add essays")
+  expect tab.is_checked("These are revisions") and tab.is_enabled("Add 1 essay")
+  if each(true, false) {
+    tab.press("escape")
+    tab.reload()
+    expect tab.browser_messages() == ["Leave site?"]
+  } else {
+    tab.click("Cancel")
+    paste_revisions(tab, ["Maya Okafor"])
+    expect tab.is_disabled("Add 1 essay") and shown(tab, ".obstacle").size == 1
+  }
+}
+
+test "if another tab has just revised one of the students, none is added and none is lost" {
+  tab = open_sample()
+  add_revision(tab, "Priya Raman")
+  revised = tab.stored(:unsent, "assignment")
+  tab.click("Undo")
+  paste_revisions(tab, ["Maya Okafor", "Priya Raman"])
+  tab.store(:unsent, "assignment", revised, is_heard: false)
+  tab.click("Add 2 essays")
+  expect tab.stored(:unsent, "assignment") == revised and shown(tab, ".obstacle").size == 1
+  choose(tab, 2, "Priya Raman", "Leave it out")
+  tab.click("Add 1 essay")
+  expect tab.is_visible("2 of 7 marked")
+}
+
+test "a row opens the newest draft, and finishing goes on in the stack's order" {
+  tab = open_sample()
+  paste_revisions(tab, ["Tyler Brandt", "Maya Okafor"])
+  tab.click("Add 2 essays")
+  open_essay(tab, "Maya Okafor")
+  expect shown(tab, ".prose") == [revised_text]
+  for next in ["Tyler Brandt", "Hana Sato"] {
+    tab.click("Done with this essay")
+    expect tab.value("Student's name") == next
+  }
+
+  expect shown(tab, ".roster .points") == ["50", "35", "49", "50", "47.5"]
+}
