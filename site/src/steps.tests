@@ -36,3 +36,17 @@ pub fn add_revision(tab: BrowserTab, name: Text) {
   paste_revisions(tab, [name])
   tab.click("Add 1 essay")
 }
+
+pub fn open_draft(tab: BrowserTab, number: Int) { tab.click(css(".draft", text: "Draft {number}")) }
+
+// Maya's second draft has three comma splices and an abrupt transition, and isn't done.
+pub fn open_mayas_revision() -> BrowserTab {
+  tab = open_sample()
+  add_revision(tab, "maya okafor")
+  for at, typed in ["comma", "comma", "comma", "abrupt"] {
+    tab.click(word(at))
+    attach(tab, typed)
+  }
+
+  tab
+}

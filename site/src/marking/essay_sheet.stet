@@ -5,6 +5,7 @@ import widgets/toasts
 import ../desk
 import ../parts/figures { Total }
 import ../parts/unsaved { InPlaceField }
+import ../rules/drafts
 import ../rules/essay { Essay }
 import ../rules/grading { Grade }
 import ../rules/prose
@@ -32,13 +33,35 @@ pub view EssaySheet(essay: Essay, grade: Grade) {
       </div>
       <Total earned={grade.earned()} worth={desk.work.worth()}/>
     </header>
+    if drafts.has_several(desk.work, essay.author()) { <DraftLinks open={essay}/> }
     // A selection is of one text's words, so it mustn't outlive that text.
     <Highlighter essay={essay} key={essay.text}/>
     <Ending essay={essay}/>
   </article>
 }
 
+view DraftLinks(open: Essay) {
+  live counted = drafts.counted_beside(desk.work, open).id
+
+  <div class="drafts row" role="navigation" aria-label="Drafts">
+    for at, draft in desk.work.drafts_by(open.author()) {
+      <a href="/essays/{Int(draft.id)}" aria-current={if draft.id == open.id { "page" }}>
+        <span class="draft">"Draft {at + 1}"</span>
+        if draft.id == @counted { " " <small class="badge success">"counts"</small> }
+        if not draft.is_done { " " <small class="badge">"not done"</small> }
+      </a>
+    }
+  </div>
+}
+
 view Ending(essay: Essay) {
+  live is_newest = desk.work.is_newest(essay)
+  live noun: Text = if drafts.has_several(desk.work, essay.author()) {
+    "draft {drafts.number(desk.work, essay)}"
+  } else {
+    "essay"
+  }
+
   fn write(note: Str) {
     id = essay.id
     desk.type_in(id, "the closing note to {essay.student}", work => work.set_closing_note(id, note))
@@ -46,22 +69,26 @@ view Ending(essay: Essay) {
 
   fn finish() {
     (id, author) = (essay.id, essay.author())
-    desk.change("finishing {essay.student}'s essay", work => work.set_done(id, true))
-    if desk.work.next_waiting(after: author) is some(next) { return router.push("/essays/{Int(next)}") }
+    desk.change("finishing {essay.student}'s {@noun}", work => work.set_done(id, true))
+    if desk.work.next_waiting(after: author) is some(next) {
+      return router.push("/essays/{Int(next)}")
+    }
+
     toasts.show("That's the whole stack marked.", kind: :success)
     router.push("/copies")
   }
 
   fn reopen() {
     id = essay.id
-    desk.change("reopening {essay.student}'s essay", work => work.set_done(id, false))
+    desk.change("reopening {essay.student}'s {@noun}", work => work.set_done(id, false))
   }
 
   fn delete() {
-    id = essay.id
-    if desk.change("deleting {essay.student}'s essay", work => work.remove_essay(id)) {
-      toasts.show("Deleted {essay.student}'s essay. Undo brings it back.")
-    }
+    (id, name) = (essay.id, "{essay.student}'s {@noun}")
+    earlier = drafts.previous(desk.work, essay)?.id
+    if not desk.change("deleting {name}", work => work.remove_essay(id)) { return }
+    toasts.show("Deleted {name}. Undo brings it back.")
+    if earlier is some(next) { router.replace("/essays/{Int(next)}") }
   }
 
   <footer>
@@ -74,9 +101,13 @@ view Ending(essay: Essay) {
       ></textarea>
     </label>
     <div class="row">
-      <button class="ghost" on.click={delete()}>
-        <Icon name={icons.trash}/>"Delete essay"
-      </button>
+      if @is_newest {
+        <button class="ghost" on.click={delete()}>
+          <Icon name={icons.trash}/>"Delete {@noun}"
+        </button>
+      } else {
+        <small class="muted">"Only the newest draft can be deleted."</small>
+      }
       <a class="button ghost end" href="/copies?essay={Int(essay.id)}">"Student's copy"</a>
       if essay.is_done {
         <button on.click={reopen()}>"Mark as not done"</button>

@@ -11,6 +11,26 @@ pub table Counting | label: Str {
 
 pub Counting is Json
 
+// The first draft is number 1.
+pub fn number(class: Assignment, essay: Essay) -> Int {
+  at = class.drafts_by(essay.author()).find_where(draft => draft.id == essay.id)
+  (at else panic("the essay is in the class")) + 1
+}
+
+// The same student's draft that came just before this one.
+pub fn previous(class: Assignment, essay: Essay) -> Essay? {
+  spec theirs = class.drafts_by(essay.author())
+  claim every at, draft in theirs {
+    draft.id != essay.id or result == if at == 0 { none } else { some(theirs[at - 1]) }
+  }
+
+  class.drafts_by(essay.author()).get(number(class, essay) - 2)
+}
+
+pub fn has_several(class: Assignment, student: StudentId) -> Bool {
+  class.essays.any(essay => essay.revised_by == student)
+}
+
 // The drafts that give the students their grades, in the stack's order.
 pub fn counted(class: Assignment) -> List<Essay> {
   claim result.size == class.first_drafts().size
@@ -24,7 +44,12 @@ pub fn counted(class: Assignment) -> List<Essay> {
   class.first_drafts().map(first => counted_for(class, first))
 }
 
-pub fn counted_for(class: Assignment, first: Essay) -> Essay {
+// The draft that counts for this essay's student.
+pub fn counted_beside(class: Assignment, essay: Essay) -> Essay {
+  counted_for(class, class.drafts_by(essay.author())[0])
+}
+
+fn counted_for(class: Assignment, first: Essay) -> Essay {
   claim counts_for(first, result, class)
   claim result.author() == first.author() and (result.is_done or result == first)
 
