@@ -2,8 +2,10 @@
 import router
 import ../desk
 import ../frame { Frame }
+import ../rules/drafts
 import ../rules/essay { Essay, EssayId }
 import ./essay_sheet { EssaySheet }
+import ./progress_card { ProgressCard }
 import ./roster { Roster }
 import ./scorecard { Scorecard }
 import ./welcome { Welcome }
@@ -42,11 +44,17 @@ view Marking(id: Int) at "/essays/{id}" in Frame {
 
 view Workspace(essay: Essay) {
   live grade = desk.work.grade(essay)
+  live earlier = drafts.previous(desk.work, essay)
 
   <title>"{essay.student} · Essay Feedback Marker"</title>
   <main class="workspace">
     <div class="stack-column"><Roster open={essay.author()}/></div>
     <EssaySheet essay={essay} grade={@grade}/>
-    <div class="grade-column"><Scorecard grade={@grade}/></div>
+    <div class="grade-column">
+      <div>
+        if @earlier is some(earlier) { <ProgressCard earlier={earlier} revision={essay}/> }
+        <Scorecard grade={@grade}/>
+      </div>
+    </div>
   </main>
 }

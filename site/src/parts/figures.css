@@ -12,6 +12,8 @@
 
 .total strong { color: inherit; font-size: 1.9rem }
 
+.verdict { flex: none; white-space: nowrap }
+
 .category-bar {
   display: grid;
   grid-template-columns: minmax(0, 1fr) auto;

@@ -1,5 +1,6 @@
 // The small pieces that show points, which several screens share.
 import ../rules/points { Points }
+import ../rules/progress { Verdict }
 import ../rules/rubric { Category }
 
 // A total, ringed in red pen.
@@ -17,4 +18,11 @@ pub view CategoryBar(category: Category, earned: Points) {
       <span class="fill" style.width="{points.percent(earned, category.worth)}%"></span>
     </span>
   </li>
+}
+
+pub view VerdictBadge(verdict: Verdict?) {
+  given = verdict else return
+  <span class="badge verdict" class.success={given == :fixed} class.warning={given == :better} class.danger={given == :still_to_fix}>
+    {given.label}
+  </span>
 }
