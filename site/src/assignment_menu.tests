@@ -109,3 +109,25 @@ test "saved work is never replaced unasked, even in a tab that looks empty" {
     expect tab.is_visible("5 of 7 marked")
   }
 }
+
+test "a reload and a backup keep the drafts and which counts, and the next assignment the choice" {
+  set_time_limit(120s)
+  school = steps.open_priyas_revision()
+  school.click("Grades")
+  school.type("Which draft counts", "Best finished draft")
+  for button in ["Mark", "Assignment", "Save a backup"] { school.click(button) }
+  home = open_tab("/", browser: "home")
+  choose_backup(home, school.downloads()[0].text())
+  school.reload()
+  for tab in [school, home] {
+    steps.open_essay(tab, "Priya Raman")
+    expect shown(tab, ".drafts a") == ["Draft 1 counts", "Draft 2"]
+    expect shown(tab, ".total") == ["48 / 50"] and shown(tab, ".roster .points")[2] == "49"
+  }
+
+  for button in ["Assignment", "Start the next assignment", "Go ahead", "Grades"] {
+    home.click(button)
+  }
+
+  expect home.value("Which draft counts") == "best"
+}

@@ -50,3 +50,13 @@ pub fn open_mayas_revision() -> BrowserTab {
 
   tab
 }
+
+// Priya's second draft is done, and has one claim that needs evidence.
+pub fn open_priyas_revision() -> BrowserTab {
+  tab = open_sample()
+  add_revision(tab, "Priya Raman")
+  tab.click(word(0))
+  attach(tab, "claim needs")
+  tab.click("Done with this essay")
+  tab
+}

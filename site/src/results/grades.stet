@@ -7,6 +7,7 @@ import ../desk
 import ../frame { Frame }
 import ../parts/figures { CategoryBar, Total }
 import ../parts/nothing_yet { NothingYet }
+import ../rules/drafts { Counting }
 import ../rules/essay { Essay }
 import ../rules/exports
 import ../rules/points { Points }
@@ -20,16 +21,23 @@ data Row {
   earned: Points? = none,
   percent: Int? = none,
   priorities: Text = "",
+  draft: Int? = none,
+  first_draft: Points? = none,
 }
 
 pub Row is fields.Fields
 
-const columns = [
+const columns: List<data_table.Column> = [
   data_table.column("student", "Student", width: 220),
   data_table.column("status", "Status", width: 120),
   data_table.column("priorities", "Fix first", cell_class: "wrap"),
   data_table.column("earned", "Points", width: 90),
   data_table.column("percent", "Percent", width: 100),
+]
+
+const draft_columns: List<data_table.Column> = [
+  data_table.column("draft", "Draft", width: 85),
+  data_table.column("first_draft", "First draft", width: 115),
 ]
 
 fn row_for(essay: Essay) -> Row {
@@ -42,6 +50,8 @@ fn row_for(essay: Essay) -> Row {
     earned: grade.earned(),
     percent: points.percent(grade.earned(), desk.work.worth()),
     priorities: grade.priorities.map(group => group.comment.title).join(" · "),
+    draft: drafts.number(desk.work, essay),
+    first_draft: desk.work.total(drafts.first_beside(desk.work, essay)),
   }
 }
 
@@ -56,9 +66,12 @@ view Grades() at "/grades" in Frame {
   <main class="screen">
     <header>
       <hgroup><h1>"Grades"</h1><p>{desk.work.title}</p></hgroup>
-      <button class="raised screen-only" disabled={@average is none} on.click={download()}>
-        <Icon name={icons.download}/>"Download CSV"
-      </button>
+      <div class="row controls screen-only">
+        <CountingField/>
+        <button class="raised" disabled={@average is none} on.click={download()}>
+          <Icon name={icons.download}/>"Download CSV"
+        </button>
+      </div>
     </header>
     if @average is some(earned) {
       <Averages earned={earned}/>
@@ -67,6 +80,18 @@ view Grades() at "/grades" in Frame {
       <NothingYet>"Grades appear here as you mark."</NothingYet>
     }
   </main>
+}
+
+view CountingField() {
+  <label>
+    "Which draft counts"
+    <select
+      value={desk.work.counting}
+      on.change={desk.change("changing which draft counts", work => work.counting = value)}
+    >
+      for counting in Counting.all { <option value={counting.name}>{counting.label}</option> }
+    </select>
+  </label>
 }
 
 view Averages(earned: Points) {
@@ -88,8 +113,9 @@ view Averages(earned: Points) {
 }
 
 view GradeTable() {
-  live rows = desk.work.essays.map(essay => row_for(essay))
-  live table = data_table.table(@rows, row => "{row.id}", columns, is_paged: false)
+  live rows = drafts.counted(desk.work).map(essay => row_for(essay))
+  live wanted = if drafts.has_revisions(desk.work) { columns + draft_columns } else { columns }
+  live table = data_table.table(@rows, row => "{row.id}", @wanted, is_paged: false)
 
   <section class="sheet">
     <data_table.Table table={@table} label="Grades">
@@ -98,6 +124,7 @@ view GradeTable() {
           "student" => <a class="row-link" href="/essays/{row.id}">{row.student}</a>
           "earned" => if row.earned is some(earned) { <strong>{points.plain(earned)}</strong> }
           "percent" => if row.percent is some(percent) { <span class="percent">"{percent}%"</span> }
+          "first_draft" => if row.first_draft is some(total) { {points.plain(total)} }
           else => "{@table.cell_text(row, field)}"
         }
       }

@@ -1,6 +1,8 @@
 import csv
-import test_tabs { open_tab }
-import ../steps { open_sample, shown }
+import test_tabs { BrowserTab, css, open_tab }
+import ../steps {
+  add_revision, attach, open_mayas_revision, open_priyas_revision, open_sample, shown,
+}
 
 with test_tabs
 
@@ -31,4 +33,62 @@ test "the CSV has a row for each student, and no grade for an unread essay" {
 
 test "there are no grades before any marking" {
   expect open_tab("/grades").is_disabled("Download CSV")
+}
+
+fn csv_rows(tab: BrowserTab) -> List<Text> {
+  tab.click("Grades")
+  tab.click("Download CSV")
+  csv.rows(tab.downloads().last()?.text() else "", ',').map(row => row.join(","))
+}
+
+test "a revision counts once it's done, and the table and the CSV say which draft does" {
+  set_time_limit(120s)
+  tab = open_mayas_revision()
+  expect csv_rows(tab)[1].starts_with("Maya Okafor,Done,45,")
+    and csv_rows(tab)[1].ends_with(",1,45")
+  expect shown(tab, ".total") == ["42.1 / 50"]
+
+  for button in ["Mark", "Done with this essay"] { tab.click(button) }
+  rows = csv_rows(tab)
+  expect shown(tab, ".total") == ["42.3 / 50"] and tab.is_visible("5 essays read so far")
+  expect rows.size == 8 and rows[0].ends_with(",Fix first,Draft,First draft")
+  expect rows[1] == "Maya Okafor,Done,46,92,10,15,9,8,4,Comma splice; Abrupt transition,2,45"
+  expect rows[2].ends_with(",1,35") and rows[6] == "Omar Haddad,Waiting,,,,,,,,,,"
+  expect shown(tab, "th")[5..] == ["Draft", "First draft"]
+  expect shown(tab, "td:nth-child(6)") == ["2", "1", "1", "1", "1", "", ""]
+  expect shown(tab, "td:nth-child(7)") == ["45", "35", "49", "34", "47.5", "", ""]
+
+  tab.click("Mark")
+  add_revision(tab, "Maya Okafor")
+  tab.click("Done with this essay")
+  expect csv_rows(tab)[1].ends_with(",3,45") and shown(tab, ".total") == ["43.1 / 50"]
+}
+
+test "the new columns go with the last revision, even if the table is sorted by one" {
+  tab = open_sample()
+  add_revision(tab, "Maya Okafor")
+  for button in ["Grades", "First draft", "Undo"] { tab.click(button) }
+  expect shown(tab, "th").size == 5 and shown(tab, ".percent").size == 5
+}
+
+test "she can count the best draft, which the notice of a regrade follows" {
+  set_time_limit(120s)
+  tab = open_priyas_revision()
+  expect csv_rows(tab)[3].starts_with("Priya Raman,Done,48,")
+    and shown(tab, ".total") == ["41.9 / 50"]
+  tab.type("Which draft counts", "Best finished draft")
+  expect shown(tab, "td strong")[2] == "49" and shown(tab, ".total") == ["42.1 / 50"]
+
+  tab.click("Bank")
+  tab.type("Points for Claim needs evidence", "1")
+  tab.press("enter")
+  expect tab.is_visible(
+    "3 grades changed: Maya Okafor 45 → 46, Daniel Reyes 35 → 36, Tyler Brandt 34 → 36."
+  )
+  expect csv_rows(tab)[3] == "Priya Raman,Done,49,98,10,14,10,8,7,Claim needs evidence,2,49"
+
+  tab.click("Bank")
+  tab.type("Points for Claim needs evidence", "0.5")
+  tab.press("enter")
+  expect tab.screen().contains("Priya Raman 49 → 49.5")
 }

@@ -1,5 +1,5 @@
-import test_tabs { css, open_tab }
-import ../steps { open_sample, shown }
+import test_tabs { BrowserTab, css, open_tab }
+import ../steps { open_mayas_revision, open_priyas_revision, open_sample, shown }
 
 with test_tabs
 
@@ -30,4 +30,37 @@ test "a stricter threshold shortens the list, and is remembered" {
 
 test "there's nothing to reteach before any marking" {
   expect open_tab("/reteach").is_visible("No mistake is that common yet.")
+}
+
+fn reach_of(tab: BrowserTab, title: Str) -> Text? {
+  shown(tab, ".count")[try shown(tab, ".lesson h2").find_where(it => it == title)]
+}
+
+test "a revision changes nothing until it's done, and then takes its first draft's place" {
+  set_time_limit(120s)
+  sample = open_tab("/", browser: "other")
+  for button in ["Try a sample class", "Reteach"] { sample.click(button) }
+  tab = open_mayas_revision()
+  tab.click("Reteach")
+  expect shown(tab, "main") == shown(sample, "main")
+  expect reach_of(tab, "Claim needs evidence") == "3 of 5"
+    and reach_of(tab, "Vague wording") == "2 of 5"
+
+  for button in ["Mark", "Done with this essay", "Reteach"] { tab.click(button) }
+  expect reach_of(tab, "Comma splice") == "4 of 5"
+    and reach_of(tab, "Claim needs evidence") == "2 of 5"
+  expect reach_of(tab, "Vague wording") is none
+  expect shown(tab, "article:first-of-type mark")
+    == ["One", "after school, they", "us awake, three"]
+}
+
+test "it goes by the best draft if that's the one that counts" {
+  set_time_limit(120s)
+  tab = open_priyas_revision()
+  tab.click("Reteach")
+  expect reach_of(tab, "Missing citation") is none
+  tab.click("Grades")
+  tab.type("Which draft counts", "Best finished draft")
+  tab.click("Reteach")
+  expect reach_of(tab, "Missing citation") == "2 of 5"
 }

@@ -31,6 +31,10 @@ pub fn has_several(class: Assignment, student: StudentId) -> Bool {
   class.essays.any(essay => essay.revised_by == student)
 }
 
+pub fn has_revisions(class: Assignment) -> Bool { class.essays.any(essay => essay.is_revision()) }
+
+pub fn first_beside(class: Assignment, essay: Essay) -> Essay { class.drafts_by(essay.author())[0] }
+
 // The drafts that give the students their grades, in the stack's order.
 pub fn counted(class: Assignment) -> List<Essay> {
   claim result.size == class.first_drafts().size
@@ -46,7 +50,7 @@ pub fn counted(class: Assignment) -> List<Essay> {
 
 // The draft that counts for this essay's student.
 pub fn counted_beside(class: Assignment, essay: Essay) -> Essay {
-  counted_for(class, class.drafts_by(essay.author())[0])
+  counted_for(class, first_beside(class, essay))
 }
 
 fn counted_for(class: Assignment, first: Essay) -> Essay {

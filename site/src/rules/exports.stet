@@ -2,6 +2,7 @@
 import csv
 import ./annotation { Note }
 import ./assignment { Assignment }
+import ./drafts
 import ./essay { Essay, EssayId, ReadEssay }
 import ./points
 import ./scoring { Group }
@@ -69,13 +70,16 @@ pub fn grades_csv(class: Assignment) -> Text {
   }
 
   header.push("Fix first")
+  (width, has_revisions) = (header.size, drafts.has_revisions(class))
+  if has_revisions { header.extend(["Draft", "First draft"]) }
 
   var writer = csv.Writer.for_people(',')
   writer.write_row(header)
-  for essay in class.essays {
+  for essay in drafts.counted(class) {
     var cells: List<Text> = [essay.student, essay.status()]
     if essay.is_started() { cells.append(grade_cells(class, essay)) }
-    cells.grow_by(header.size - cells.size, "")
+    cells.grow_by(width - cells.size, "")
+    if has_revisions { cells.append(draft_cells(class, essay)) }
     writer.write_row(cells)
   }
 
@@ -92,4 +96,11 @@ fn grade_cells(class: Assignment, essay: Essay) -> List<Text> {
   for score in grade.scores { cells.push(points.plain(score.earned)) }
   cells.push(grade.priorities.map(group => group.comment.title).join("; "))
   cells
+}
+
+fn draft_cells(class: Assignment, essay: Essay) -> List<Text> {
+  [
+    if essay.is_started() { "{drafts.number(class, essay)}" } else { "" },
+    class.total(drafts.first_beside(class, essay)).map(points.plain) else "",
+  ]
 }

@@ -69,3 +69,23 @@ test "a comma or a quote in a name doesn't move its grade to another column" {
     "Okri, \"Ben\"|In progress|19.5|98|19.5|Vague",
   ]
 }
+
+// Ada's first draft has been reopened, and has no marks.
+fn with_unread_first_draft(is_second_done: Bool) -> Assignment {
+  var class = Assignment("Essay 1", category_worth(1, 20))
+  splice = class.add_comment(Comment { ..mistake(0, 1, 2, 3), title: "Splice" })
+  first = class.add_essay("Ada", "One.")
+  class.set_done(first, true)
+  second = class.add_revision(class.essays[0].author(), "Two.")
+  class.add_mark(second, Mark { comment: splice, passage: none })
+  class.set_done(second, is_second_done)
+  class.set_done(first, false)
+  class
+}
+
+test "a cell about a draft that's unread is blank" {
+  (is_second_done, expected) =
+    each((true, "Ada|Done|18|90|18|Splice|2|"), (false, "Ada|Waiting||||||"))
+  rows = csv.rows(grades_csv(with_unread_first_draft(is_second_done)), ',')
+  expect rows[1..].map(row => row.join("|")) == [expected]
+}
