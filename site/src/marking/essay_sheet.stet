@@ -56,11 +56,7 @@ view DraftLinks(open: Essay) {
 
 view Ending(essay: Essay) {
   live is_newest = desk.work.is_newest(essay)
-  live noun: Text = if drafts.has_several(desk.work, essay.author()) {
-    "draft {drafts.number(desk.work, essay)}"
-  } else {
-    "essay"
-  }
+  live noun = drafts.noun(desk.work, essay)
 
   fn write(note: Str) {
     id = essay.id

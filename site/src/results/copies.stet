@@ -4,12 +4,14 @@ import widgets/toasts
 import ../desk
 import ../frame { Frame }
 import ../parts/nothing_yet { NothingYet }
+import ../rules/drafts
 import ../rules/essay { EssayId, ReadEssay }
 import ../rules/exports
 import ./student_copy { StudentCopy }
 
-view Copies(edit essay: Int? = none) at "/copies" in Frame {
-  live chosen = exports.to_hand_back(desk.work, @essay.map(id => EssayId(id)))
+view Copies(edit essay: Int? = none, edit revisions: Bool = false) at "/copies" in Frame {
+  live chosen = exports.to_hand_back(desk.work, @essay.map(id => EssayId(id)), @revisions)
+  live has_revisions = drafts.has_revisions(desk.work)
   live named = desk.work.essays.first_where(it => some(Int(it.id)) == @essay)
 
   task forget_missing_essay {
@@ -26,10 +28,20 @@ view Copies(edit essay: Int? = none) at "/copies" in Frame {
         <p>"Print on one side, and each copy gets sheets of its own."</p>
       </hgroup>
       <div class="row">
+        if @essay is none and (@has_revisions or @revisions) {
+          <label><input type="checkbox" checked={edit @revisions}/>"Revisions only"</label>
+        }
         <select aria-label="Whose copy" value={edit @essay}>
-          <option value="">"Every finished essay"</option>
-          for choice in desk.work.essays {
-            <option value="{Int(choice.id)}">{choice.student}</option>
+          <option value="">
+            if @has_revisions { "Latest finished drafts" } else { "Every finished essay" }
+          </option>
+          for first in desk.work.first_drafts() {
+            theirs = desk.work.drafts_by(first.author())
+            for at, draft in theirs {
+              <option value="{Int(draft.id)}">
+                if theirs.size > 1 { "{draft.student}, draft {at + 1}" } else { {draft.student} }
+              </option>
+            }
           }
         </select>
         <button class="primary" disabled={@chosen.is_empty()} on.click={Window.print()}>
@@ -40,7 +52,9 @@ view Copies(edit essay: Int? = none) at "/copies" in Frame {
     if @chosen.is_empty() {
       <NothingYet>
         if @named is some(unread) {
-          "{unread.student}'s essay hasn't been marked, so it has no copy yet."
+          "{unread.student}'s {drafts.noun(desk.work, unread)} hasn't been marked, so it has no copy yet."
+        } else if @revisions {
+          "A revision's copy appears here when you're done with it."
         } else {
           "A student's copy appears here when you're done with their essay."
         }

@@ -1,5 +1,5 @@
 import test_tabs { css, open_tab }
-import ../steps { open_essay, open_sample, shown }
+import ../steps { add_revision, open_essay, open_mayas_revision, open_sample, shown }
 
 with test_tabs
 
@@ -112,4 +112,27 @@ test "an essay that's done has a copy, even with no comments" {
   expect shown(tab, "article h2")[4] == "Omar Haddad"
   tab.click("Undo")
   expect tab.is_enabled("Print 4 copies") and tab.count(css("article")) == 4
+}
+
+test "a revision that's unread has no copy, and the draft before it is handed back" {
+  tab = open_sample()
+  add_revision(tab, "maya okafor")
+  tab.click("Hand back")
+  expect shown(tab, ".total") == ["45 / 50", "35 / 50", "49 / 50", "34 / 50"]
+  tab.click("Revisions only")
+  expect tab.is_visible("A revision's copy appears here when you're done with it.")
+  tab.type("Whose copy", "Maya Okafor, draft 2")
+  expect tab.is_visible("Maya Okafor's draft 2 hasn't been marked, so it has no copy yet.")
+  expect tab.is_disabled("Print 0 copies")
+}
+
+test "a finished revision takes its first draft's place, and can be handed back alone" {
+  set_time_limit(120s)
+  tab = open_mayas_revision()
+  for button in ["Done with this essay", "Hand back"] { tab.click(button) }
+  expect shown(tab, ".total") == ["46 / 50", "35 / 50", "49 / 50", "34 / 50"]
+  tab.click("Revisions only")
+  expect shown(tab, ".total") == ["46 / 50"] and tab.is_enabled("Print 1 copy")
+  tab.type("Whose copy", "Maya Okafor, draft 1")
+  expect shown(tab, ".total") == ["45 / 50"]
 }

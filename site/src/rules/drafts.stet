@@ -31,6 +31,11 @@ pub fn has_several(class: Assignment, student: StudentId) -> Bool {
   class.essays.any(essay => essay.revised_by == student)
 }
 
+// Gives "draft 2", or just "essay" if the student has only one.
+pub fn noun(class: Assignment, essay: Essay) -> Text {
+  if has_several(class, essay.author()) { "draft {number(class, essay)}" } else { "essay" }
+}
+
 pub fn has_revisions(class: Assignment) -> Bool { class.essays.any(essay => essay.is_revision()) }
 
 pub fn first_beside(class: Assignment, essay: Essay) -> Essay { class.drafts_by(essay.author())[0] }
@@ -78,6 +83,11 @@ spec fn counts_for(first: Essay, draft: Essay, class: Assignment) -> Bool {
 
 spec fn due(class: Assignment, essay: Essay) -> Int {
   class.categories.sum(category => scoring.due(category, class.bank, essay))
+}
+
+// Those of the students who have one, in the stack's order.
+pub fn latest_finished(class: Assignment) -> List<Essay> {
+  class.first_drafts().filter_map(first => finished(class, first.author()).last())
 }
 
 fn finished(class: Assignment, student: StudentId) -> List<Essay> {

@@ -8,20 +8,29 @@ import ./points
 import ./scoring { Group }
 import ./wording
 
-// The chosen student's essay, or else every one that's finished.
-pub fn to_hand_back(class: Assignment, chosen: EssayId?) -> List<ReadEssay> {
+// The chosen draft, or else each student's latest finished one, whichever counts.
+pub fn to_hand_back(class: Assignment, chosen: EssayId?, only_revisions: Bool) -> List<ReadEssay> {
   claim every essay in result {
     class.essays.has(essay) and (chosen is none or essay.id == chosen)
   }
 
   claim every essay in class.essays {
-    is_due = if chosen is none { essay.is_done } else { essay.id == chosen and essay.is_started() }
+    latest = class.essays.filter(it => it.author() == essay.author() and it.is_done).last()
+    is_due = if chosen is none {
+      latest == essay and (essay.is_revision() or not only_revisions)
+    } else {
+      essay.id == chosen and essay.is_started()
+    }
+
     result.any(it => it.id == essay.id) == is_due
   }
 
-  class.essays
-    .filter(essay => if chosen is some(id) { essay.id == id } else { essay.is_done })
-    .filter_map(essay => ReadEssay.of(essay))
+  wanted = match chosen {
+    some(id) => class.essays.filter(essay => essay.id == id)
+    none => drafts.latest_finished(class).filter(essay => essay.is_revision() or not only_revisions)
+  }
+
+  wanted.filter_map(essay => ReadEssay.of(essay))
 }
 
 // A student's whole copy, for an email or for the feedback box of a school's own system.
