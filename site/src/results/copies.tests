@@ -1,5 +1,7 @@
 import test_tabs { css, open_tab }
-import ../steps { add_revision, open_essay, open_mayas_revision, open_sample, shown }
+import ../steps {
+  add_revision, open_essay, open_mayas_revision, open_priyas_revision, open_sample, shown,
+}
 
 with test_tabs
 
@@ -119,6 +121,7 @@ test "a revision that's unread has no copy, and the draft before it is handed ba
   add_revision(tab, "maya okafor")
   tab.click("Hand back")
   expect shown(tab, ".total") == ["45 / 50", "35 / 50", "49 / 50", "34 / 50"]
+  expect shown(tab, ".which-draft") == ["Draft 1"] and shown(tab, ".since").is_empty()
   tab.click("Revisions only")
   expect tab.is_visible("A revision's copy appears here when you're done with it.")
   tab.type("Whose copy", "Maya Okafor, draft 2")
@@ -135,4 +138,74 @@ test "a finished revision takes its first draft's place, and can be handed back 
   expect shown(tab, ".total") == ["46 / 50"] and tab.is_enabled("Print 1 copy")
   tab.type("Whose copy", "Maya Okafor, draft 1")
   expect shown(tab, ".total") == ["45 / 50"]
+  expect shown(tab, ".which-draft") == ["Draft 1. Draft 2 counts, with 46 / 50."]
+}
+
+test "an unfinished revision's copy says which draft counts, and has no verdicts" {
+  set_time_limit(120s)
+  tab = open_mayas_revision()
+  tab.click("Student's copy")
+  expect tab.is_visible("You haven't finished this essay") and shown(tab, ".total") == ["46 / 50"]
+  expect shown(tab, ".which-draft") == ["Draft 2. Draft 1 counts, with 45 / 50."]
+  expect shown(tab, ".counts").size == 3 and shown(tab, ".verdict").is_empty()
+  tab.click("Copy as text for Maya Okafor")
+  expect (tab.copied() else "").contains("""
+    Draft 2. Draft 1 counts, with 45 / 50.
+
+    SINCE YOUR LAST DRAFT
+    Draft 1 had 45 / 50.
+    Comma splice: 5 marks then, 3 now.
+    Claim needs evidence: 1 mark then, 0 now.
+    Abrupt transition: 1 mark then, 1 now.
+
+    FIX FIRST
+    """)
+}
+
+test "a revision's copy has its progress since the draft before, printed and as text" {
+  set_time_limit(120s)
+  tab = open_mayas_revision()
+  for button in ["Done with this essay", "Hand back", "Revisions only"] { tab.click(button) }
+  tab.set_printing(true)
+  expect shown(tab, ".which-draft") == ["Draft 2"]
+    and shown(tab, ".since p") == ["Draft 1 had 45 / 50."]
+  expect shown(tab, "h3") == ["Since your last draft", "Fix first", "Your essay"]
+  expect shown(tab, ".since strong")
+    == ["Comma splice", "Claim needs evidence", "Abrupt transition"]
+  expect shown(tab, ".verdict") == ["Better", "Fixed", "Still to fix"]
+  expect not tab.screen().contains("not lazy") and not tab.is_visible("Revisions only")
+  tab.set_printing(false)
+  tab.click("Copy as text for Maya Okafor")
+  expect (tab.copied() else "").starts_with("""
+    Should school start later?
+    Maya Okafor: 46 / 50
+
+    Draft 2
+
+    SINCE YOUR LAST DRAFT
+    Draft 1 had 45 / 50.
+    Comma splice: 5 marks then, 3 now. Better.
+    Claim needs evidence: 1 mark then, 0 now. Fixed.
+    Abrupt transition: 1 mark then, 1 now. Still to fix.
+
+    FIX FIRST
+    1. Comma splice: −3
+    """)
+
+  tab.click("Mark")
+  add_revision(tab, "Maya Okafor")
+  for button in ["Done with this essay", "Hand back", "Revisions only"] { tab.click(button) }
+  expect shown(tab, ".total") == ["50 / 50"] and shown(tab, ".since p") == ["Draft 2 had 46 / 50."]
+  expect shown(tab, ".counts") == ["3 marks then, 0 now", "1 mark then, 0 now"]
+  expect shown(tab, ".verdict") == ["Fixed", "Fixed"]
+}
+
+test "the latest draft is handed back even if a better one counts, and says so" {
+  set_time_limit(120s)
+  tab = open_priyas_revision()
+  tab.click("Grades")
+  tab.type("Which draft counts", "Best finished draft")
+  tab.click("Hand back")
+  expect shown(tab, ".total") == ["45 / 50", "35 / 50", "48 / 50", "34 / 50"]
+  expect shown(tab, ".which-draft") == ["Draft 2. Draft 1 counts, with 49 / 50."]
 }

@@ -5,6 +5,12 @@ h3 { margin: 1.75rem 0 0.7rem; break-after: avoid }
 h3.urgent { color: var(--primary-text) }
 .closing { margin: 0.9rem 0 0; color: var(--primary-text); font: italic 1.2rem/1.45 var(--font-serif); white-space: pre-line }
 .rubric { display: grid; grid-template-columns: repeat(auto-fit, minmax(8.4rem, 1fr)); gap: 0.7rem 1.25rem; margin-top: 1.4rem }
+.which-draft { margin: 0.3rem 0 0; font-size: 0.95rem }
+.since { break-inside: avoid }
+.since p { margin: 0 0 0.5rem }
+.since li { display: flex; justify-content: space-between; align-items: center; gap: 1rem; margin: 0; padding-block: 0.45rem; border-top: 1px solid var(--border) }
+.since strong { margin-inline-end: 0.3rem }
+.counts { display: inline-block }
 .priorities { display: grid; grid-template-columns: repeat(auto-fit, minmax(12rem, 1fr)); gap: 0.75rem; break-inside: avoid }
 
 .priorities > li {

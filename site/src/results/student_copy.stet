@@ -1,10 +1,13 @@
 // What a student gets back. It leads with what to fix, and then accounts for every point.
 import ../desk
-import ../parts/figures { CategoryBar, Total }
+import ../parts/figures { CategoryBar, Total, VerdictBadge }
 import ../parts/paper { NoteText, Paper, Quotation }
 import ../rules/annotation
+import ../rules/drafts
 import ../rules/essay { Essay, ReadEssay }
 import ../rules/excerpt
+import ../rules/exports
+import ../rules/progress
 import ../rules/scoring { Group }
 import ../rules/wording
 
@@ -13,7 +16,11 @@ pub view StudentCopy(essay: ReadEssay) {
 
   <article class="sheet">
     <header>
-      <div><p class="eyebrow">{desk.work.title}</p><h2>{essay.student}</h2></div>
+      <div>
+        <p class="eyebrow">{desk.work.title}</p>
+        <h2>{essay.student}</h2>
+        if exports.draft_notice(desk.work, essay) is some(notice) { <p class="which-draft">{notice}</p> }
+      </div>
       <Total earned={@grade.earned()} worth={desk.work.worth()}/>
     </header>
     if not essay.closing_note.is_blank() { <p class="closing">{essay.closing_note}</p> }
@@ -22,6 +29,7 @@ pub view StudentCopy(essay: ReadEssay) {
         <CategoryBar category={score.category} earned={score.earned}/>
       }
     </ul>
+    if drafts.previous(desk.work, essay) is some(earlier) { <Since earlier={earlier} revision={essay}/> }
     if not @grade.priorities.is_empty() {
       <h3 class="eyebrow urgent">"Fix first"</h3>
       <ol class="priorities bare-list">
@@ -38,6 +46,21 @@ pub view StudentCopy(essay: ReadEssay) {
     <Remarks heading="What's working" groups={@grade.praise()}/>
     <Remarks heading="For later" groups={@grade.lesser_mistakes()}/>
   </article>
+}
+
+view Since(earlier: Essay, revision: Essay) {
+  <section class="since">
+    <h3 class="eyebrow">"Since your last draft"</h3>
+    <p>{exports.earlier_total(desk.work, earlier)}</p>
+    <ul class="bare-list">
+      for outcome in progress.since(desk.work, earlier, revision) key outcome.comment.id {
+        <li>
+          <span><strong>{outcome.comment.title}</strong>" "<small class="counts muted">{outcome.counts()}</small></span>
+          <VerdictBadge verdict={outcome.verdict}/>
+        </li>
+      }
+    </ul>
+  </section>
 }
 
 view Priority(rank: Int, group: Group, essay: Essay) {

@@ -5,6 +5,7 @@ import ./assignment { Assignment }
 import ./drafts
 import ./essay { Essay, EssayId, ReadEssay }
 import ./points
+import ./progress { Outcome }
 import ./scoring { Group }
 import ./wording
 
@@ -33,6 +34,33 @@ pub fn to_hand_back(class: Assignment, chosen: EssayId?, only_revisions: Bool) -
   wanted.filter_map(essay => ReadEssay.of(essay))
 }
 
+// Says which draft a copy is of, if its student has several, and which counts if another does.
+pub fn draft_notice(class: Assignment, essay: Essay) -> Text? {
+  if not drafts.has_several(class, essay.author()) { return none }
+  (own, counted) = ("Draft {drafts.number(class, essay)}", drafts.counted_beside(class, essay))
+  if counted.id == essay.id { return own }
+  standing: Text = if out_of(class, counted) is some(total) {
+    "with {total}"
+  } else {
+    "and hasn't been marked"
+  }
+
+  "{own}. Draft {drafts.number(class, counted)} counts, {standing}."
+}
+
+pub fn earlier_total(class: Assignment, earlier: Essay) -> Text {
+  draft = "Draft {drafts.number(class, earlier)}"
+  if out_of(class, earlier) is some(total) {
+    "{draft} had {total}."
+  } else {
+    "{draft} hasn't been marked."
+  }
+}
+
+fn out_of(class: Assignment, essay: Essay) -> Text? {
+  "{points.plain(try class.total(essay))} / {points.plain(class.worth())}"
+}
+
 // A student's whole copy, for an email or for the feedback box of a school's own system.
 pub fn feedback_text(class: Assignment, essay: ReadEssay) -> Text {
   grade = class.grade(essay)
@@ -47,7 +75,9 @@ pub fn feedback_text(class: Assignment, essay: ReadEssay) -> Text {
 
   sections: List<Text> = [
     "{class.title}\n{essay.student}: {points.plain(grade.earned())} / {points.plain(class.worth())}",
+    draft_notice(class, essay) else "",
     essay.closing_note.trim(),
+    section("SINCE YOUR LAST DRAFT", progress_lines(class, essay)),
     section("FIX FIRST", priorities),
     section("WHAT'S WORKING", grade.praise().map(group_line)),
     section("FOR LATER", grade.lesser_mistakes().map(group_line)),
@@ -60,6 +90,16 @@ pub fn feedback_text(class: Assignment, essay: ReadEssay) -> Text {
 
 fn section(heading: Str, lines: [Text]) -> Text {
   if lines.is_empty() { "" } else { "{heading}\n{lines.join("\n")}" }
+}
+
+fn progress_lines(class: Assignment, essay: Essay) -> List<Text> {
+  earlier = drafts.previous(class, essay) else return []
+  [earlier_total(class, earlier)] + progress.since(class, earlier, essay).map(outcome_line)
+}
+
+fn outcome_line(outcome: Outcome) -> Text {
+  line = "{outcome.comment.title}: {outcome.counts()}."
+  if outcome.verdict is some(verdict) { "{line} {verdict.label}." } else { line }
 }
 
 fn group_line(group: Group) -> Text {

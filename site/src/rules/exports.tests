@@ -89,3 +89,18 @@ test "a cell about a draft that's unread is blank" {
   rows = csv.rows(grades_csv(with_unread_first_draft(is_second_done)), ',')
   expect rows[1..].map(row => row.join("|")) == [expected]
 }
+
+test "a revision's copy gives no total for a draft that's unread" {
+  class = with_unread_first_draft(false)
+  expect feedback_text(class, class.essays[1]).starts_with("""
+    Essay 1
+    Ada: 18 / 20
+
+    Draft 2. Draft 1 counts, and hasn't been marked.
+
+    SINCE YOUR LAST DRAFT
+    Draft 1 hasn't been marked.
+
+    FIX FIRST
+    """)
+}
