@@ -1,5 +1,5 @@
 import test_tabs { BrowserTab, css, open_tab }
-import ./steps { open_sample }
+import ./steps { open_essay, open_mayas_revision, open_sample, paste_revisions }
 
 with test_tabs
 
@@ -17,6 +17,31 @@ test "every screen fits a phone and a tablet" {
     tab.click(screen)
     expect not tab.overflows_horizontally(css("html"))
   }
+}
+
+test "the parts for revisions fit a phone and a tablet" {
+  set_time_limit(120s)
+  tab = open_mayas_revision()
+  tab.click("Done with this essay")
+  tab.resize(each(360, 820), 800)
+  for screen in ["Hand back", "Grades", "Mark"] {
+    tab.click(screen)
+    expect not tab.overflows_horizontally(css("html"))
+  }
+
+  open_essay(tab, "Maya Okafor")
+  expect not tab.overflows_horizontally(css("html"))
+  expect tab.texts(css(".essay .verdict")) == ["Better", "Fixed", "Still to fix"]
+  expect tab.texts(css(".verdict")).size == 3
+  paste_revisions(tab, ["Zed Quill", "Hana Sato"])
+  expect not tab.overflows_horizontally(css("dialog.paste"))
+}
+
+test "no screen breaks under random use of a class with a revision" {
+  set_time_limit(120s)
+  tab = open_mayas_revision()
+  tab.click(each("Mark", "Hand back", "Grades"))
+  tab.run_random_steps(40)
 }
 
 test "no screen breaks under random use" {

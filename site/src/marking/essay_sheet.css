@@ -4,7 +4,7 @@ header { display: flex; align-items: center; gap: 1rem; margin: 0 1rem 1.25rem 0
 .heading h1 { margin: 0; font-size: 1.8rem }
 .heading p { margin: 0.2rem 0 0; font-size: 0.85rem }
 .drafts { --gap: 0.35rem; margin: -0.5rem 1rem 1.25rem 0 }
-.drafts a { padding: 0.4rem 0.7rem; border: 1px solid var(--border); border-radius: 6px; color: inherit; font-size: 0.9rem; text-decoration: none; white-space: nowrap }
+.drafts a { display: flex; align-items: center; gap: 0.4rem; min-height: 2.4rem; padding: 0.3rem 0.7rem; border: 1px solid var(--border); border-radius: 6px; color: inherit; font-size: 0.9rem; text-decoration: none; white-space: nowrap }
 .drafts a:hover { background: var(--accent) }
 .drafts a[aria-current] { border-color: var(--primary-text); color: var(--primary-text); font-weight: 600 }
 footer { display: grid; gap: 1rem; margin: 1rem 1rem 0 0; padding-top: 1rem; border-top: 1px solid var(--border) }

@@ -11,7 +11,8 @@ import ../rules/grading { Grade }
 import ../rules/prose
 import ./highlighter { Highlighter }
 
-pub view EssaySheet(essay: Essay, grade: Grade) {
+// `children` go just above the text.
+pub view EssaySheet(essay: Essay, grade: Grade, children: view()) {
   fn rename(typed: Str) {
     id = essay.id
     if typed.is_blank() { return }
@@ -34,6 +35,7 @@ pub view EssaySheet(essay: Essay, grade: Grade) {
       <Total earned={grade.earned()} worth={desk.work.worth()}/>
     </header>
     if drafts.has_several(desk.work, essay.author()) { <DraftLinks open={essay}/> }
+    children()
     // A selection is of one text's words, so it mustn't outlive that text.
     <Highlighter essay={essay} key={essay.text}/>
     <Ending essay={essay}/>
@@ -47,8 +49,8 @@ view DraftLinks(open: Essay) {
     for at, draft in desk.work.drafts_by(open.author()) {
       <a href="/essays/{Int(draft.id)}" aria-current={if draft.id == open.id { "page" }}>
         <span class="draft">"Draft {at + 1}"</span>
-        if draft.id == @counted { " " <small class="badge success">"counts"</small> }
-        if not draft.is_done { " " <small class="badge">"not done"</small> }
+        if draft.id == @counted { " " <span class="badge success">"counts"</span> }
+        if not draft.is_done { " " <span class="badge">"not done"</span> }
       </a>
     }
   </div>

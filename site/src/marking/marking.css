@@ -29,6 +29,11 @@
   .stack-column { grid-column: 1 / -1 }
 }
 
+@media (min-width: 921px) {
+  .above-text { display: none }
+}
+
 @media (max-width: 920px) {
+  .beside-text { display: none }
   .workspace { grid-template-columns: minmax(0, 1fr); padding: 0.75rem }
 }

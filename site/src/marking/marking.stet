@@ -49,10 +49,17 @@ view Workspace(essay: Essay) {
   <title>"{essay.student} · Essay Feedback Marker"</title>
   <main class="workspace">
     <div class="stack-column"><Roster open={essay.author()}/></div>
-    <EssaySheet essay={essay} grade={@grade}/>
+    // With one column, what she asked for would otherwise come after the button that finishes.
+    <EssaySheet essay={essay} grade={@grade}>
+      if @earlier is some(earlier) {
+        <div class="above-text"><ProgressCard earlier={earlier} revision={essay}/></div>
+      }
+    </EssaySheet>
     <div class="grade-column">
       <div>
-        if @earlier is some(earlier) { <ProgressCard earlier={earlier} revision={essay}/> }
+        if @earlier is some(earlier) {
+          <div class="beside-text"><ProgressCard earlier={earlier} revision={essay}/></div>
+        }
         <Scorecard grade={@grade}/>
       </div>
     </div>

@@ -1,4 +1,4 @@
-.since { margin-bottom: 1.4rem; padding: 0.9rem; border-radius: 6px; background: var(--paper); box-shadow: 0 1px 2px #0002 }
+.since { margin-bottom: 1.4rem; padding: 0.9rem; border-radius: 6px; background: var(--paper); box-shadow: 0 0 0 1px var(--border) }
 h2 { margin-bottom: 0.6rem }
 p { margin: 0; font-size: 0.85rem }
 ol { display: grid; gap: 0.9rem }

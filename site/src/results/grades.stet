@@ -35,9 +35,15 @@ const columns: List<data_table.Column> = [
   data_table.column("percent", "Percent", width: 100),
 ]
 
-const draft_columns: List<data_table.Column> = [
-  data_table.column("draft", "Draft", width: 85),
-  data_table.column("first_draft", "First draft", width: 115),
+// At their usual widths, seven columns wouldn't fit a tablet.
+const with_drafts: List<data_table.Column> = [
+  data_table.column("student", "Student", width: 150, cell_class: "wrap"),
+  data_table.column("status", "Status", width: 100),
+  data_table.column("priorities", "Fix first", cell_class: "wrap"),
+  data_table.column("earned", "Points", width: 80),
+  data_table.column("percent", "Percent", width: 90),
+  data_table.column("draft", "Draft", width: 72),
+  data_table.column("first_draft", "First draft", width: 104),
 ]
 
 fn row_for(essay: Essay) -> Row {
@@ -114,7 +120,7 @@ view Averages(earned: Points) {
 
 view GradeTable() {
   live rows = drafts.counted(desk.work).map(essay => row_for(essay))
-  live wanted = if drafts.has_revisions(desk.work) { columns + draft_columns } else { columns }
+  live wanted = if drafts.has_revisions(desk.work) { with_drafts } else { columns }
   live table = data_table.table(@rows, row => "{row.id}", @wanted, is_paged: false)
 
   <section class="sheet">

@@ -92,3 +92,12 @@ test "she can count the best draft, which the notice of a regrade follows" {
   tab.press("enter")
   expect tab.screen().contains("Priya Raman 49 → 49.5")
 }
+
+test "a tablet shows the last column without scrolling" {
+  tab = open_sample()
+  add_revision(tab, "Maya Okafor")
+  tab.resize(820, 1000)
+  tab.click("Grades")
+  last = tab.bounding_box(css("th:last-child"))
+  expect last.width > 0 and last.x + last.width <= 800
+}
