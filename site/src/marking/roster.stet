@@ -67,7 +67,9 @@ view RosterRow(essay: Essay, counted: Essay, is_open: Bool) {
     >
       <Icon name={if essay.is_done { icons.circle_check } else { icons.circle_dashed }}/>
       <span class="student">{essay.student}</span>
-      if desk.work.total(counted) is some(total) { <span class="points">{points.plain(total)}</span> }
+      if desk.work.total(counted) is some(total) {
+        <span class="points">{points.plain(total)}</span>
+      }
       if essay.is_done { <span class="sr-only">"Marked"</span> }
     </a>
   </li>

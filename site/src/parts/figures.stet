@@ -22,7 +22,13 @@ pub view CategoryBar(category: Category, earned: Points) {
 
 pub view VerdictBadge(verdict: Verdict?) {
   given = verdict else return
-  <span class="badge verdict" class.success={given == :fixed} class.warning={given == :better} class.danger={given == :still_to_fix}>
+
+  <span
+    class="badge verdict"
+    class.success={given == :fixed}
+    class.warning={given == :better}
+    class.danger={given == :still_to_fix}
+  >
     {given.label}
   </span>
 }

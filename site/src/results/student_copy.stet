@@ -19,7 +19,9 @@ pub view StudentCopy(essay: ReadEssay) {
       <div>
         <p class="eyebrow">{desk.work.title}</p>
         <h2>{essay.student}</h2>
-        if exports.draft_notice(desk.work, essay) is some(notice) { <p class="which-draft">{notice}</p> }
+        if exports.draft_notice(desk.work, essay) is some(notice) {
+          <p class="which-draft">{notice}</p>
+        }
       </div>
       <Total earned={@grade.earned()} worth={desk.work.worth()}/>
     </header>
@@ -29,7 +31,9 @@ pub view StudentCopy(essay: ReadEssay) {
         <CategoryBar category={score.category} earned={score.earned}/>
       }
     </ul>
-    if drafts.previous(desk.work, essay) is some(earlier) { <Since earlier={earlier} revision={essay}/> }
+    if drafts.previous(desk.work, essay) is some(earlier) {
+      <Since earlier={earlier} revision={essay}/>
+    }
     if not @grade.priorities.is_empty() {
       <h3 class="eyebrow urgent">"Fix first"</h3>
       <ol class="priorities bare-list">
@@ -55,7 +59,10 @@ view Since(earlier: Essay, revision: Essay) {
     <ul class="bare-list">
       for outcome in progress.since(desk.work, earlier, revision) key outcome.comment.id {
         <li>
-          <span><strong>{outcome.comment.title}</strong>" "<small class="counts muted">{outcome.counts()}</small></span>
+          <span>
+            <strong>{outcome.comment.title}</strong>" "
+            <small class="counts muted">{outcome.counts()}</small>
+          </span>
           <VerdictBadge verdict={outcome.verdict}/>
         </li>
       }

@@ -4,6 +4,8 @@ import ./assignment { Assignment }
 import ./essay { Essay, StudentId }
 import ./scoring
 
+part proofs/drafts
+
 pub table Counting | label: Str {
   latest           | "Latest finished draft"
   best             | "Best finished draft"

@@ -90,6 +90,14 @@ fn obstacle_to(line: Line, lines: [Line], class: Assignment) -> Obstacle? {
 pub fn add_all(edit class: Assignment, lines: [Line]) {
   require lines.all(line => line.obstacle is none and line.choice is not none)
 
+  // No draft that was there is changed, and each essay that isn't left out is added.
+  claim class.essays.size >= old class.essays.size
+  claim every i, was in old class.essays { class.essays[i] == was }
+  claim class.bank == old class.bank and class.categories == old class.categories
+  claim if succeeds {
+    class.essays.size == old class.essays.size + lines.count(line => line.choice != :left_out)
+  }
+
   for line in lines {
     submission = line.pasted.submission
     match line.choice {

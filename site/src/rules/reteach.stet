@@ -17,6 +17,7 @@ pub data Problem { comment: Comment, students: Size }
 // The most widespread problem comes first.
 pub fn problems(bank: [Comment], essays: [Essay], threshold: Threshold) -> List<Problem> {
   proved require bank.all_distinct(comment => comment.id)
+
   // No student counts twice, for two of their drafts.
   proved require essays.all_distinct(essay => essay.author())
   claim result.all_distinct(problem => problem.comment.id)
