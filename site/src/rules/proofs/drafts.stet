@@ -7,6 +7,7 @@ pub proof fn unfinished_revisions_change_nothing(a: Assignment, b: Assignment) {
   require a.essays.filter(may_count) == b.essays.filter(may_count)
   claim counted(a) == counted(b)
 
+  // Both have the same first drafts, since those are among the drafts that may count.
   narrowing(a.essays, may_count, essay => not essay.is_revision())
   narrowing(b.essays, may_count, essay => not essay.is_revision())
   prove a.first_drafts() == b.first_drafts()
@@ -21,6 +22,7 @@ proof fn same_draft_counts(a: Assignment, b: Assignment, first: Essay, in_a: Ess
   require counts_for(first, in_a, a) and counts_for(first, in_b, b)
   claim in_a == in_b
 
+  // The student has the same finished drafts in both, and the rule picks just one of them.
   narrowing(a.essays, may_count, essay => essay.author() == first.author() and essay.is_done)
   narrowing(b.essays, may_count, essay => essay.author() == first.author() and essay.is_done)
 }
