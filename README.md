@@ -97,18 +97,31 @@ These hold for any rubric, bank and marks. The claims are in site/src/rules and 
 - **Priorities.** They're three different mistakes of that student's, or all of them if there are
   fewer, with the costliest first, and then the most frequent. None that's left out ranks above one
   that's chosen. The priorities and the lesser mistakes together have each mistake exactly once.
+- **The draft that counts.** Each student has exactly one, by the rule above. Adding, marking or
+  deleting an unfinished revision changes none of them. The averages are proved to go by those drafts,
+  and Reteach to have no student twice. That Reteach, the stack, Grades, the CSV and the bank's notice
+  take those drafts is only tested.
 - **Reteaching.** A mistake is listed, once, exactly when at least two students made it, and they're
   at least the chosen share of the essays that have a mark or are done.
-- **Averages** are of those same essays, to the nearest hundredth, and a percentage is to the nearest
-  whole one.
-- **Copies.** Hand back has the essays that are done, or else the one that she chose, if it has a mark
-  or is done.
-- **Changes.** Adding, changing or removing a mark, a note, a student's name, an essay, a comment or a
-  category does just that, and leaves all else alone. A comment's marks go with it. The next assignment
-  has the same bank, rubric and share for reteaching, and no essays.
+- **Averages** are of the drafts that count, if they have a mark or are done, to the nearest hundredth.
+  A percentage is to the nearest whole one.
+- **Progress** has the priorities of the draft just before, with their marks then and now. There's a
+  verdict exactly when the revision is done, by the rule above, and it's never "Fixed" for a comment
+  that's on the revision.
+- **Pairing.** A revision goes where she chose, or else to the one student whose name matches, if
+  there's just one. It's settled exactly when it's left out, is a new student's, or is the only one for
+  a student whose newest draft is done. Which names match, and that each is then added to the student
+  in the preview, are only tested.
+- **Copies.** Hand back has each student's latest finished draft, or just those that are revisions, or
+  else the one that she chose, if it has a mark or is done.
+- **Changes.** Adding, changing or removing a mark, a note, a student's name, an essay, a revision, a
+  comment or a category does just that, and leaves all else alone, including the student's other
+  drafts. A name covers all of its student's drafts, and a comment's marks go with it. The next
+  assignment has the same bank, rubric, share for reteaching and choice of draft, and no essays.
 - **Refusals.** A change is refused only if something that it names has gone, if it repeats a mark, if
-  it edits a comment or a category that has changed since she saw it, or if it deletes the last
-  category or one that has comments. Then nothing changes.
+  it edits a comment or a category that has changed since she saw it, if it deletes the last category,
+  one that has comments or a draft that isn't the newest, or if it revises a draft that isn't done.
+  Then nothing changes. For a whole stack of revisions, that's only tested.
 - **Marks.** Every mark has a comment, and every comment a category. One comment is never on two
   passages that overlap.
 - **Replacing.** The function that swaps in a backup, the sample or the next assignment runs only after
@@ -124,16 +137,18 @@ essay, or draws what it's given. Nor do they rule out a panic, and they trust St
 ### Checked as the page runs
 
 A backup, or the work that's saved in the browser, is refused as it's read if it breaks the rule about
-marks, gives two essays, comments or categories the same id, or has points that are out of range. It
-isn't checked that an essay has words, or that a passage fits its essay, which only editing the file by
-hand could break. An index or a sum that isn't proved safe is checked, and panics if it's out of range.
-So does any attempt to make a copy, printed or as text, of an essay that has no mark and isn't done.
+marks, gives two essays, comments or categories the same id, has a revision that doesn't follow a
+first draft with the same student's name, or has points that are out of range. It isn't checked that
+an essay has words, or that a passage fits its essay, which only editing the file by hand could break.
+An index or a sum that isn't proved safe is checked, and panics if it's out of range. So does any
+attempt to make a copy, printed or as text, of an essay that has no mark and isn't done.
 
 ### Only tested
 
 - **On generated input:** pasting keeps every word, in order and under its own student. A student's
   copy shows every word, and every mark once, on the words that it was put on. A backup reads back the
-  same. The notice of a student's new grade agrees with the CSV.
+  same. The notice of a student's new grade agrees with the CSV. As drafts are added, marked, finished
+  and deleted, the CSV, Reteach, the stack's rows and Hand back agree with a plain model.
 - **By printing to PDF in Chromium:** each copy starts on a sheet of its own, a class of thirty loses
   no word on Letter or A4, and a note starts on its highlight's line and sheet. That's
   test/printing.mjs.
@@ -142,7 +157,8 @@ So does any attempt to make a copy, printed or as text, of an essay that has no 
   last points, how praise is shared out when there's too much, what a mistake cost the class, the
   size of each share for reteaching, that no other edit moves a cap, selecting words, saving, keeping
   and offering work that can't be read, asking before typing or a pasted stack is dropped, undo, two
-  tabs at once, the text and CSV exports, and the rest of what the page draws.
+  tabs at once, that a backup from before drafts gives the same CSV and copies as it did, a draft's
+  number, the text and CSV exports, and the rest of what the page draws.
 
 ## Where the brief was silent
 
@@ -162,6 +178,13 @@ So does any attempt to make a copy, printed or as text, of an essay that has no 
   line is the name if it follows "Name:", or has up to six words and isn't a sentence. A name
   doesn't need that label, so a short title or greeting with no name above it is taken for one, and is
   left out of the essay. The preview is where she catches that.
+- **A revision is never left out as a repeat,** even if its words haven't changed, and one that came with
+  no name is never paired by itself. Students who share a name are listed with their place in the stack
+  and their first words. If she edits a pasted essay, her choice for it is forgotten.
+- **A student's status and link on Grades are those of the draft that counts,** so they say "Done" while
+  the stack shows a revision waiting. A copy never gives a total for another draft that's unread.
+- **The bank counts every draft as an essay,** in its Essays column and when it asks before deleting a
+  comment, since the comment comes off them all.
 - **Copies are for printing on one side,** as the page says. On both sides, a copy can start on the
   back of another student's.
 - **An essay's text can't be edited,** so a highlight can't slip. Delete it and paste it again.
@@ -169,10 +192,13 @@ So does any attempt to make a copy, printed or as text, of an essay that has no 
 ## The code
 
 In site/src, rules/ has the types and pure functions, with their lemmas in rules/proofs/. desk.stet
-has the saved state and its history, and presets/ has the starter bank and the sample class. The
-screens are in marking/, bank/ and results/, and what they share is in parts/.
+has the saved state and its history, and presets/ has the starter bank and the sample class.
+before_drafts/ has what the page saved and exported before there were drafts, for a test. The screens
+are in marking/, bank/ and results/, and what they share is in parts/.
 
 It uses Stet's look, data_table, undo, uploads, icons, dialog, toasts, menus, tooltips, shortcuts,
-floating and combobox. It leaves out tabs, since each screen is a link with its own address; panes,
-since the essay scrolls with the page and its columns stack on a phone; and sortable, since the bank
-orders itself by use.
+floating and combobox. It leaves out tabs, since each screen and each draft is a link with its own
+address; panes, since the essay scrolls with the page and its columns stack on a phone; and sortable,
+since the bank orders itself by use. The preview of revisions is a form with a plain select for each
+essay, and not a data_table or a combobox, since there's nothing to sort and a class is short enough to
+scroll through.
