@@ -18,7 +18,7 @@ Choose **Try a sample class** to look around, or paste in your own essays, or dr
 
 - **Mark.** Drag across a passage, double-click a sentence, or tap its first and last words. The arrow
   keys, Shift and Enter do the same. Then pick a comment, or write a new one. Click a note in the
-  margin to add your own words or to remove it.
+  margin to add your own words, to flag it as serious or to remove it.
 - **Bank** has the rubric and the comments. Change a comment's points, and it says whose grades moved.
 - **Hand back** has the students' copies, to print or to copy as text.
 - **Reteach** lists the common mistakes, with sentences from the class and the names folded away.
@@ -79,6 +79,28 @@ These always hold:
 - Nobody is told that a mistake is fixed while it's marked on that revision, or before she has
   finished it.
 - Adding, marking or deleting a revision leaves the earlier drafts' text, marks and totals as they were.
+
+## Serious marks
+
+In a mistake's note on Mark, she can flag that mark as serious or take the flag off, on a passage or
+on the whole essay. Each is one step of Undo, and a new mark isn't serious. Saved work and backups keep
+the flags, and older ones open with none.
+
+- **Cost.** A serious mark takes twice its comment's points. Totals, priorities, averages, the points
+  lost on Reteach and the CSV follow from that. **The cap stays as it is,** so a flag costs nothing more
+  once its comment is at the cap, or if the cap is the points for one use.
+- **Counting.** It's still one mark wherever marks are counted, so it changes no verdict on the same
+  mistake. A flag on an earlier draft can change which mistakes were its priorities, as a regrade can.
+- **Showing.** Its note says "Serious" on Mark and on the copy, printed or as text. The working of a cost
+  says how many of its marks are serious, as in "2 marks, 1 serious at double points: 1 × 0.5 + 1 × 1".
+- **Praise** can't be flagged. If a mistake is turned into praise, its flags are kept, but do nothing and
+  aren't shown until it's turned back.
+
+These always hold:
+
+- With no mark flagged, every grade, copy and CSV is as it was before there were flags.
+- Flagging or unflagging a mark changes no other mark, and no other draft's total.
+- A student's copy accounts for every point.
 
 ## The rules
 
