@@ -8,6 +8,9 @@ const old_backup: [u8] = embed "before_drafts/backup.json"
 const old_grades: [u8] = embed "before_drafts/grades.csv"
 const old_copies: [u8] = embed "before_drafts/copies.txt"
 
+// The same class, as it was saved before a mark could be flagged. It had the same exports then.
+const backup_before_flags: [u8] = embed "before_flags/backup.json"
+
 fn choose_backup(tab: BrowserTab, contents: Str) {
   tab.add_file("backup.json", "application/json", contents.bytes)
   tab.click("Assignment")
@@ -23,13 +26,14 @@ test "a backup carries the work to another browser" {
   expect shown(home, ".roster .points") == ["45", "35", "49", "34", "47.5"]
 }
 
-test "work from before there were drafts opens, and gives the same CSV and copies" {
+test "work from before there were drafts or flags opens, and gives the same CSV and copies" {
   set_time_limit(120s)
+  saved = each(old_backup.utf8_lossy(), backup_before_flags.utf8_lossy())
   tab = open_tab("/")
   if each(true, false) {
-    choose_backup(tab, old_backup.utf8_lossy())
+    choose_backup(tab, saved)
   } else {
-    tab.store(:unsent, "assignment", old_backup.utf8_lossy())
+    tab.store(:unsent, "assignment", saved)
   }
 
   expect tab.is_visible("4 of 7 marked") and shown(tab, ".roster .student").size == 7
