@@ -61,7 +61,7 @@ pub view Picker(
     >
       view row(choice) {
         match choice {
-          :from_bank(comment) => <Offer comment={comment} uses={essay.uses(comment.id)}/>
+          :from_bank(comment) => <Offer comment={comment} essay={essay}/>
           :write_new => <span class="offer"><Icon name={icons.plus}/>"Write a new comment…"</span>
         }
       }
@@ -69,10 +69,10 @@ pub view Picker(
   </div>
 }
 
-view Offer(comment: Comment, uses: Int) {
+view Offer(comment: Comment, essay: Essay) {
   live category = desk.work.category(comment.category)
-  live is_at_cap =
-    0 < scoring.capped(comment, uses) and scoring.capped(comment, uses) == comment.effect.cap
+  live so_far = scoring.capped(comment, essay.uses(comment.id), essay.serious_uses(comment))
+  live is_at_cap = 0 < @so_far and @so_far == comment.effect.cap
 
   <span class="offer" data-color={@category?.color}>
     <span class="title">{comment.title}</span>

@@ -1,6 +1,6 @@
 // One draft of a student's essay, and the marks on it.
 import json { Json }
-import ./rubric { CommentId }
+import ./rubric { Comment, CommentId }
 
 pub type EssayId = distinct Int
 
@@ -18,7 +18,17 @@ pub fn Passage.overlaps(self, other: Passage) -> Bool {
 
 // One use of a bank comment. It names the comment and holds none of its points, which is why a
 // change to the bank reaches every essay. A mark with no passage is about the whole essay.
-pub data Mark is Json { comment: CommentId, passage: Passage?, note: Text = "" }
+pub data Mark is Json {
+  comment: CommentId,
+  passage: Passage?,
+  note: Text = "",
+  is_flagged: Bool = false,
+}
+
+// A flag stays on a mark whose comment is turned into praise, but does nothing while it's praise.
+pub fn Mark.is_serious_use_of(self, comment: Comment) -> Bool {
+  @comment == comment.id and @is_flagged and comment.kind == :mistake
+}
 
 // No two marks on an essay have both the same comment and the same passage.
 pub type MarkId = (CommentId, Passage?)
@@ -74,6 +84,10 @@ pub fn Essay.uses(self, comment: CommentId) -> Int {
   claim (result > 0) == @marks.any(mark => mark.comment == comment)
 
   @marks.count(mark => mark.comment == comment)
+}
+
+pub fn Essay.serious_uses(self, comment: Comment) -> Int {
+  @marks.count(mark => mark.is_serious_use_of(comment))
 }
 
 // An essay that hasn't been looked at has full points, so it's left out of the class's figures.

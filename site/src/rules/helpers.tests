@@ -22,10 +22,11 @@ pub fn strength(id: Int, category: Int, each_time: Amount, cap: Amount) -> Comme
   Comment { ..mistake(id, category, each_time, cap), kind: :praise }
 }
 
-// An essay with a mark for each of these comments.
-pub fn marked_with(comments: [Int]) -> Essay {
+// An essay with a mark for each of these comments. `flagged` has positions in that list.
+pub fn marked_with(comments: [Int], flagged: [Int] = []) -> Essay {
   marks = List.filled_by(comments.size, i => {
-    Mark { comment: CommentId(comments[i]), passage: Passage { start: i, end: i + 1 } }
+    passage = Passage { start: i, end: i + 1 }
+    Mark { comment: CommentId(comments[i]), passage, is_flagged: flagged.has(i) }
   })
 
   Essay { id: EssayId(0), student: "Ada", text: "Words.", marks }

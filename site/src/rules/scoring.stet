@@ -4,15 +4,22 @@ import ./points { Points }
 import ./rubric { Category, CategoryId, Comment, CommentId, Kind }
 
 // All the uses of one comment in one essay, and the points that they really took or won back.
-pub data Group { comment: Comment, count: Int, points: Points }
+// `count` has every mark once, and `serious` is how many of those are serious.
+pub data Group { comment: Comment, count: Int, serious: Int = 0, points: Points }
 
 pub data Score { category: Category, mistakes: List<Group>, praise: List<Group>, earned: Points }
 
-// What a comment is worth when it's used `count` times, if its category has the points to spare.
-pub fn capped(comment: Comment, count: Int) -> Points {
-  claim result.units == min(comment.effect.points.units * count, comment.effect.cap.units)
+// Each of the `count` marks takes the comment's points, and each serious one takes them again.
+pub fn uncapped(comment: Comment, count: Int, serious: Int) -> Points {
+  comment.effect.points * (count + serious)
+}
 
-  min(comment.effect.points * count, comment.effect.cap)
+// What those marks are worth, if their category has the points to spare.
+pub fn capped(comment: Comment, count: Int, serious: Int) -> Points {
+  claim result.units
+    == min(comment.effect.points.units * (count + serious), comment.effect.cap.units)
+
+  min(uncapped(comment, count, serious), comment.effect.cap)
 }
 
 pub fn score(category: Category, bank: [Comment], essay: Essay) -> Score {
@@ -57,7 +64,7 @@ pub spec fn has_each_comment_once(found: [Group]) -> Bool {
 }
 
 // The group counts every mark of a comment as the bank has it now, and comes to no more than the
-// comment's cap, or than its points for each mark.
+// comment's cap, or than its points for each ordinary mark and twice that for each serious one.
 pub spec fn is_fair(
   group: Group,
   category: CategoryId,
@@ -71,8 +78,23 @@ pub spec fn is_fair(
     and comment.kind == kind
     and group.count == essay.marks.count(mark => mark.comment == comment.id)
     and group.count > 0
+    and group.serious == flags_on(comment, essay)
     and 0 <= group.points <= comment.effect.cap
-    and group.points.units <= comment.effect.points.units * group.count
+    and group.points.units <= before_cap(comment, essay)
+}
+
+spec fn flags_on(comment: Comment, essay: Essay) -> Int {
+  if comment.kind == :praise { return 0 }
+  essay.marks.count(mark => mark.comment == comment.id and mark.is_flagged)
+}
+
+// What a comment's marks come to, one by one, in hundredths of a point.
+spec fn before_cap(comment: Comment, essay: Essay) -> Int {
+  essay.marks.sum(mark => {
+    once = comment.effect.points.units
+    if mark.comment != comment.id { return 0 }
+    if mark.is_flagged and comment.kind == :mistake { 2 * once } else { once }
+  })
 }
 
 // What an essay should earn in a category, in hundredths of a point.
@@ -85,18 +107,20 @@ pub spec fn due(category: Category, bank: [Comment], essay: Essay) -> Int {
 // What a category's mistakes, or its praise, add up to once each comment has been capped.
 spec fn asked(category: CategoryId, kind: Kind, bank: [Comment], essay: Essay) -> Int {
   bank.sum(comment => {
-    count = essay.marks.count(mark => mark.comment == comment.id)
     if comment.category != category or comment.kind != kind { return 0 }
-    min(comment.effect.points.units * count, comment.effect.cap.units)
+    min(before_cap(comment, essay), comment.effect.cap.units)
   })
 }
 
-spec fn is_in_full(group: Group) -> Bool { group.points == capped(group.comment, group.count) }
+spec fn is_in_full(group: Group) -> Bool {
+  group.points == capped(group.comment, group.count, group.serious)
+}
 
 spec fn is_largest_first(found: [Group]) -> Bool {
   every i in 1..found.size {
     (larger, smaller) = (found[i - 1], found[i])
-    capped(larger.comment, larger.count) >= capped(smaller.comment, smaller.count)
+    capped(larger.comment, larger.count, larger.serious)
+        >= capped(smaller.comment, smaller.count, smaller.serious)
       and (is_in_full(larger) or smaller.points == 0)
   }
 }
@@ -135,7 +159,8 @@ fn groups(category: CategoryId, kind: Kind, bank: [Comment], essay: Essay) -> Li
   for comment in bank {
     count = essay.uses(comment.id)
     if comment.category == category and comment.kind == kind and count > 0 {
-      found.push(Group { comment, count, points: capped(comment, count) })
+      serious = essay.serious_uses(comment)
+      found.push(Group { comment, count, serious, points: capped(comment, count, serious) })
     }
   }
 
@@ -167,5 +192,5 @@ fn within(budget: Points, wanted: [Group]) -> List<Group> {
 }
 
 spec fn is_part_of(part: Group, whole: Group) -> Bool {
-  part.comment == whole.comment and part.count == whole.count and 0 <= part.points <= whole.points
+  part == Group { ..whole, points: part.points } and 0 <= part.points <= whole.points
 }

@@ -37,3 +37,24 @@ test "of two equal mistakes, the more frequent is charged first" {
   scored = score(category_worth(1, 3), bank, marked_with([1, 2, 2]))
   expect summary(scored.mistakes) == ["Comment 2 ×2 = 2", "Comment 1 ×1 = 1"]
 }
+
+test "a serious mark takes twice the points, is still one mark, and stops at the cap" {
+  (count, serious, cost) = each((1, 1, "3"), (2, 1, "4.5"), (2, 2, "5"), (9, 1, "5"))
+  essay = marked_with([1].repeat(count), flagged: [0, 1][..serious])
+  scored = score(category_worth(1, 10), [mistake(1, 1, 1.5, 5)], essay)
+  expect summary(scored.mistakes) == ["Comment 1 ×{count} = {cost}"]
+  expect scored.mistakes[0].serious == serious
+}
+
+test "a serious mark can make its mistake the largest, but takes no category below zero" {
+  bank = [mistake(1, 1, 3, 3), mistake(2, 1, 2, 6)]
+  scored = score(category_worth(1, 5), bank, marked_with([1, 2], flagged: [1]))
+  expect summary(scored.mistakes) == ["Comment 2 ×1 = 4", "Comment 1 ×1 = 1"]
+  expect scored.earned == 0
+}
+
+test "a flag on praise does nothing" {
+  (category, bank) = (category_worth(1, 10), [mistake(1, 1, 5, 5), strength(2, 1, 1, 4)])
+  expect score(category, bank, marked_with([1, 2], flagged: [1]))
+    == score(category, bank, marked_with([1, 2]))
+}
