@@ -23,6 +23,13 @@ pub fn attach(tab: BrowserTab, typed: Str) {
   tab.press("enter")
 }
 
+// Flags the open essay's note of that number, or takes its flag off.
+pub fn toggle_flag(tab: BrowserTab, number: Int) {
+  tab.click(css(".note-number", text: "{number}"))
+  tab.click(css(".details [type=checkbox]"))
+  tab.press("escape")
+}
+
 pub const revised_text = "One two three four five six."
 
 // Leaves the preview open, with a revision under each of these names.

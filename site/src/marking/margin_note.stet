@@ -1,4 +1,5 @@
-// A note in the teacher's margin. It opens, so that she can add words of her own or take it off.
+// A note in the teacher's margin. It opens, so that she can add words of her own, flag it as
+// serious or take it off.
 import icons { Icon }
 import widgets/menus
 import ../desk
@@ -13,6 +14,15 @@ pub view MarginNote(essay: Essay, note: Note) {
       id,
       "note {note.number} for {essay.student}",
       work => work.set_mark_note(id, mark, text),
+    )
+  }
+
+  fn flag(is_flagged: Bool) {
+    (id, mark) = (essay.id, note.mark.id())
+    verb = if is_flagged { "flagging" } else { "unflagging" }
+    desk.change(
+      "{verb} a mark on {essay.student}'s essay",
+      work => work.set_mark_flag(id, mark, is_flagged),
     )
   }
 
@@ -33,6 +43,13 @@ pub view MarginNote(essay: Essay, note: Note) {
         "Add a word of your own"
         <input value={note.mark.note} on.input={write(value)}/>
       </label>
+      if note.comment.kind == :mistake {
+        <label>
+          <input type="checkbox" checked={note.is_serious()} on.change={flag(checked)}/>
+          "Flag as serious"
+          <small>"It takes twice the points, up to the cap."</small>
+        </label>
+      }
       <div class="row">
         <button type="button" class="ghost small" on.click={remove()}>
           <Icon name={icons.eraser}/>"Remove comment"

@@ -95,6 +95,10 @@ sup {
 
 .star { display: inline; width: 0.8rem; height: 0.8rem; margin-inline-start: 0.25rem; color: var(--mark); fill: currentColor }
 .repeat { color: var(--muted-foreground); font-size: 0.72rem; white-space: nowrap }
+
+/* It's outlined and not filled, so that it's clear on a gray printout, or one with no backgrounds. */
+.serious { padding: 0 0.3rem; border: 1px solid; border-radius: 3px; color: var(--foreground); font-size: 0.72rem; font-weight: 700; white-space: nowrap }
+
 .aside { display: block; color: var(--primary-text); font: italic 0.95rem/1.25 var(--font-serif) }
 
 /* Chromium stacks a line's floats from left to right, which is out of order in Arabic or Hebrew.

@@ -63,6 +63,7 @@ pub view NoteText(note: Note) {
       if note.occurrence > 1 {
         " " <small class="repeat">{wording.ordinal(note.occurrence)}</small>
       }
+      if note.is_serious() { " " <strong class="serious">"Serious"</strong> }
       if not note.mark.note.is_blank() { <em class="aside">{note.mark.note}</em> }
     </span>
   </span>

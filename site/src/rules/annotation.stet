@@ -87,6 +87,8 @@ fn run_of(words: [Word], next: read Word?, all_notes: [Note], margin: Map<Int, L
   Run { start: words[0].index, words, notes, ending, beside: margin.get(words[0].index) else [] }
 }
 
+pub fn Note.is_serious(self) -> Bool { @mark.is_serious_use_of(@comment) }
+
 fn Note.covers(self, word: Word) -> Bool {
   @mark.passage is some(passage) and passage.overlaps(word.passage)
 }

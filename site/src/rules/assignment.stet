@@ -19,6 +19,7 @@ pub table Refusal | message: Str {
   has_comments    | "Move this category's comments, or delete them, before you delete it."
   unfinished      | "That student's newest draft isn't done, so it can't have a revision yet."
   has_revision    | "Only a student's newest draft can be deleted."
+  praise          | "That comment is praise now, so it can't be flagged as serious."
 }
 
 pub type Assignment {
@@ -390,6 +391,24 @@ pub fn Assignment.set_mark_note(edit self, id: EssayId, noted: MarkId, note: Str
   edit marks = @essays[@position(id)].marks
   at = marks.find_where(mark => mark.id() == noted) else fail Refusal.gone
   marks[at].note = note
+}
+
+pub fn Assignment.set_mark_flag(edit self, id: EssayId, flagged: MarkId, is_flagged: Bool) {
+  spec before = (old self).marks_on(id)
+  spec is_praise = (old @bank).any(comment => comment.id == flagged.0 and comment.kind == :praise)
+  claim succeeds == (before.any(mark => mark.id() == flagged) and not (is_flagged and is_praise))
+  claim only_marks_differ(id, old self, self)
+  claim if fails { identical(self, old self) }
+  claim if succeeds {
+    @marks_on(id)
+      == before.map(mark => if mark.id() == flagged { Mark { ..mark, is_flagged } } else { mark })
+  }
+
+  comment = @comment(flagged.0) else fail Refusal.gone
+  if is_flagged and comment.kind == :praise { fail Refusal.praise }
+  edit marks = @essays[@position(id)].marks
+  at = marks.find_where(mark => mark.id() == flagged) else fail Refusal.gone
+  marks[at].is_flagged = is_flagged
 }
 
 // Every other essay is as it was, even that student's other drafts, and so are the bank, the rubric

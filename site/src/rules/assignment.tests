@@ -50,6 +50,21 @@ test "a comment can't go on the same words twice" {
   expect class.add_mark(ada, Mark { comment: splice, passage: none }) fails Refusal.repeated
 }
 
+test "a flag is on one mark, and can't go on praise or on a mark that has gone" {
+  var class = marked_class()
+  second = mark_at(splice, 4, 7).id()
+  class.set_mark_flag(ada, second, true)
+  expect class.essays[0].marks.map(mark => mark.is_flagged) == [false, true]
+  expect grades(class) == ["17", "18.5", "20"]
+  expect json.try_decode<Assignment>(json.encode(class)) == class
+  expect class.set_mark_flag(ben, second, true) fails Refusal.gone
+  class.set_mark_flag(ada, second, false)
+  expect class == marked_class()
+
+  class.change_comment(marked_class().bank[0], Comment { ..marked_class().bank[0], kind: :praise })
+  expect class.set_mark_flag(ada, second, true) fails Refusal.praise
+}
+
 test "a category can go only when it's empty and isn't the last" {
   var class = marked_class()
   expect class.remove_category(CategoryId(1)) fails Refusal.last_category
