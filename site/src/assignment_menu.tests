@@ -38,6 +38,7 @@ test "work from before there were drafts or flags opens, and gives the same CSV 
 
   expect tab.is_visible("4 of 7 marked") and shown(tab, ".roster .student").size == 7
   tab.click("Hand back")
+  expect shown(tab, ".serious").is_empty()
   var copies = List<Text>()
   for student in ["Maya Okafor", "Daniel Reyes", "Priya Raman", "Tyler Brandt", "Hana Sato"] {
     tab.type("Whose copy", student)
@@ -134,4 +135,42 @@ test "a reload and a backup keep the drafts and which counts, and the next assig
   }
 
   expect home.value("Which draft counts") == "best"
+}
+
+test "a reload and a backup keep a flag, on Mark and on the copy, until it's taken off" {
+  set_time_limit(120s)
+  school = steps.open_sample()
+  steps.open_essay(school, "Daniel Reyes")
+  priorities = shown(school, ".priorities .title")
+
+  // His fifth note is on "there", and his ninth on "loose".
+  steps.toggle_flag(school, 9)
+  for button in ["Assignment", "Save a backup"] { school.click(button) }
+  home = open_tab("/", browser: "home")
+  choose_backup(home, school.downloads()[0].text())
+  school.reload()
+  working = "2 marks, 1 serious at double points: 1 × 0.5 + 1 × 1"
+  for tab in [school, home] {
+    steps.open_essay(tab, "Daniel Reyes")
+    expect shown(tab, ".others .group").has("Spelling or wrong word {working} −1.5")
+    for is_on_copy in [false, true] {
+      if is_on_copy { tab.click("Student's copy") }
+      expect shown(tab, ".total") == ["34.5 / 50"] and shown(tab, ".earned")[4] == "3.5 / 7"
+      expect shown(tab, ".priorities .title") == priorities
+      expect shown(tab, ".note:has(.serious) .note-number") == ["9"]
+    }
+
+    expect shown(tab, ".remarks .cost").has("−1.5 ({working})")
+    tab.click("Copy as text for Daniel Reyes")
+    text = tab.copied() else ""
+    expect text.contains("put there [5] heads") and text.contains("might loose [9] hours")
+    expect text.contains("Spelling or wrong word: −1.5 ({working}).")
+    expect text.lines().has("[5] Spelling or wrong word")
+    expect text.lines().has("[9] Spelling or wrong word (Serious)")
+
+    tab.click("Mark")
+    steps.open_essay(tab, "Daniel Reyes")
+    steps.toggle_flag(tab, 9)
+    expect shown(tab, ".total") == ["35 / 50"] and shown(tab, ".serious").is_empty()
+  }
 }

@@ -108,7 +108,7 @@ fn group_line(group: Group) -> Text {
 }
 
 fn note_line(note: Note) -> Text {
-  line = "[{note.number}] {note.comment.title}"
+  line = "[{note.number}] {note.comment.title}{if note.is_serious() { " (Serious)" } else { "" }}"
   if note.mark.note.is_blank() { line } else { "{line}: {note.mark.note.trim()}" }
 }
 

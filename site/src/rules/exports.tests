@@ -63,6 +63,30 @@ test "a text copy has each mistake and each mark once, and nothing of another st
     """
 }
 
+test "a text copy says which marks are serious, unless their comment is praise" {
+  var class = marked_class()
+  (ada, splice) = (marked_class().essays[0], marked_class().bank[0])
+  for at in [0, 5] { class.set_mark_flag(ada.id, ada.marks[at].id(), true) }
+  text = feedback_text(class, class.essays[0])
+  expect text.contains("""
+    FIX FIRST
+    1. Thesis: −4 (1 serious mark at double points: 1 × 8, capped at 4).
+    2. Splice: −3 (2 marks, 1 serious at double points: 1 × 2 + 1 × 4, capped at 3). Stop.
+    """)
+  expect text.ends_with("""
+    [2] Splice
+    [3] Splice (Serious)
+    [4] Source
+    [5] Vivid
+    [6] Thesis (Serious): Which side?
+    """)
+
+  class.change_comment(splice, Comment { ..splice, kind: :praise })
+  as_praise = feedback_text(class, class.essays[0])
+  expect as_praise.contains("Splice: +3 (2 × 2, capped at 3).")
+    and as_praise.contains("[3] Splice\n")
+}
+
 test "a comma or a quote in a name doesn't move its grade to another column" {
   expect csv.rows(grades_csv(marked_class()), ',')[1..].map(row => row.join("|")) == [
     "Ada|In progress|12.5|63|12.5|Thesis; Splice; Source",
