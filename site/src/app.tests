@@ -1,5 +1,5 @@
 import test_tabs { BrowserTab, css, open_tab }
-import ./steps { open_essay, open_mayas_revision, open_sample, paste_revisions }
+import ./steps { open_essay, open_mayas_revision, open_sample, paste_revisions, toggle_flag }
 
 with test_tabs
 
@@ -35,6 +35,20 @@ test "the parts for revisions fit a phone and a tablet" {
   expect tab.texts(css(".verdict")).size == 3
   paste_revisions(tab, ["Zed Quill", "Hana Sato"])
   expect not tab.overflows_horizontally(css("dialog.paste"))
+}
+
+test "a serious mark and its working fit a phone and a tablet" {
+  set_time_limit(120s)
+  tab = open_sample()
+  tab.resize(each(360, 820), 800)
+  open_essay(tab, "Maya Okafor")
+  toggle_flag(tab, 3)
+  for is_on_copy in [false, true] {
+    if is_on_copy { tab.click("Student's copy") }
+    expect tab.texts(css(".serious")) == ["Serious"]
+    expect tab.texts(css(".priorities small"))[0].contains("5 marks, 1 serious")
+    expect not tab.overflows_horizontally(css("html"))
+  }
 }
 
 test "no screen breaks under random use of a class with a revision" {

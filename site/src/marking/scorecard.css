@@ -18,7 +18,7 @@ section { padding-inline: 0.9rem }
   overflow-wrap: anywhere;
 }
 
-.group small { display: block; color: var(--muted-foreground); font-size: 0.76rem }
+.group small { display: block; color: var(--muted-foreground); font-size: 0.76rem; text-wrap: balance }
 .cost { font-weight: 600; font-variant-numeric: tabular-nums }
 .dot { width: 0.55rem; height: 0.55rem; margin: 0.3rem auto; border-radius: 50%; background: var(--mark) }
 

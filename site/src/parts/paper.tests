@@ -90,6 +90,7 @@ fn scattered(seed: Int, stem: Str) -> (Assignment, List<Span>) {
       comment: class.bank[rng.below(class.bank.size)].id,
       passage: Selection { anchor: first, focus: last }.passage(words),
       note: if rng.below(5) == 0 { "Look at this again. ".repeat(3) } else { "" },
+      is_flagged: first % 3 == 0,
     }
 
     class.add_mark(id, mark) catch :repeated { continue }

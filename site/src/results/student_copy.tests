@@ -29,6 +29,8 @@ test "the page draws every word, and each mark's highlight, number and note" (
   for width in [1280, 390] {
     tab.resize(width, 800)
     expect shown(tab, ".aside") == in_order.map(it => it.mark.note)
+    expect shown(tab, ".note:has(.serious) .aside")
+      == in_order.filter(it => it.mark.is_flagged).map(it => it.mark.note)
     expect shown(tab, ".note-number") == List.filled_by(placed.size, at => "{at + 1}")
   }
 

@@ -19,7 +19,7 @@ pub type Place = Int where 0 <= it < 12
 pub type Choice = Int where 0 <= it < 3
 
 // With no words, it's on the whole essay.
-pub data DrawnMark { comment: Choice, words: (Place, Place)? }
+pub data DrawnMark { comment: Choice, words: (Place, Place)?, is_flagged: Bool = false }
 
 // A mark, and the positions of the words that it was put on.
 pub data Placed { mark: Mark, words: List<Int> }
@@ -42,6 +42,7 @@ pub fn marked(pieces: [Piece], drawn: [DrawnMark]) -> (Assignment, List<Placed>)
       comment: class.bank[next.comment].id,
       passage: selected?.passage(words),
       note: "Note {at}",
+      is_flagged: next.is_flagged,
     }
 
     class.add_mark(id, mark) catch :repeated { continue }

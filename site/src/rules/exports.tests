@@ -1,5 +1,6 @@
 import ./essay { Mark, Passage }
 import ./helpers { category_worth, mistake, strength }
+import ./points { Points }
 import ./rubric { Comment }
 
 // Ada has four kinds of mistake and some praise. Ben has a mark and a note of his own.
@@ -127,4 +128,62 @@ test "a revision's copy gives no total for a draft that's unread" {
 
     FIX FIRST
     """)
+}
+
+type Pick = Int where 0 <= it < 5
+
+fn number(text: Str) -> Points { Points.read(text) else panic("the copy has a number there") }
+
+// Works out "… 2 × 1 + 1 × 2, capped at 3, with only 1 left to lose" as a student would.
+fn follow(working: Str, each_time: Points) -> Points {
+  parts = (working.cut(':').1 else working).trim().split_text(", ").list()
+  var cost = each_time
+  if parts[0] != "once" {
+    cost = parts[0].split_text(" + ").list().sum(term => {
+      factors = term.split_text(" × ").list()
+      number(factors[1]) * (factors[0].to_int() else panic("it's a count"))
+    })
+  }
+
+  for limit in parts[1..] {
+    lower = if limit.contains("nothing") { 0 } else { number(limit.words().list()[2]) }
+    expect lower < cost
+    cost = lower
+  }
+
+  cost
+}
+
+test "each working in a text copy comes to its cost, and the costs to the total" (
+  marks: List<(Pick, Bool)>,
+) {
+  var class = Assignment("Essay 1", category_worth(1, 9))
+  for at, comment in [
+    mistake(0, 1, 0.25, 3), mistake(0, 1, 1, 5), mistake(0, 1, 1.5, 2), mistake(0, 1, 4, 4),
+    strength(0, 1, 1, 3),
+  ] {
+    class.add_comment(Comment { ..comment, title: "Remark {at}" })
+  }
+
+  id = class.add_essay("Ada", "Words.")
+  class.set_done(id, true)
+  for at, (pick, is_flagged) in marks {
+    passage = Passage { start: at, end: at + 1 }
+    class.add_mark(id, Mark { comment: class.bank[pick].id, passage, is_flagged })
+  }
+
+  lines = feedback_text(class, class.essays[0]).lines()
+  var total: Points = 9
+  for at, comment in class.bank {
+    line = lines.first_where(it => it.contains("Remark {at}: ")) else continue
+    cost = follow((line.cut('(').1 else "").trim_suffix(")."), comment.effect.points)
+    expect line.contains("Remark {at}: {comment.kind.signed(cost)} (")
+    total += if comment.kind == :praise { cost } else { -cost }
+
+    serious = if comment.kind == :praise { 0 } else { marks.count(it => it.0 == at and it.1) }
+    expect lines.count(it => it.ends_with("Remark {at} (Serious)")) == serious
+    expect line.contains(if serious > 0 { "{serious} serious" } else { "serious" }) == (serious > 0)
+  }
+
+  expect lines[1] == "Ada: {points.plain(total)} / 9"
 }

@@ -1,4 +1,4 @@
-// Generated runs of adding, marking, finishing and deleting drafts, beside a plain model of them.
+// Generated runs of adding, marking, flagging, finishing and deleting drafts, beside a plain model.
 import csv
 import json
 import ./assignment { Assignment }
@@ -16,23 +16,29 @@ type Step =
   | enroll
   | revise(Pick)
   | mark(Pick, Pick)
+  | toggle_flag(Pick, Pick)
   | toggle_done(Pick, Pick)
   | delete(Pick, Pick)
   | count(Counting)
 
-// Each mark costs a point, up to the cap of 2.
+// Each mark costs a point, and a serious one two, up to the cap of 2.
 const splice = mistake(2, 1, 1, 2)
 
-data Draft { id: EssayId, marks: Int = 0, is_done: Bool = false }
+// Only its first mark is ever flagged.
+data Draft { id: EssayId, marks: Int = 0, has_flag: Bool = false, is_done: Bool = false }
+
+fn Draft.lost(self) -> Int {
+  if @has_flag { 2 } else { min(@marks, 2) }
+}
 
 fn Draft.total(self) -> Text {
-  if @is_done or @marks > 0 { "{20 - min(@marks, 2)}" } else { "" }
+  if @is_done or @marks > 0 { "{20 - @lost()}" } else { "" }
 }
 
 fn counting_at(theirs: [Draft], counting: Counting) -> Int {
   var found: Int? = none
   for at, draft in theirs {
-    is_worse = found is some(best) and min(draft.marks, 2) > min(theirs[best].marks, 2)
+    is_worse = found is some(best) and draft.lost() > theirs[best].lost()
     if draft.is_done and (counting == :latest or not is_worse) { found = at }
   }
 
@@ -51,7 +57,10 @@ fn take_step(step: Step, edit class: Assignment, edit model: List<List<Draft>>) 
       theirs[theirs.size - 1].is_done = true
       theirs.push(Draft { id: class.add_revision(author, "Words.") })
     }
-    :mark(student, back) | :toggle_done(student, back) | :delete(student, back) => {
+    :mark(student, back)
+        | :toggle_flag(student, back)
+        | :toggle_done(student, back)
+        | :delete(student, back) => {
       row = student % model.size
       at = model[row].size - 1 - back % model[row].size
       edit draft = model[row][at]
@@ -59,6 +68,10 @@ fn take_step(step: Step, edit class: Assignment, edit model: List<List<Draft>>) 
         passage = Passage { start: draft.marks, end: draft.marks + 1 }
         class.add_mark(draft.id, Mark { comment: splice.id, passage })
         draft.marks += 1
+      } else if step is :toggle_flag(_, _) {
+        if draft.marks == 0 { return }
+        draft.has_flag = not draft.has_flag
+        class.set_mark_flag(draft.id, (splice.id, Passage { start: 0, end: 1 }), draft.has_flag)
       } else if step is :toggle_done(_, _) {
         draft.is_done = not draft.is_done
         class.set_done(draft.id, draft.is_done)
@@ -96,6 +109,7 @@ test "the CSV, Reteach and Hand back agree with a plain model" (steps: List<Step
     (read, marked) = (counted.count(it => it.total() != ""), counted.count(it => it.marks > 0))
     problems = reteach.problems(class.bank, drafts.counted(class), :third)
     expect statistics.started(class).size == read
+    expect statistics.cost_to_class(class, splice.id).units == counted.sum(it => it.lost()) * 100
     expect problems.first()?.students
       == if marked >= 2 and marked * 3 >= read { some(marked) } else { none }
 
