@@ -451,3 +451,28 @@ spec fn with_change(before: Assignment, changed: Comment) -> Assignment? {
   after.change_comment(try before.comment(changed.id), changed) catch _ { return none }
   after
 }
+
+// Flagging or unflagging a mark changes no other draft's total.
+pub proof fn a_flag_stays_on_its_draft(
+  before: Assignment,
+  id: EssayId,
+  flagged: MarkId,
+  is_flagged: Bool,
+  at: Size,
+) {
+  require at < before.essays.size and before.essays[at].id != id
+  claim if with_flag(before, id, flagged, is_flagged) is some(after) {
+    after.total(after.essays[at]) == before.total(before.essays[at])
+  }
+}
+
+spec fn with_flag(
+  before: Assignment,
+  id: EssayId,
+  flagged: MarkId,
+  is_flagged: Bool,
+) -> Assignment? {
+  var after = before
+  after.set_mark_flag(id, flagged, is_flagged) catch _ { return none }
+  after
+}

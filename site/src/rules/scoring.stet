@@ -1,7 +1,9 @@
 // Scores one essay in one category of the rubric.
-import ./essay { Essay }
+import ./essay { Essay, Mark }
 import ./points { Points }
 import ./rubric { Category, CategoryId, Comment, CommentId, Kind }
+
+part proofs/scoring
 
 // All the uses of one comment in one essay, and the points that they really took or won back.
 // `count` has every mark once, and `serious` is how many of those are serious.
@@ -78,19 +80,19 @@ pub spec fn is_fair(
     and comment.kind == kind
     and group.count == essay.marks.count(mark => mark.comment == comment.id)
     and group.count > 0
-    and group.serious == flags_on(comment, essay)
+    and group.serious == flags_on(comment, essay.marks)
     and 0 <= group.points <= comment.effect.cap
-    and group.points.units <= before_cap(comment, essay)
+    and group.points.units <= before_cap(comment, essay.marks)
 }
 
-spec fn flags_on(comment: Comment, essay: Essay) -> Int {
+spec fn flags_on(comment: Comment, marks: [Mark]) -> Int {
   if comment.kind == :praise { return 0 }
-  essay.marks.count(mark => mark.comment == comment.id and mark.is_flagged)
+  marks.count(mark => mark.comment == comment.id and mark.is_flagged)
 }
 
 // What a comment's marks come to, one by one, in hundredths of a point.
-spec fn before_cap(comment: Comment, essay: Essay) -> Int {
-  essay.marks.sum(mark => {
+spec fn before_cap(comment: Comment, marks: [Mark]) -> Int {
+  marks.sum(mark => {
     once = comment.effect.points.units
     if mark.comment != comment.id { return 0 }
     if mark.is_flagged and comment.kind == :mistake { 2 * once } else { once }
@@ -108,8 +110,49 @@ pub spec fn due(category: Category, bank: [Comment], essay: Essay) -> Int {
 spec fn asked(category: CategoryId, kind: Kind, bank: [Comment], essay: Essay) -> Int {
   bank.sum(comment => {
     if comment.category != category or comment.kind != kind { return 0 }
-    min(before_cap(comment, essay), comment.effect.cap.units)
+    min(before_cap(comment, essay.marks), comment.effect.cap.units)
   })
+}
+
+// With no flag on a mistake, a category earns what it did before there were flags.
+pub proof fn only_a_mistakes_flag_counts(category: Category, bank: [Comment], essay: Essay) {
+  require every comment in bank {
+    comment.kind == :praise or essay.marks.all(it => it.comment != comment.id or not it.is_flagged)
+  }
+
+  spec left = max(category.worth.units - asked_without_flags(category.id, :mistake, bank, essay), 0)
+  spec won_back = asked_without_flags(category.id, :praise, bank, essay)
+  claim due(category, bank, essay) == min(left + won_back, category.worth.units)
+
+  prove every comment in bank {
+    before_cap(comment, essay.marks)
+      == comment.effect.points.units * essay.marks.count(mark => mark.comment == comment.id)
+  } by {
+    marks_add_up(comment, essay.marks)
+  }
+}
+
+spec fn asked_without_flags(
+  category: CategoryId,
+  kind: Kind,
+  bank: [Comment],
+  essay: Essay,
+) -> Int {
+  bank.sum(comment => {
+    count = essay.marks.count(mark => mark.comment == comment.id)
+    if comment.category != category or comment.kind != kind { return 0 }
+    min(comment.effect.points.units * count, comment.effect.cap.units)
+  })
+}
+
+// Calling marks serious never raises a score.
+pub proof fn flags_never_help(category: Category, bank: [Comment], before: Essay, after: Essay) {
+  require after.marks.size == before.marks.size
+  require every i, was in before.marks {
+    after.marks[i].comment == was.comment and (after.marks[i].is_flagged or not was.is_flagged)
+  }
+
+  claim due(category, bank, after) <= due(category, bank, before)
 }
 
 spec fn is_in_full(group: Group) -> Bool {
@@ -157,6 +200,7 @@ fn groups(category: CategoryId, kind: Kind, bank: [Comment], essay: Essay) -> Li
 
   var found = List<Group>()
   for comment in bank {
+    proof marks_add_up(comment, essay.marks)
     count = essay.uses(comment.id)
     if comment.category == category and comment.kind == kind and count > 0 {
       serious = essay.serious_uses(comment)
