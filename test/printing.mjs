@@ -72,6 +72,7 @@ for (const filler of ["word", "שלום"]) {
         const words = placesOf(sheets, /Marked/g).slice(-120);
         const notes = placesOf(sheets, /\dCommasplice/g).slice(-120);
         assert.deepEqual([words.length, notes.length], [120, 120]);
+        assert.equal(placesOf(sheets, /Serious/g).length, 40);
         for (const [at, word] of words.entries()) {
           assert.equal(notes[at].sheet, word.sheet, `note ${at + 1}'s sheet`);
           assert.ok(Math.abs(notes[at].baseline - word.baseline) < 8, `note ${at + 1}'s height`);
@@ -93,11 +94,13 @@ function essayWithMarks(filler, count) {
 }
 
 // This runs in the page. Each note has a second line, so some fall across the end of a sheet.
+// Every third is serious.
 function saveEssay({ text, passages }) {
   const key = Object.keys(localStorage).find((it) => it.endsWith("/assignment"));
   const work = JSON.parse(localStorage[key]);
   const comment = work.bank.find((it) => it.title === "Comma splice").id;
-  const marks = passages.map((passage) => ({ comment, passage, note: "Look again." }));
+  const note = "Look again.";
+  const marks = passages.map((passage, at) => ({ comment, passage, note, is_flagged: at % 3 === 0 }));
   work.essays = [{ ...work.essays[0], text, marks }];
   localStorage[key] = JSON.stringify(work);
 }
