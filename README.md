@@ -114,6 +114,11 @@ These hold for any rubric, bank and marks. The claims are in site/src/rules and 
   worth, less its capped mistakes down to zero, plus its capped praise up to its worth.
 - **Totals.** A student's total is the sum of those scores, out of the sum of what they're worth. The
   mistakes and praise that are listed account for every point.
+- **Serious marks.** Before its cap, a mistake comes to its points for each ordinary mark, and twice
+  that for each serious one. Its group counts each mark once, and knows how many are serious. A flag
+  never raises a score, and with none on a mistake, each score is what it was before there were flags.
+  Flagging or unflagging changes no other mark, and no other draft's total. What a note and a working
+  say is only tested, as is that copies and the CSV are unchanged with no flags.
 - **Regrading.** Once a comment has changed, every essay that uses it is charged for it as it is now.
   No grade is stored, so none can go stale.
 - **Priorities.** They're three different mistakes of that student's, or all of them if there are
@@ -136,14 +141,14 @@ These hold for any rubric, bank and marks. The claims are in site/src/rules and 
   in the preview, are only tested.
 - **Copies.** Hand back has each student's latest finished draft, or just those that are revisions, or
   else the one that she chose, if it has a mark or is done.
-- **Changes.** Adding, changing or removing a mark, a note, a student's name, an essay, a revision, a
-  comment or a category does just that, and leaves all else alone, including the student's other
-  drafts. A name covers all of its student's drafts, and a comment's marks go with it. The next
+- **Changes.** Adding, changing or removing a mark, a note, a flag, a student's name, an essay, a
+  revision, a comment or a category does just that, and leaves all else alone, including the student's
+  other drafts. A name covers all of its student's drafts, and a comment's marks go with it. The next
   assignment has the same bank, rubric, share for reteaching and choice of draft, and no essays.
 - **Refusals.** A change is refused only if something that it names has gone, if it repeats a mark, if
   it edits a comment or a category that has changed since she saw it, if it deletes the last category,
-  one that has comments or a draft that isn't the newest, or if it revises a draft that isn't done.
-  Then nothing changes. For a whole stack of revisions, that's only tested.
+  one that has comments or a draft that isn't the newest, if it revises a draft that isn't done, or if
+  it flags praise. Then nothing changes. For a whole stack of revisions, that's only tested.
 - **Marks.** Every mark has a comment, and every comment a category. One comment is never on two
   passages that overlap.
 - **Replacing.** The function that swaps in a backup, the sample or the next assignment runs only after
@@ -168,19 +173,21 @@ attempt to make a copy, printed or as text, of an essay that has no mark and isn
 ### Only tested
 
 - **On generated input:** pasting keeps every word, in order and under its own student. A student's
-  copy shows every word, and every mark once, on the words that it was put on. A backup reads back the
-  same. The notice of a student's new grade agrees with the CSV. As drafts are added, marked, finished
-  and deleted, the CSV, Reteach, the stack's rows and Hand back agree with a plain model.
+  copy shows every word, and every mark once, on the words that it was put on, with "Serious" on just
+  the serious ones. In a text copy, each working comes to its cost, and the costs to the total. A
+  backup reads back the same. The notice of a student's new grade agrees with the CSV. As drafts are
+  added, marked, flagged, finished and deleted, the CSV, Reteach, the stack's rows and Hand back agree
+  with a plain model.
 - **By printing to PDF in Chromium:** each copy starts on a sheet of its own, a class of thirty loses
-  no word on Letter or A4, and a note starts on its highlight's line and sheet. That's
-  test/printing.mjs.
+  no word on Letter or A4, a note starts on its highlight's line and sheet, and a serious one says so.
+  That's test/printing.mjs.
 - **By measuring in Chromium:** where each note is, at several widths and in both directions of writing.
 - **By examples:** ties that go by the rubric's order, which of two equal mistakes gets a category's
   last points, how praise is shared out when there's too much, what a mistake cost the class, the
   size of each share for reteaching, that no other edit moves a cap, selecting words, saving, keeping
   and offering work that can't be read, asking before typing or a pasted stack is dropped, undo, two
-  tabs at once, that a backup from before drafts gives the same CSV and copies as it did, a draft's
-  number, the text and CSV exports, and the rest of what the page draws.
+  tabs at once, that a backup from before drafts or flags gives the same CSV and copies as it did, a
+  draft's number, the text and CSV exports, and the rest of what the page draws.
 
 ## Where the brief was silent
 
@@ -215,8 +222,9 @@ attempt to make a copy, printed or as text, of an essay that has no mark and isn
 
 In site/src, rules/ has the types and pure functions, with their lemmas in rules/proofs/. desk.stet
 has the saved state and its history, and presets/ has the starter bank and the sample class.
-before_drafts/ has what the page saved and exported before there were drafts, for a test. The screens
-are in marking/, bank/ and results/, and what they share is in parts/.
+before_drafts/ has what the page saved and exported before there were drafts, and before_flags/ what it
+saved before there were flags, for a test. The screens are in marking/, bank/ and results/, and what
+they share is in parts/.
 
 It uses Stet's look, data_table, undo, uploads, icons, dialog, toasts, menus, tooltips, shortcuts,
 floating and combobox. It leaves out tabs, since each screen and each draft is a link with its own
