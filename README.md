@@ -108,58 +108,61 @@ These always hold:
 
 These hold for any rubric, bank and marks. The claims are in site/src/rules and site/src/app.stet.
 
-- **Caps.** Each comment on an essay is one group, which counts all its marks. Over the whole grade, a
-  mistake never costs more than its cap.
+**The proofs cover working out a grade and making one change, and not the rest of the page.** Reading
+what she types or pastes, saving, Undo and two tabs at once are only tested, so nothing here proves that
+her work is kept. It's also only tested that each screen, copy and CSV takes the right draft, and shows
+the figures that were worked out. The proofs don't rule out a panic, and they trust Stet's model of a
+page.
+
+- **Caps.** All of an essay's marks with the same comment are counted together, as one mistake or one
+  piece of praise. A mistake never costs more than its cap.
 - **Categories.** None falls below zero, or rises above what it's worth. Its score is exactly its
   worth, less its capped mistakes down to zero, plus its capped praise up to its worth.
 - **Totals.** A student's total is the sum of those scores, out of the sum of what they're worth. The
   mistakes and praise that are listed account for every point.
 - **Serious marks.** Before its cap, a mistake comes to its points for each ordinary mark, and twice
-  that for each serious one. Its group counts each mark once, and knows how many are serious. A flag
-  never raises a score, and with none on a mistake, each score is what it was before there were flags.
-  Flagging or unflagging changes no other mark, and no other draft's total. What a note and a working
-  say is only tested, as is that copies and the CSV are unchanged with no flags.
+  that for each serious one, which still counts as one mark. A flag never raises a score, and with no
+  mistake flagged, each score is what it was before there were flags. Flagging or unflagging changes no
+  other mark, and no other draft's total.
 - **Regrading.** Once a comment has changed, every essay that uses it is charged for it as it is now.
   No grade is stored, so none can go stale.
 - **Priorities.** They're three different mistakes of that student's, or all of them if there are
   fewer, with the costliest first, and then the most frequent. None that's left out ranks above one
   that's chosen. The priorities and the lesser mistakes together have each mistake exactly once.
-- **The draft that counts.** Each student has exactly one, by the rule above. Adding, marking or
-  deleting an unfinished revision changes none of them. The averages are proved to go by those drafts,
-  and Reteach to have no student twice. That Reteach, the stack, Grades, the CSV and the bank's notice
-  take those drafts is only tested.
+- **The draft that counts.** Each student has exactly one: their latest finished draft or their best,
+  as she chooses, or the first if none is finished. Adding, marking or deleting an unfinished revision
+  never changes it.
 - **Reteaching.** A mistake is listed, once, exactly when at least two students made it, and they're
-  at least the chosen share of the essays that have a mark or are done.
+  at least the chosen share of those whose essay has a mark or is done. No student is counted twice.
 - **Averages** are of the drafts that count, if they have a mark or are done, to the nearest hundredth.
   A percentage is to the nearest whole one.
-- **Progress** has the priorities of the draft just before, with their marks then and now. There's a
-  verdict exactly when the revision is done, by the rule above, and it's never "Fixed" for a comment
-  that's on the revision.
+- **Progress** has the priorities of the draft just before, with their marks then and now. Once the
+  revision is done, and not before, each is "Fixed" with no marks now, "Better" with fewer, and otherwise
+  "Still to fix".
 - **Pairing.** A revision goes where she chose, or else to the one student whose name matches, if
-  there's just one. It's settled exactly when it's left out, is a new student's, or is the only one for
-  a student whose newest draft is done. Which names match, and that each is then added to the student
-  in the preview, are only tested.
-- **Copies.** Hand back has each student's latest finished draft, or just those that are revisions, or
-  else the one that she chose, if it has a mark or is done.
+  there's just one. The preview accepts it exactly when it's left out, is a new student's, or is the
+  only one for a student whose newest draft is done. Which names match, and that each essay is then
+  added as the preview says, are only tested.
+- **Who gets a copy.** Hand back has each student's latest finished draft, or just those that are
+  revisions. If she picks one draft, it has that one, so long as it has a mark or is done.
 - **Changes.** Adding, changing or removing a mark, a note, a flag, a student's name, an essay, a
   revision, a comment or a category does just that, and leaves all else alone, including the student's
   other drafts. A name covers all of its student's drafts, and a comment's marks go with it. The next
   assignment has the same bank, rubric, share for reteaching and choice of draft, and no essays.
-- **Refusals.** A change is refused only if something that it names has gone, if it repeats a mark, if
-  it edits a comment or a category that has changed since she saw it, if it deletes the last category,
-  one that has comments or a draft that isn't the newest, if it revises a draft that isn't done, or if
-  it flags praise. Then nothing changes. For a whole stack of revisions, that's only tested.
+- **Refusals.** A change that's refused changes nothing, though for a whole stack of revisions that's
+  only tested. Once a form has accepted what she typed, a change is refused only if it:
+  - is to something that has been deleted;
+  - repeats a mark, or flags praise;
+  - edits a comment or a category that has changed since she saw it;
+  - deletes the last category, or one that has comments;
+  - revises a draft that isn't done;
+  - or deletes a draft that isn't the newest. The check for which is the newest is only tested.
 - **Marks.** Every mark has a comment, and every comment a category. One comment is never on two
   passages that overlap.
-- **Replacing.** The function that swaps in a backup, the sample or the next assignment runs only after
-  the teacher has said yes, or after a check that nothing of hers is saved. That check is only
-  tested, and the claim doesn't stop new code from replacing the work without that function.
-- **Discarding.** The function that discards work that can't be read runs only after she has said yes.
-  Finding that work, and removing just that, are only tested, and the claim doesn't stop new code
-  from removing it without that function.
-
-The proofs stop at the functions that the screens call. They don't say that a screen passes the right
-essay, or draws what it's given. Nor do they rule out a panic, and they trust Stet's model of a page.
+- **Asking first.** A backup, the sample or the next assignment replaces her work only after she has
+  said yes, or the page has found that nothing of hers is saved. Work that can't be read is discarded
+  only after she has said yes. Finding what's saved, and discarding just the right piece, are only
+  tested. This is proved of the two functions that do those jobs, and new code could go round them.
 
 ### Checked as the page runs
 
