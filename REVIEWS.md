@@ -64,3 +64,48 @@ each, a mark takes about 2 seconds and Hand back about 13.
   student's, and a heading that's underlined with hyphens cuts an essay in two. The preview shows both.
 - **Should text files that aren't UTF-8 be read?** A Windows-1252 file with curly quotes, or a UTF-16
   one, is refused as having "no plain text to read".
+
+## 2027-01-08, of ebd7885
+
+I looked where the review above didn't, again in Chromium, and found one small bug. The code hasn't
+changed since, so those three bugs stand.
+
+On 200 random classes with drafts, flags and points from 0 to 1000, the released page's CSV, class
+average and Reteach agreed with a model that I wrote for this. Another tab put each class in place,
+often under an open picker, note or form, and nothing panicked. I also tried a killed browser, a
+frozen tab, Back from another page, no storage, no network, saved work that can't be read, a backup of
+6.7 MB, touch, an input method, leaving a half-typed name or points, a bank of 126 comments, and
+control characters and formulas in pasted text. In print I tried Grades, Reteach, dark mode, and notes
+that run over several sheets. With 150 students, each with three drafts of 800 words, a key in a note
+takes about 0.2 seconds and Hand back about 4.
+
+### Bugs
+
+**1. After a backup is opened, a waiting revision can go to a student whom she never chose.**
+
+- Input: in a new browser, paste essays for Ada and then Ben, and finish both. Paste `Benjamin` and
+  `Revised words.` as a revision, choose Ben for it, and press Escape. Open a backup of the sample
+  class, and press Add essays.
+- Right: the essay is unsettled, since Ben is gone and nobody has its name. README.md says that a
+  revision "goes where she chose, or else to the one student whose name matches".
+- Seen: the preview has Daniel Reyes chosen, with no warning, and "Add 1 essay" makes it Daniel's
+  second draft. His name does show in the preview, and Undo takes the essay off again.
+
+### For the owner to decide
+
+- **Should a tab whose save has failed say when another tab has moved on?** With storage full, mark
+  Lucía in tab A, which warns that it couldn't save. In tab B, delete Tyler's essay and mark Omar's.
+  A never shows those changes, and saves no further mark even once there's room, as it does with one
+  tab. Its warning only tells her to save a backup. That backup has none of Omar's marking, so she
+  can keep one tab's work or the other's, and nothing tells her that they differ.
+- **Should Ctrl+Z with the picker open reach the closing note?** Type a closing note for Omar, attach
+  a comment, click another word and press Ctrl+Z. The mark stays, and the closing note is emptied and
+  saved that way, with no "Undid …" notice. That's Chromium's own undo for typing. The focus moves to
+  the note, and the Undo button brings the words back.
+- **Should pasting mend more of a PDF's line breaks?** A line that starts with a capital begins a new
+  paragraph, even in mid-sentence. So `… according to the` and `American Academy of Pediatrics, they
+  said so in 2014.` are split on the copy, and Fix first quotes only the second half. `adoles-` and
+  `cents` become "adoles- cents". The preview shows neither, and the text can't be edited.
+- **Should pairing allow for more ways of typing one name?** `Pat O’Neil` isn't paired with
+  `Pat O'Neil`. Nor is `İPEK YILMAZ` with `İpek Yılmaz`, though README.md says that case is ignored.
+  She's told "No student has this name", and can choose by hand.
