@@ -1,5 +1,5 @@
 import test_tabs { BrowserTab, css, open_tab }
-import ./steps { shown }
+import ./steps { choose_backup, shown }
 
 with test_tabs
 
@@ -10,12 +10,6 @@ const old_copies: [u8] = embed "before_drafts/copies.txt"
 
 // The same class, as it was saved before a mark could be flagged. It had the same exports then.
 const backup_before_flags: [u8] = embed "before_flags/backup.json"
-
-fn choose_backup(tab: BrowserTab, contents: Str) {
-  tab.add_file("backup.json", "application/json", contents.bytes)
-  tab.click("Assignment")
-  tab.type(css("input[type=file]"), "backup.json")
-}
 
 test "a backup carries the work to another browser" {
   school = steps.open_sample()

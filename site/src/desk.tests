@@ -1,5 +1,5 @@
 import test_tabs { BrowserTab, css, open_tab }
-import ./steps { attach, open_essay, open_sample, shown, word }
+import ./steps { attach, choose_backup, mark_word, open_essay, open_sample, shown, word }
 
 with test_tabs
 
@@ -164,4 +164,59 @@ test "a reload asks before it drops work that the browser had no room for" {
   tab.type("Closing note", "Keep this")
   tab.reload()
   expect tab.browser_messages() == ["Leave site?"]
+}
+
+const other_tab_warning = "This browser couldn't save your last change, and another tab has saved changes since. A backup from here won't have them. Reloading shows them, and drops what's unsaved here."
+
+test "after a failed save, Undo and Redo leave what another tab has saved, and the page says so" {
+  set_time_limit(120s)
+  first = open_sample()
+  first.set_storage_full(true)
+  mark_word(first, 0, "comma")
+  expect shown(first, ".total") == ["46.5 / 50"]
+  expect shown(first, ".storage-alert")
+    == ["This browser couldn't save your last change. Save a backup before you close the page."]
+  first.set_storage_full(false)
+
+  second = open_tab("/")
+  open_essay(second, "Omar Haddad")
+  mark_word(second, 0, "comma")
+  mark_word(second, 1, "claim needs")
+  second.type("Closing note", "Well argued.")
+  second.click("Done with this essay")
+  warnings = shown(first, ".storage-alert")
+
+  for (button, keys) in [("Undo", "ctrl+z"), ("Redo", "ctrl+shift+z")] {
+    if first.is_enabled(button) { first.click(button) }
+    first.press(keys)
+    expect shown(second, ".roster .points").last_items(2) == ["47.5", "47"]
+    expect shown(first, ".roster .points").last_items(2) == ["34", "46.5"]
+  }
+
+  expect warnings == [other_tab_warning] and shown(first, ".storage-alert") == warnings
+  for tab in [second, open_tab("/")] {
+    open_essay(tab, "Omar Haddad")
+    expect shown(tab, ".total") == ["47 / 50"] and tab.value("Closing note") == "Well argued."
+  }
+
+  for button in ["Assignment", "Save a backup"] { first.click(button) }
+  home = open_tab("/", browser: "home")
+  choose_backup(home, first.downloads()[0].text())
+  expect shown(home, ".roster .points").last_items(2) == ["34", "46.5"]
+
+  first.reload()
+  expect first.browser_messages() == ["Leave site?"]
+  expect shown(first, ".roster .points").last_items(2) == ["47.5", "47"]
+  expect shown(first, ".storage-alert").is_empty()
+}
+
+test "with one tab, a failed save is made good once there's room, and both changes can be undone" {
+  tab = open_sample()
+  tab.set_storage_full(true)
+  mark_word(tab, 0, "comma")
+  tab.set_storage_full(false)
+  mark_word(tab, 1, "vague")
+  expect shown(tab, ".storage-alert").is_empty() and shown(open_tab("/"), ".total") == ["46 / 50"]
+  for _ in 0..2 { tab.click("Undo") }
+  expect shown(tab, ".total") == ["47.5 / 50"]
 }

@@ -23,11 +23,22 @@ pub fn attach(tab: BrowserTab, typed: Str) {
   tab.press("enter")
 }
 
+pub fn mark_word(tab: BrowserTab, index: Int, typed: Str) {
+  tab.click(word(index))
+  attach(tab, typed)
+}
+
 // Flags the open essay's note of that number, or takes its flag off.
 pub fn toggle_flag(tab: BrowserTab, number: Int) {
   tab.click(css(".note-number", text: "{number}"))
   tab.click(css(".details [type=checkbox]"))
   tab.press("escape")
+}
+
+pub fn choose_backup(tab: BrowserTab, contents: Str) {
+  tab.add_file("backup.json", "application/json", contents.bytes)
+  tab.click("Assignment")
+  tab.type(css("input[type=file]"), "backup.json")
 }
 
 pub const revised_text = "One two three four five six."
