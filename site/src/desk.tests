@@ -220,3 +220,61 @@ test "with one tab, a failed save is made good once there's room, and both chang
   for _ in 0..2 { tab.click("Undo") }
   expect shown(tab, ".total") == ["47.5 / 50"]
 }
+
+// A frozen tab misses another's save.
+type Rival = idle | heard | missed
+
+data Turn { is_full: Bool, rival: Rival, write: Write }
+
+fn typed_so_far(tab: BrowserTab) -> (Text, Text) {
+  (tab.value("Assignment's title"), tab.value("Closing note"))
+}
+
+test "whichever saves fail, each tab keeps its work, and she's told when they differ" (
+  turns: [Turn; 4],
+) {
+  set_time_limit(120s)
+  tab = open_tab("/")
+  tab.click("Paste your essays")
+  tab.type("Pasted essays", "Ada\nOne.")
+  tab.click("Add 1 essay")
+  for title in ["A", "AB", "ABC"] { make(tab, :change, title) }
+  tab.click("Undo")
+
+  // The other tab renames the student. Each of this tab's changes is longer, and so needs room.
+  var name = "Ada", is_behind = false
+  for at, turn in turns {
+    if turn.rival != :idle {
+      is_behind = not shown(tab, ".storage-alert").is_empty()
+      theirs = (tab.stored(:unsent, "assignment") else "").replace(name, "{name}!")
+      tab.set_storage_full(false)
+      tab.store(:unsent, "assignment", theirs, is_heard: turn.rival == :heard)
+      name.add("!")
+      if turn.rival == :heard {
+        expect shown(tab, ".storage-alert").has(other_tab_warning) == is_behind
+      }
+    }
+
+    (before, text) = (typed_so_far(tab), "Mine".repeat(at + 1))
+    tab.set_storage_full(turn.is_full)
+    make(tab, turn.write, text)
+    kept = tab.stored(:unsent, "assignment") else ""
+    expect kept.contains(`"student":"` + name + `"`)
+
+    match turn.write {
+      :change => expect typed_so_far(tab) == (text, before.1)
+      :typing => expect typed_so_far(tab) == (before.0, text)
+      :undo | :redo => if is_behind { expect typed_so_far(tab) == before }
+    }
+
+    if turn.write is :change | :typing {
+      expect kept.contains(text) == (not turn.is_full and not is_behind)
+      expect shown(tab, ".storage-alert").is_empty() == kept.contains(text)
+      expect shown(tab, ".storage-alert").has(other_tab_warning) == is_behind
+    }
+
+    if shown(tab, ".storage-alert").has(other_tab_warning) {
+      expect is_behind and tab.is_disabled("Undo") and tab.is_disabled("Redo")
+    }
+  }
+}
