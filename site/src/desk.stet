@@ -32,7 +32,14 @@ live saved = storage.slot(
 // Each piece of saved work that can't be read, exactly as it was saved.
 pub var unreadable: List<Text> = []
 
-live other_tabs = storage.watch(saved_key, on.outside_change: find_unreadable())
+// Once a save has failed, the slot keeps this tab's work, and stops following the other tabs. So
+// this has what storage held at that moment, until a save succeeds.
+var stored_at_failure: Text?? = none
+
+// Whether another tab has saved since then. If so, the work here is never saved over it.
+pub var is_behind = false
+
+live other_tabs = storage.watch(saved_key, on.outside_change: check_storage())
 
 task follow_unreadable {
   restart on @saved.is_unreadable
@@ -84,7 +91,7 @@ fn save_as_step(
   make_change: pure fn(edit Assignment) fails Refusal,
 ) -> Bool {
   before = save(make_change) else return false
-  if @work != before {
+  if @work != before and not @is_behind {
     @history.record(Version { work: before, made_by: @last_change })
     (@last_change, @typing_in) = (name, typed_in)
   }
@@ -103,17 +110,20 @@ fn save(make_change: pure fn(edit Assignment) fails Refusal) -> Assignment? {
     return none
   }
 
-  find_unreadable()
+  check_storage()
   before
 }
 
 // A frozen tab doesn't hear what the others save.
-pub fn catch_up() { @saved.read_again() }
+pub fn catch_up() {
+  @saved.read_again()
+  find_if_behind()
+}
 
 fn is_history_current() -> Bool {
   known = copy @work
   catch_up()
-  if @work == known { return true }
+  if @work == known and not @is_behind { return true }
   toasts.show("Another tab has made a change since, so there's nothing to undo or redo.")
   false
 }
@@ -122,7 +132,7 @@ fn current_version() -> Version { Version { work: @work, made_by: @last_change }
 
 fn restore(version: Version) {
   @saved.set(version.work)
-  find_unreadable()
+  check_storage()
   (@last_change, @typing_in) = (version.made_by, none)
 }
 
@@ -130,6 +140,19 @@ fn restore(version: Version) {
 fn forget_history() {
   @history.clear()
   @typing_in = none
+}
+
+// This follows every write, whether it's this tab's or another's.
+fn check_storage() {
+  find_if_behind()
+  find_unreadable()
+}
+
+fn find_if_behind() {
+  stored = if @saved.has_failed { some(Storage.get(:unsent, saved_key)) } else { none }
+  if stored is none or @stored_at_failure is none { @stored_at_failure = stored }
+  @is_behind = stored != @stored_at_failure
+  if @is_behind { forget_history() }
 }
 
 // The slot leaves what it can't read in place until the next save, and then sets it aside under
@@ -157,8 +180,11 @@ pub fn discard_unreadable(text: Str) {
     _ = Storage.set(:unsent, key, none)
 
     // The work on the screen had nowhere to be saved while that was in its place.
-    if key == saved_key { @saved.set(shown) }
+    if key == saved_key {
+      @stored_at_failure = none
+      @saved.set(shown)
+    }
   }
 
-  find_unreadable()
+  check_storage()
 }

@@ -221,6 +221,18 @@ test "with one tab, a failed save is made good once there's room, and both chang
   expect shown(tab, ".total") == ["47.5 / 50"]
 }
 
+test "a tab that can't undo doesn't promise to bring an essay back" {
+  tab = open_sample()
+  tab.click("Delete essay")
+  expect tab.is_visible("Deleted Hana Sato's essay. Undo brings it back.")
+  tab.set_storage_full(true)
+  tab.type("Closing note", "Keep this")
+  tab.set_storage_full(false)
+  open_tab("/").click("Done with this essay")
+  tab.click("Delete essay")
+  expect tab.is_visible("Deleted Omar Haddad's essay.") and tab.is_disabled("Undo")
+}
+
 // A frozen tab misses another's save.
 type Rival = idle | heard | missed
 
@@ -238,20 +250,20 @@ test "whichever saves fail, each tab keeps its work, and she's told when they di
   tab.click("Paste your essays")
   tab.type("Pasted essays", "Ada\nOne.")
   tab.click("Add 1 essay")
-  for title in ["A", "AB", "ABC"] { make(tab, :change, title) }
+  for title in ["A", "B", "C", "D", "E"] { make(tab, :change, title) }
   tab.click("Undo")
 
   // The other tab renames the student. Each of this tab's changes is longer, and so needs room.
-  var name = "Ada", is_behind = false
+  var name = "Ada", have_parted = false
   for at, turn in turns {
     if turn.rival != :idle {
-      is_behind = not shown(tab, ".storage-alert").is_empty()
+      have_parted = not shown(tab, ".storage-alert").is_empty()
       theirs = (tab.stored(:unsent, "assignment") else "").replace(name, "{name}!")
       tab.set_storage_full(false)
       tab.store(:unsent, "assignment", theirs, is_heard: turn.rival == :heard)
       name.add("!")
       if turn.rival == :heard {
-        expect shown(tab, ".storage-alert").has(other_tab_warning) == is_behind
+        expect shown(tab, ".storage-alert").has(other_tab_warning) == have_parted
       }
     }
 
@@ -264,17 +276,17 @@ test "whichever saves fail, each tab keeps its work, and she's told when they di
     match turn.write {
       :change => expect typed_so_far(tab) == (text, before.1)
       :typing => expect typed_so_far(tab) == (before.0, text)
-      :undo | :redo => if is_behind { expect typed_so_far(tab) == before }
+      :undo | :redo => if have_parted { expect typed_so_far(tab) == before }
     }
 
     if turn.write is :change | :typing {
-      expect kept.contains(text) == (not turn.is_full and not is_behind)
+      expect kept.contains(text) == (not turn.is_full and not have_parted)
       expect shown(tab, ".storage-alert").is_empty() == kept.contains(text)
-      expect shown(tab, ".storage-alert").has(other_tab_warning) == is_behind
+      expect shown(tab, ".storage-alert").has(other_tab_warning) == have_parted
     }
 
     if shown(tab, ".storage-alert").has(other_tab_warning) {
-      expect is_behind and tab.is_disabled("Undo") and tab.is_disabled("Redo")
+      expect have_parted and tab.is_disabled("Undo") and tab.is_disabled("Redo")
     }
   }
 }

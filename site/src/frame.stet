@@ -86,7 +86,11 @@ view Screens() {
 view StorageAlerts() {
   if desk.has_save_failed {
     <p class="alert danger storage-alert screen-only" role="alert">
-      "This browser couldn't save your last change. Save a backup before you close the page."
+      if desk.is_behind {
+        "This browser couldn't save your last change, and another tab has saved changes since. A backup from here won't have them. Reloading shows them, and drops what's unsaved here."
+      } else {
+        "This browser couldn't save your last change. Save a backup before you close the page."
+      }
     </p>
     <Unsaved question="Your work isn't saved, and closing the page will lose it. Go on?"/>
   }

@@ -85,7 +85,7 @@ view Ending(essay: Essay) {
     (id, name) = (essay.id, "{essay.student}'s {@noun}")
     earlier = drafts.previous(desk.work, essay)?.id
     if not desk.change("deleting {name}", work => work.remove_essay(id)) { return }
-    toasts.show("Deleted {name}. Undo brings it back.")
+    toasts.show("Deleted {name}.{if desk.can_undo { " Undo brings it back." } else { "" }}")
     if earlier is some(next) { router.replace("/essays/{Int(next)}") }
   }
 
