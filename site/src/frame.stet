@@ -3,31 +3,15 @@ import browser
 import icons { Icon }
 import router
 import widgets/dialog
-import widgets/shortcuts
 import widgets/toasts
 import widgets/tooltips
 import ./assignment_menu { AssignmentMenu }
 import ./desk
 import ./parts/unsaved { Unsaved }
-
-type Action = undo | redo
-
-const commands = [
-  shortcuts.Command { id: Action.undo, label: "Undo", keys: "mod+z" },
-  shortcuts.Command { id: Action.redo, label: "Redo", keys: "mod+shift+z" },
-]
+import ./undo_keys
 
 pub view Frame(children: view()) {
-  var listener = shortcuts.Listener()
-
-  fn press(key: KeyEvent) {
-    match @listener.press(key, commands) else return {
-      :undo => desk.undo_change()
-      :redo => desk.redo_change()
-    }
-  }
-
-  <div class="shell" on.keydown={press(event)}>
+  <div class="shell" on.keydown={undo_keys.press(event)}>
     <header>
       <a class="brand" href="/"><Icon name={icons.pen_line}/>"Essay Marker"</a>
       <Screens/>

@@ -6,6 +6,7 @@ import ../rules/essay { Essay }
 import ../rules/rubric { Comment, CommentId }
 import ../rules/scoring
 import ../rules/search
+import ../undo_keys
 
 type Choice = from_bank(Comment) | write_new
 
@@ -58,6 +59,7 @@ pub view Picker(
       options={@choices}
       on.input={@typed = value}
       on.pick={pick(value)}
+      on.keydown={if @typed.is_empty() { undo_keys.press_in_empty_field(event) }}
     >
       view row(choice) {
         match choice {
