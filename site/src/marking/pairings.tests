@@ -1,5 +1,7 @@
-import test_tabs { BrowserTab, css }
-import ../steps { add_revision, open_essay, open_sample, paste_revisions, revised_text, shown }
+import test_tabs { BrowserTab, css, open_tab }
+import ../steps {
+  add_revision, choose_backup, open_essay, open_sample, paste_revisions, revised_text, shown,
+}
 
 with test_tabs
 
@@ -122,4 +124,45 @@ test "a row opens the newest draft, and finishing goes on in the stack's order" 
   }
 
   expect shown(tab, ".roster .points") == ["50", "35", "49", "50", "47.5"]
+}
+
+const no_match = "No student has this name. Choose whose it is."
+
+// Pastes an essay for each into an empty stack, and finishes them.
+fn add_class(tab: BrowserTab, names: [Text], text: Str = "My essay.") {
+  tab.click("Paste your essays")
+  tab.type("Pasted essays", names.map(name => "{name}\n{text}").join("\n---\n"))
+  tab.click("Add {names.size.with_noun("essay", "essays")}")
+  for _ in names { tab.click("Done with this essay") }
+  tab.click("Mark")
+}
+
+fn backup_of(tab: BrowserTab) -> Text {
+  for button in ["Assignment", "Save a backup"] { tab.click(button) }
+  tab.downloads().last()?.text() else panic("it has just been saved")
+}
+
+fn open_backup(tab: BrowserTab, backup: Str) {
+  choose_backup(tab, backup)
+  tab.click("Go ahead")
+}
+
+test "once a backup is opened, a waiting revision is paired afresh" {
+  set_time_limit(120s)
+  tab = open_tab("/", browser: "home")
+  add_class(tab, ["Ada", "Ben"])
+  heading = each("Benjamin", "Maya Okafor")
+  paste_revisions(tab, [heading])
+  choose(tab, 1, heading, "Ben")
+  tab.press("escape")
+  open_backup(tab, backup_of(open_sample()))
+  tab.click("Add essays")
+  expect tab.value("Pasted essays") == "{heading}\n{revised_text}"
+  if heading == "Benjamin" {
+    expect tab.value("Student for essay 1, Benjamin") == "" and tab.is_disabled("Add 1 essay")
+    expect shown(tab, ".obstacle") == [no_match]
+  } else {
+    tab.click("Add 1 essay")
+    expect tab.value("Student's name") == "Maya Okafor" and shown(tab, ".draft").size == 2
+  }
 }
