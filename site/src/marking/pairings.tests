@@ -166,3 +166,90 @@ test "once a backup is opened, a waiting revision is paired afresh" {
     expect tab.value("Student's name") == "Maya Okafor" and shown(tab, ".draft").size == 2
   }
 }
+
+// What may happen to Ada and Ben's class while a revision waits, headed "Ada" and with Ben chosen.
+// `outcome` is whose draft it then becomes, or why it can't be added.
+table Event       | outcome: Str {
+  renamed         | "Benny"
+  deleted         | "The student that you chose has been deleted. Choose again."
+  brought_back    | "Ben"
+  own_backup      | "Ada"
+  other_backup    | "Ada"
+  backup_undone   | "Ada"
+  sample          | no_match
+  next_assignment | "Ada"
+  added_over      | "Ada"
+}
+
+// Where it happens. A frozen tab learns only how it ended, and only as it saves.
+type Scene = this_tab | other_tab | while_frozen
+
+// Cy always takes Ben's id, and has his words too, unless `text` differs.
+fn bring_about(tab: BrowserTab, event: Event, text: Str) {
+  match event {
+    :renamed => {
+      open_essay(tab, "Ben")
+      tab.type("Student's name", "Benny")
+      tab.press("enter")
+    }
+    :deleted | :brought_back => {
+      open_essay(tab, "Ben")
+      tab.click("Delete essay")
+    }
+    :own_backup => open_backup(tab, backup_of(tab))
+    :other_backup | :backup_undone => {
+      elsewhere = open_tab("/", browser: "elsewhere")
+      add_class(elsewhere, ["Ada", "Cy"])
+      open_backup(tab, backup_of(elsewhere))
+    }
+    :sample | :next_assignment => {
+      for button in ["Assignment", "Start the next assignment", "Go ahead"] { tab.click(button) }
+      if event == :next_assignment { return add_class(tab, ["Ada", "Cy"]) }
+      for button in ["Try a sample class", "Go ahead"] { tab.click(button) }
+    }
+    :added_over => {
+      while tab.is_enabled("Undo") { tab.click("Undo") }
+      add_class(tab, ["Ada", "Cy"], text: text)
+    }
+  }
+
+  if event is :brought_back | :backup_undone { tab.click("Undo") }
+}
+
+test "whatever becomes of the class, a revision goes to the student she chose, or else by name" {
+  set_time_limit(120s)
+  (event, scene) = (each(Event.all), each(Scene.all))
+
+  // This tab can't paste a class while the revision is waiting in its dialog.
+  if scene == :this_tab and event is :next_assignment | :added_over { return }
+  actor = open_tab("/")
+  add_class(actor, ["Ada", "Ben"])
+  tab = match scene {
+    :this_tab => actor
+    :other_tab => open_tab("/")
+    :while_frozen => open_tab("/", browser: "frozen")
+  }
+
+  is_frozen = scene == :while_frozen
+  if is_frozen {
+    tab.store(:unsent, "assignment", actor.stored(:unsent, "assignment"))
+  }
+
+  paste_revisions(tab, ["Ada"])
+  choose(tab, 1, "Ada", "Ben")
+  if not is_frozen { tab.press("escape") }
+
+  // To a frozen tab, Cy with Ben's id and words would be Ben renamed.
+  bring_about(actor, event, if is_frozen { "Other words." } else { "My essay." })
+  if is_frozen {
+    tab.store(:unsent, "assignment", actor.stored(:unsent, "assignment"), is_heard: false)
+    tab.click("Add 1 essay")
+  } else {
+    tab.click("Add essays")
+  }
+
+  if tab.is_visible("Add 1 essay") and tab.is_enabled("Add 1 essay") { tab.click("Add 1 essay") }
+  is_added = shown(tab, ".prose") == [revised_text] and shown(tab, ".draft").size == 2
+  outcome = if is_added { tab.value("Student's name") } else { shown(tab, ".obstacle").join("") }
+  expect outcome == if is_frozen and event == :backup_undone { "Ben" } else { event.outcome }
+}
