@@ -2,6 +2,7 @@
 import browser
 import icons { Icon }
 import json
+import page
 import router
 import uploads
 import widgets/dialog
@@ -46,7 +47,7 @@ pub view AssignmentMenu() {
 
 fn save_backup() {
   menus.close_popover()
-  Files.download(File([json.encode(desk.work)], "{desk.work.title}.json"))
+  Files.download(File([json.encode(desk.work.unstamped())], "{desk.work.title}.json"))
 }
 
 action open_backup(file: File) {
@@ -90,10 +91,16 @@ fn may_replace(question: Str, detail: Str) -> Bool {
 
 pub fn is_untouched() -> Bool {
   desk.catch_up()
-  desk.work == starter.blank and not desk.is_unreadable
+  desk.work.unstamped() == starter.blank and not desk.is_unreadable
 }
 
 pub fn replace_assignment(next: Assignment) {
-  desk.change("starting “{next.title}”", work => work = next)
+  stamp = page.uuid()
+  desk.change("starting “{next.title}”", work => {
+    if next == work and next.essays.is_empty() { return }
+    work = next
+    work.stamp = stamp
+  })
+
   router.push("/")
 }

@@ -46,6 +46,14 @@ test "work from before there were drafts or flags opens, and gives the same CSV 
   expect tab.downloads()[0].text() == old_grades.utf8_lossy()
 }
 
+test "a backup that's opened and saved again is the same file" {
+  tab = steps.open_sample()
+  for button in ["Assignment", "Save a backup"] { tab.click(button) }
+  choose_backup(tab, tab.downloads()[0].text())
+  for button in ["Go ahead", "Assignment", "Save a backup"] { tab.click(button) }
+  expect tab.downloads()[1].text() == tab.downloads()[0].text()
+}
+
 test "a file that isn't a backup changes nothing" {
   tab = steps.open_sample()
   choose_backup(tab, `{"title": "Shopping"}`)

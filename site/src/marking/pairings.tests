@@ -244,12 +244,26 @@ test "whatever becomes of the class, a revision goes to the student she chose, o
   if is_frozen {
     tab.store(:unsent, "assignment", actor.stored(:unsent, "assignment"), is_heard: false)
     tab.click("Add 1 essay")
-  } else {
-    tab.click("Add essays")
   }
 
-  if tab.is_visible("Add 1 essay") and tab.is_enabled("Add 1 essay") { tab.click("Add 1 essay") }
+  // The dialog also closes if the essay behind it has gone.
+  if shown(tab, ".draft").is_empty() {
+    if not tab.is_visible("Add 1 essay") { tab.click("Add essays") }
+    if tab.is_enabled("Add 1 essay") { tab.click("Add 1 essay") }
+  }
+
   is_added = shown(tab, ".prose") == [revised_text] and shown(tab, ".draft").size == 2
   outcome = if is_added { tab.value("Student's name") } else { shown(tab, ".obstacle").join("") }
   expect outcome == if is_frozen and event == :backup_undone { "Ben" } else { event.outcome }
+}
+
+test "a new class forgets that an essay was to be left out or be a new student's" {
+  tab = open_sample()
+  paste_revisions(tab, ["Maya Okafor", "Priya Raman"])
+  choose(tab, 1, "Maya Okafor", "Leave it out")
+  choose(tab, 2, "Priya Raman", "Make it a new student")
+  tab.press("escape")
+  open_backup(tab, backup_of(tab))
+  for button in ["Add essays", "Add 2 essays"] { tab.click(button) }
+  expect tab.is_visible("2 of 7 marked")
 }

@@ -7,8 +7,10 @@ import widgets/dialog
 import widgets/toasts
 import ../desk
 import ../parts/unsaved { Unsaved }
+import ../rules/assignment { Refusal }
+import ../rules/choices { Choices }
 import ../rules/intake { Submission }
-import ../rules/pairing { Choice, Pasted }
+import ../rules/pairing
 import ../rules/prose
 import ./pairings { Pairings }
 
@@ -17,17 +19,26 @@ const example = "Ada King\nThe first essay goes here.\n---\nBen Okri\nThe second
 // These outlast the dialog, so that a stray Escape doesn't lose thirty essays.
 var pasted = ""
 var are_revisions = false
-var chosen = Map<Pasted, Choice>()
+var chosen = Choices()
 
 live found = intake.split(@pasted)
 live fresh = intake.without_repeats(@found, desk.work.essays)
 
 // No revision is left out as a repeat, since a student may hand in the same words again.
-live lines = if @are_revisions { pairing.preview(desk.work, @found, @chosen) } else { [] }
+live lines = if @are_revisions { pairing.preview(desk.work, @found, @chosen.held_in(desk.work)) } else { [] }
 
 live has_essays = not @fresh.is_empty() or not @lines.is_empty()
 live to_add = if @are_revisions { @lines.count(it => it.choice != :left_out) } else { @fresh.size }
 live can_add = @to_add > 0 and @lines.all(line => line.obstacle is none)
+
+// A choice that has been forgotten stays so, even if Undo brings its class back.
+live carried = @chosen.carried_to(desk.work)
+
+task follow_class {
+  restart on @carried
+
+  @chosen = @carried
+}
 
 // `Unsaved` would ask at each link too, and moving within the page loses nothing.
 task ask_before_unloading {
@@ -52,7 +63,7 @@ action read_file(file: File) {
   }
 }
 
-fn clear() { (@pasted, @are_revisions, @chosen) = ("", false, Map()) }
+fn clear() { (@pasted, @are_revisions, @chosen) = ("", false, Choices()) }
 
 pub view PasteDialog(on.close) {
   fn cancel() {
@@ -64,9 +75,16 @@ pub view PasteDialog(on.close) {
   fn add_all() {
     if not @can_add { return }
     (added, paired, are_paired) = (copy @fresh, copy @lines, @are_revisions)
+    (submissions, made) = (copy @found, copy @chosen)
     first = desk.work.essays.size
     is_added = desk.change("adding {@to_add.with_noun("essay", "essays")}", work => {
-      if are_paired { return pairing.add_all(edit work, paired) }
+      if are_paired {
+        // Another tab may have only just changed whose they are.
+        now = pairing.preview(work, submissions, made.held_in(work))
+        if now.map(it => it.choice) != paired.map(it => it.choice) { fail Refusal.outdated }
+        return pairing.add_all(edit work, paired)
+      }
+
       for submission in added { work.add_essay(submission.student, submission.text) }
     })
 
@@ -95,7 +113,7 @@ pub view PasteDialog(on.close) {
         <input type="checkbox" checked={edit @are_revisions}/>"These are revisions"
       </label>
       if @are_revisions {
-        <Pairings lines={@lines} on.choose={@chosen[value.0] = value.1}/>
+        <Pairings lines={@lines} on.choose={@chosen.choose(desk.work, value.0, value.1)}/>
       } else {
         <Found fresh={@fresh} repeats={@found.size - @fresh.size}/>
       }

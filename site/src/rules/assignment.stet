@@ -31,6 +31,9 @@ pub type Assignment {
   // Every draft of every student, in the order that they were added.
   pub readonly essays: List<Essay> = [],
   next_id: Int,
+  // This is new whenever one assignment takes another's place, so that every tab can tell that from
+  // an edit. An id means the same student only under the same stamp.
+  pub stamp: Text? = none,
 }
   claim not @categories.is_empty()
   // No student is charged twice for one slip.
@@ -86,6 +89,8 @@ pub fn Assignment.successor(self, title: Str) -> Assignment {
 
   Assignment { ..self, title, essays: [] }
 }
+
+pub fn Assignment.unstamped(self) -> Assignment { Assignment { ..self, stamp: none } }
 
 pub fn Assignment.category(self, id: CategoryId) -> Category? {
   claim every category in @categories { category.id != id or result == category }
