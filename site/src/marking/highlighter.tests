@@ -181,3 +181,49 @@ test "one highlight inside another leaves the words as they were" {
     "Every morning I set1 four alarms, and every morning I sleep through three.2 School"
   )
 }
+
+// His second sentence is words 13 to 25, and ends with "there biology."
+fn mark_from(tab: BrowserTab, first: Int, typed: Str) {
+  drag(tab, word(first), word(25))
+  tab.pointer_up()
+  attach(tab, typed)
+}
+
+// Checks Mark, and then his copy on the screen, in print and as text.
+fn expect_drawn(tab: BrowserTab, titles: [Text], color: Str, highlighted: Str) {
+  for place in 0..3 {
+    if place == 1 { tab.click("Student's copy") }
+    if place == 2 {
+      tab.click("Copy as text for Omar Haddad")
+      tab.set_printing(true)
+    }
+
+    expect shown(tab, ".note-title") == titles and shown(tab, ".note-number") == ["1", "2"]
+    expect shown(tab, ".prose mark[data-color={color}]:not(.praised)")
+        .map(it => it.replace(" ", ""))
+      == ["{highlighted.replace(" ", "")}12"]
+  }
+
+  text = tab.copied() else ""
+  expect text.contains("biology. [1] [2]") and text.ends_with("[1] {titles[0]}\n[2] {titles[1]}")
+}
+
+test "a mistake at the end of a longer passage comes first, and has its own look" {
+  set_time_limit(120s)
+  (longer, total) = each(("Clear, arguable claim", "49.5"), ("Drifts from the thesis", "48"))
+  tab = open_unmarked()
+  marks = [(13, longer), (24, "Spelling or wrong word")]
+  for at in each([0, 1], [1, 0]) { mark_from(tab, marks[at].0, marks[at].1) }
+  expect shown(tab, ".total") == ["{total} / 50"]
+  expect_drawn(tab, ["Spelling or wrong word", longer], "yellow", "there biology.")
+}
+
+test "on the very same words, a mistake comes before praise, and gives the look" {
+  set_time_limit(120s)
+  tab = open_unmarked()
+  for title in ["Clear, arguable claim", "Vague wording"] { mark_from(tab, 13, title) }
+  expect shown(tab, ".total") == ["49.5 / 50"]
+  sentence =
+    "School should start later because the current schedule punishes students for there biology."
+  expect_drawn(tab, ["Vague wording", "Clear, arguable claim"], "pink", sentence)
+}
