@@ -1,7 +1,7 @@
 import ./drawn { DrawnMark, Piece, Placed, marked, typed }
 import ./essay { Passage }
 import ./excerpt
-import ./helpers { category_worth, mistake }
+import ./helpers { category_worth, mistake, strength }
 import ./rubric { CommentId }
 
 const text = "One two three four.\nFive six."
@@ -116,5 +116,59 @@ test "a mistake is quoted by the first words that have it" (
     })
 
     expect excerpt.first_in(class.essays[0], comment.id)?.marked == expected
+  }
+}
+
+type Spot = Int where 0 <= it < 3
+
+// With no words, it's on the whole essay. Some of the sample's marks leave out a word's stop or
+// quote, as one that `is_trimmed` does.
+data Laid { is_praise: Bool, words: (Spot, Spot)?, is_trimmed: Bool }
+
+fn Laid.first(self) -> Int { @words.map(((from, to)) => Int(min(from, to))) else -1 }
+
+fn Laid.last(self) -> Int { @words.map(((from, to)) => Int(max(from, to))) else -1 }
+
+// Whether it's numbered before one that was attached earlier.
+fn Laid.overtakes(self, earlier: Laid) -> Bool {
+  if @words is none { return false }
+  if earlier.words is none { return true }
+  if @last() != earlier.last() { return @last() < earlier.last() }
+  if @first() != earlier.first() { return @first() > earlier.first() }
+  earlier.is_praise and not @is_praise
+}
+
+test "notes go by last word, shortness, mistake before praise, and then as they were attached" (
+  marks: List<Laid>,
+) {
+  var class = Assignment("Essay 1", category_worth(1, 20))
+  id = class.add_essay("Ada", "(a) (b) (c)")
+  for laid in marks {
+    trim = if laid.is_trimmed { 1 } else { 0 }
+    comment =
+      class.add_comment(if laid.is_praise { strength(0, 1, 1, 5) } else { mistake(0, 1, 1, 5) })
+    passage = laid.words.map(_ => Passage {
+      start: 4 * laid.first() + trim,
+      end: 4 * laid.last() + 3 - trim,
+    })
+
+    class.add_mark(id, Mark { comment, passage })
+  }
+
+  page = annotate(class, class.essays[0])
+  notes = page.paragraphs[0].notes + page.whole_essay_notes
+  numbers = class.bank.map(comment => {
+    notes.first_where(note => note.comment == comment)?.number else panic("each mark has a note")
+  })
+
+  for later, laid in marks {
+    for earlier in 0..later {
+      expect (numbers[later] < numbers[earlier]) == laid.overtakes(marks[earlier])
+    }
+  }
+
+  // Words take the look of their run's first note.
+  for run in page.paragraphs[0].runs {
+    expect run.notes.first()?.number == run.notes.map(note => note.number).min()
   }
 }
