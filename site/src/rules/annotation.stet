@@ -1,6 +1,6 @@
 // Lays an essay's marks over its text, as highlights and numbered notes for the margin.
 import ./assignment { Assignment }
-import ./essay { Essay, Mark, MarkId }
+import ./essay { Essay, Mark, MarkId, Passage }
 import ./prose { Word }
 import ./rubric { Color, Comment }
 
@@ -36,7 +36,7 @@ pub data Annotated {
 
 pub fn annotate(class: Assignment, essay: Essay) -> Annotated {
   words = prose.words(essay.text)
-  notes = numbered_notes(class, essay)
+  notes = numbered_notes(class, essay, words)
   margin = notes_by_word(words, notes)
   paragraphs = words.chunks_by(word => word.paragraph).map(part => {
     runs = part.chunks_by(word => notes.map(note => note.covers(word))).map(run => {
@@ -53,11 +53,16 @@ pub fn annotate(class: Assignment, essay: Essay) -> Annotated {
   }
 }
 
-// Notes are numbered in the order that a reader meets their numbers.
-fn numbered_notes(class: Assignment, essay: Essay) -> List<Note> {
-  marks = essay.marks.sorted_by(mark => (mark.passage is none, mark.passage?.end else 0))
+// Notes are numbered in the order that a reader meets their numbers. Those on the whole essay come
+// last, and a tie keeps the order in which they were attached.
+fn numbered_notes(class: Assignment, essay: Essay, words: [Word]) -> List<Note> {
+  marks = essay.marks.sorted_by(mark => {
+    rank = mark.passage.map(passage => rank_of(passage, comment_of(class, mark), words))
+    (rank is none, rank else (0, 0, false))
+  })
+
   List.filled_by(marks.size, at => {
-    comment = class.comment(marks[at].comment) else panic("every mark's comment is in the bank")
+    comment = comment_of(class, marks[at])
     Note {
       id: marks[at].id(),
       number: at + 1,
@@ -67,6 +72,18 @@ fn numbered_notes(class: Assignment, essay: Essay) -> List<Note> {
       occurrence: marks[..at + 1].count(mark => mark.comment == comment.id),
     }
   })
+}
+
+// Words take the look of their first note. So of passages that end on one word, the shorter comes
+// first, and on the same words, a mistake. It goes by words, since a passage may leave out a stop.
+fn rank_of(passage: Passage, comment: Comment, words: [Word]) -> (Int, Int, Bool) {
+  start = words.partition_point(word => word.passage.end <= passage.start)
+  end = words.partition_point(word => word.passage.start < passage.end)
+  (end, end - start, comment.kind == :praise)
+}
+
+fn comment_of(class: Assignment, mark: Mark) -> Comment {
+  class.comment(mark.comment) else panic("every mark's comment is in the bank")
 }
 
 // A note goes beside its passage's first word. Notes keep their order, so one whose passage has

@@ -1,5 +1,4 @@
 import ./drawn { DrawnMark, Piece, Placed, marked, typed }
-import ./essay { Passage }
 import ./excerpt
 import ./helpers { category_worth, mistake, strength }
 import ./rubric { CommentId }
