@@ -202,3 +202,21 @@ test "a short opening sentence stays in its essay, whichever script's stop and q
     }
   }
 }
+
+fn previewed_under(first_line: Str) -> List<Text> {
+  split("{first_line}\nI am tired every day.").map(it => "{it.student}|{prose.word_count(it.text)}")
+}
+
+test "a short first line that ends in a stop stays in the essay, unless it's written like a name" {
+  for line in ["I am 16.", "So am I."] { expect previewed_under(line) == ["{unnamed}|8"] }
+  expect previewed_under("Ana de la C.") == ["{unnamed}|9"]
+  for name in ["Sam B.", "Cy Young, Jr.", "Ana de la Cruz"] {
+    expect previewed_under(name) == ["{name}|5"]
+  }
+}
+
+test "“Name:” is a label in any case of letters" {
+  expect previewed_under("NAME: Ben Ng") == ["Ben Ng|5"]
+  expect previewed_under("name: Al Wu") == ["Al Wu|5"]
+  expect previewed_under("Name: Ana de la C.") == ["Ana de la C.|5"]
+}
