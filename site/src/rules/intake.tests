@@ -220,3 +220,40 @@ test "“Name:” is a label in any case of letters" {
   expect previewed_under("name: Al Wu") == ["Al Wu|5"]
   expect previewed_under("Name: Ana de la C.") == ["Ana de la C.|5"]
 }
+
+// A word of a first line. `ends_name` says whether a name that has no label may end with it.
+table Part    | text: Str   | is_lower: Bool | has_stop: Bool | ends_name: Bool {
+  capital     | "Ana"       | false          | false          | true
+  small       | "de"        | true           | false          | true
+  accented    | "été"       | true           | false          | true
+  initial     | "B."        | false          | true           | true
+  wide        | "Ễ."        | false          | true           | true
+  decomposed  | "O\u{308}." | false          | true           | true
+  junior      | "Jr."       | false          | true           | true
+  senior      | "Sr."       | false          | true           | true
+  small_i     | "i."        | true           | true           | false
+  short_word  | "No."       | false          | true           | false
+  two_letters | "OK."       | false          | true           | false
+  number      | "16."       | false          | true           | false
+  digit       | "7."        | false          | true           | false
+  no_case     | "好."       | false          | true           | false
+  lone_stop   | "."         | false          | true           | false
+  question    | "I?"        | false          | true           | false
+}
+
+test "a first line is either the student's name or the start of the essay, by the README's rule" (
+  before: List<Part>,
+  last: Part,
+  capitals: [Bool; 4],
+) {
+  parts = before.last_items(6) + [last]
+  line = parts.map(part => part.text).join(" ")
+  is_name =
+    parts.size <= 6 and last.ends_name and not (last.has_stop and parts.any(it => it.is_lower))
+  expect read_back("{line}\nOne.")
+    == [if is_name { "{line}|One." } else { "{unnamed}|{line}\nOne." }]
+
+  label = List.filled_by(4, at => (if capitals[at] { "NAME" } else { "name" })[at..at + 1]).join("")
+  expect read_back("{label}: {line}\nOne.") == ["{line}|One."]
+  expect read_back("{label}:\nOne.") == ["{unnamed}|{label}:\nOne."]
+}
