@@ -77,16 +77,23 @@ fn read_one(part: [Text]) -> Submission? {
 fn has_words(line: Str) -> Bool { not line.is_blank() }
 
 fn name_in(line: Str) -> Text? {
-  if line.strip_prefix("Name:") is some(name) {
+  if line.cut(':') is (label, some(name)) and label.equals_no_case_ascii("Name") {
     return if has_words(name) { trimmed(name) } else { none }
   }
 
-  // A name may end in an initial or in "Jr.", but any other stop makes it a sentence.
+  // A name may end in an initial, "Jr." or "Sr.", but so may a sentence, as in "So am I."
   words = prose.words(line)
   last = words[words.size - 1].text
-  is_initial = last.ends_with(".") and last.size <= 3 and not prose.starts_in_lower_case(last)
-  is_sentence = prose.ends_with_stop(line) and not is_initial
+  may_have_stop = (is_initial(last) or last is "Jr." | "Sr.")
+    and not words.any(word => prose.starts_in_lower_case(word.text))
+  is_sentence = prose.ends_with_stop(line) and not may_have_stop
   if words.size > max_name_words or is_sentence { none } else { line }
+}
+
+// An accent may be a character of its own.
+fn is_initial(word: Str) -> Bool {
+  letter = word.strip_suffix(".") else return false
+  unicode.grapheme_count(letter) == 1 and unicode.is_upper(letter.char_list()[0])
 }
 
 // Text that's copied from a PDF has a break after every line. This mends those in mid-sentence.

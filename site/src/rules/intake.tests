@@ -236,7 +236,7 @@ table Part    | text: Str   | is_lower: Bool | has_stop: Bool | ends_name: Bool 
   two_letters | "OK."       | false          | true           | false
   number      | "16."       | false          | true           | false
   digit       | "7."        | false          | true           | false
-  no_case     | "好."       | false          | true           | false
+  no_case     | "\u{5d0}."  | false          | true           | false
   lone_stop   | "."         | false          | true           | false
   question    | "I?"        | false          | true           | false
 }
