@@ -31,6 +31,16 @@ drops a name, points or a comment that's still being typed. Pasted essays wait u
 presses Cancel, even if Escape has closed their dialog. Meanwhile a reload or closing the tab asks
 first, and with the dialog closed, moving between screens doesn't.
 
+In a field, the undo and redo keys take back or restore typing in that field, and never in another. They
+do nothing there if the latest typing was in another field. In the picker's search, while it's empty,
+Ctrl+Z and Ctrl+Shift+Z are the page's Undo and Redo.
+
+If the browser has no room to save, a warning says so, her work stays on the screen, and the next change
+tries again. If another tab saves first, this tab stops saving, and its Undo and Redo do nothing. Its
+warning then says that a backup from here won't have the other tab's changes, and that reloading shows
+them and drops what's unsaved here. The two aren't merged. **No Undo or Redo erases what another tab
+has saved, whether or not a save has failed.**
+
 If work that was saved in the browser can't be read, a warning stays at the top of every screen, and
 offers it as a file, exactly as it was saved. She can go on marking. The warning ends only when she
 discards that work and confirms it, which Undo can't take back. If it happens twice, each piece of
@@ -40,7 +50,10 @@ and says that it couldn't save.
 A note in the margin starts level with the line where its highlight starts, on Mark, on a copy and in
 print. If the note before it is in the way, it starts below that one, and no more than a line below.
 Notes keep the order of their numbers, which is the order in which their passages end, so the note
-on a long passage comes after those on any inside it. A phone has them under the paragraph.
+on a long passage comes after those on any inside it. Of passages that end on the same word, the
+shorter is first, and on the very same words, a mistake comes before praise. Otherwise they keep the
+order in which she attached them, as do notes on the whole essay, which come last. Words under several
+notes take the look of the first. A phone has the notes under the paragraph.
 
 ## Revisions
 
@@ -52,6 +65,11 @@ rubric. Work that was saved before there were drafts opens with every essay as a
   she can choose a student, make it a new student or leave it out, and nothing is added until each is
   settled. Two revisions for one student are refused, and so is one for a student whose newest draft
   isn't done. The stack is one step of Undo. A new draft has no marks or closing note, and isn't done.
+- **Waiting.** When a backup, the sample or the next assignment replaces the class, in any tab, or Undo
+  or Redo swaps it back, the pasted essays keep waiting, and names are paired afresh. All her choices
+  for them are forgotten, including a new student or leaving one out. A choice follows a student who's
+  renamed, and waits for one who's deleted. It's forgotten if Undo takes that student away, and someone
+  who's added later takes their place.
 - **Marking.** The stack has one row for each student, which opens their newest draft and is marked
   when that's done. She can switch to an earlier draft, and still change it. Renaming covers all their
   drafts, and only the newest can be deleted.
@@ -74,6 +92,7 @@ rubric. Work that was saved before there were drafts opens with every essay as a
 
 These always hold:
 
+- A revision goes only to the student that she chose, or to the one whose name matches.
 - Each student counts once, by one draft. An unfinished revision changes no grade that counts, no
   average and nothing on Reteach.
 - Nobody is told that a mistake is fixed while it's marked on that revision, or before she has
@@ -98,7 +117,7 @@ the flags, and older ones open with none.
 
 These always hold:
 
-- With no mark flagged, every grade, copy and CSV is as it was before there were flags.
+- With no mark flagged, every grade, copy and CSV is as it would be if there were no flags.
 - Flagging or unflagging a mark changes no other mark, and no other draft's total.
 - A student's copy accounts for every point.
 
@@ -143,6 +162,9 @@ page.
   there's just one. The preview accepts it exactly when it's left out, is a new student's, or is the
   only one for a student whose newest draft is done. Which names match, and that each essay is then
   added as the preview says, are only tested.
+- **Her choice of student** counts only in the class that she made it in, and only for a student with
+  the same first draft. Telling that the class has been replaced, telling apart two students whose first
+  drafts have the same words, and that a choice is otherwise kept, are only tested.
 - **Who gets a copy.** Hand back has each student's latest finished draft, or just those that are
   revisions. If she picks one draft, it has that one, so long as it has a mark or is done.
 - **Changes.** Adding, changing or removing a mark, a note, a flag, a student's name, an essay, a
@@ -154,6 +176,7 @@ page.
   - is to something that has been deleted;
   - repeats a mark, or flags praise;
   - edits a comment or a category that has changed since she saw it;
+  - adds revisions that another tab has just caused to pair differently, which is only tested;
   - deletes the last category, or one that has comments;
   - revises a draft that isn't done;
   - or deletes a draft that isn't the newest. The check for which is the newest is only tested.
@@ -180,17 +203,20 @@ attempt to make a copy, printed or as text, of an essay that has no mark and isn
   the serious ones. In a text copy, each working comes to its cost, and the costs to the total. A
   backup reads back the same. The notice of a student's new grade agrees with the CSV. As drafts are
   added, marked, flagged, finished and deleted, the CSV, Reteach, the stack's rows and Hand back agree
-  with a plain model.
+  with a plain model. Which first lines are names, and the order of notes, follow the rules here. As
+  storage fills and another tab saves, each tab keeps its work, and the warning says when they differ.
 - **By printing to PDF in Chromium:** each copy starts on a sheet of its own, a class of thirty loses
   no word on Letter or A4, a note starts on its highlight's line and sheet, and a serious one says so.
   That's test/printing.mjs.
 - **By measuring in Chromium:** where each note is, at several widths and in both directions of writing.
+- **By pressing keys in Chromium:** the undo and redo keys change no field but the one with the focus.
 - **By examples:** ties that go by the rubric's order, which of two equal mistakes gets a category's
   last points, how praise is shared out when there's too much, what a mistake cost the class, the
   size of each share for reteaching, that no other edit moves a cap, selecting words, saving, keeping
   and offering work that can't be read, asking before typing or a pasted stack is dropped, undo, two
   tabs at once, that a backup from before drafts or flags gives the same CSV and copies as it did, a
-  draft's number, the text and CSV exports, and the rest of what the page draws.
+  draft's number, a waiting revision as its class changes in this tab or another, the text and CSV
+  exports, and the rest of what the page draws.
 
 ## Where the brief was silent
 
@@ -205,11 +231,8 @@ attempt to make a copy, printed or as text, of an essay that has no mark and isn
 - **An essay that hasn't been read has no grade** in the stack, the averages or the CSV, and has no
   copy. It counts as read once it has a mark or is done. An unfinished one that has marks has a copy
   if she picks it by name, with a warning on the screen.
-- **Names and dividers are guessed,** so the page shows what it found before it adds any essay. A line
-  of three or more hyphens, or the dash that they're autocorrected to, starts a new essay. Its first
-  line is the name if it follows "Name:", or has up to six words and isn't a sentence. A name
-  doesn't need that label, so a short title or greeting with no name above it is taken for one, and is
-  left out of the essay. The preview is where she catches that.
+- **Names and dividers are guessed,** so the page shows what it found before it adds any essay. The
+  rules are under Limits, and the preview is where she catches a wrong guess.
 - **A revision is never left out as a repeat,** even if its words haven't changed, and one that came with
   no name is never paired by itself. Students who share a name are listed with their place in the stack
   and their first words. If she edits a pasted essay, her choice for it is forgotten.
@@ -220,6 +243,24 @@ attempt to make a copy, printed or as text, of an essay that has no mark and isn
 - **Copies are for printing on one side,** as the page says. On both sides, a copy can start on the
   back of another student's.
 - **An essay's text can't be edited,** so a highlight can't slip. Delete it and paste it again.
+
+## Limits
+
+- **The first line** is the name if it follows "Name:", in any case of letters. Without that label it has
+  to have at most six words. If it ends in a stop, its last word also has to be one capital letter, "Jr."
+  or "Sr.", and no word may start in lower case. So "Ana de la C." and "Ben Ng." need the label, and a
+  short title or greeting with no name above it is taken for one, and is left out of the essay.
+- **Essays are divided** only by a line of three or more hyphens, or the dash that they're autocorrected
+  to. `___` and `- - -` don't divide, and hyphens under a heading do.
+- **A pasted line is joined** to the one just above if it starts in lower case, unless that one is blank
+  or ends in a stop. So verse and lists can run together, a line that starts with a capital begins a
+  paragraph even in mid-sentence, and a word that was hyphenated across lines stays split.
+- **Files** have to be .txt or .md, in UTF-8. Others are refused, including Windows-1252 and UTF-16.
+- **Names pair** if they differ only in case or spacing. An accent or another kind of apostrophe makes a
+  different name, and Turkish İ and ı don't pair with i and I. She can choose by hand.
+- **A repeated name gets no warning.** Unless she ticks These are revisions, a new essay under a name
+  that's in the stack makes a second student.
+- **A text copy's numbers look like citations.** Its "[2]" can't be told from one that the student wrote.
 
 ## The code
 
