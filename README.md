@@ -38,8 +38,9 @@ Ctrl+Z and Ctrl+Shift+Z are the page's Undo and Redo.
 If the browser has no room to save, a warning says so, her work stays on the screen, and the next change
 tries again. If another tab saves first, this tab stops saving, and its Undo and Redo do nothing. Its
 warning then says that a backup from here won't have the other tab's changes, and that reloading shows
-them and drops what's unsaved here. The two aren't merged. **No Undo or Redo erases what another tab
-has saved, whether or not a save has failed.**
+them and drops what's unsaved here. The two aren't merged, but if she takes back by hand all that's
+unsaved, the tab catches up. **No Undo or Redo erases what another tab has saved, whether or not a
+save has failed.**
 
 If work that was saved in the browser can't be read, a warning stays at the top of every screen, and
 offers it as a file, exactly as it was saved. She can go on marking. The warning ends only when she

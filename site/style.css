@@ -42,6 +42,9 @@ h2 { font-family: var(--font-serif) }
 .storage-alert.unreadable p { flex: 1 1 24rem; margin: 0 }
 .storage-alert:not(.unreadable):has(~ .unreadable) { position: sticky; width: auto; margin: 0.75rem 1.25rem 0 }
 
+/* This one is long, and stays until she reloads. */
+.storage-alert.behind { position: sticky; width: auto; margin: 0.75rem 1.25rem 0 }
+
 dialog h2 { font-size: 1.4rem }
 
 .sheet {

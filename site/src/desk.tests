@@ -290,3 +290,29 @@ test "whichever saves fail, each tab keeps its work, and she's told when they di
     }
   }
 }
+
+test "a tab that's behind catches up if she takes back by hand all that it couldn't save" {
+  set_time_limit(120s)
+  (write, original) = each((Write.typing, ""), (Write.change, "Should school start later?"))
+  tab = open_sample()
+  tab.set_storage_full(true)
+  make(tab, write, "Mine")
+  tab.set_storage_full(false)
+  theirs = (tab.stored(:unsent, "assignment") else "").replace("Omar Haddad", "Omar H.")
+  tab.store(:unsent, "assignment", theirs, is_heard: each(true, false))
+  make(tab, write, original)
+  expect shown(tab, ".storage-alert").is_empty() and shown(tab, ".roster .student")[5] == "Omar H."
+  tab.press_in("Delete essay", "ctrl+z")
+  expect tab.stored(:unsent, "assignment") == theirs and tab.is_disabled("Undo")
+}
+
+test "the warning of another tab's work covers nothing, even on a phone" {
+  tab = open_sample()
+  tab.resize(each(390, 1280), 800)
+  tab.set_storage_full(true)
+  make(tab, :change, "Mine")
+  tab.set_storage_full(false)
+  open_tab("/").click("Done with this essay")
+  expect shown(tab, ".storage-alert") == [other_tab_warning]
+  expect not tab.bounding_box(css(".storage-alert")).overlaps(tab.bounding_box(css(".workspace")))
+}

@@ -69,7 +69,7 @@ view Screens() {
 
 view StorageAlerts() {
   if desk.has_save_failed {
-    <p class="alert danger storage-alert screen-only" role="alert">
+    <p class="alert danger storage-alert screen-only" class.behind={desk.is_behind} role="alert">
       if desk.is_behind {
         "This browser couldn't save your last change, and another tab has saved changes since. A backup from here won't have them. Reloading shows them, and drops what's unsaved here."
       } else {
