@@ -97,6 +97,7 @@ pub fn is_untouched() -> Bool {
 pub fn replace_assignment(next: Assignment) {
   stamp = page.uuid()
   desk.change("starting “{next.title}”", work => {
+    // An empty assignment that follows itself changes nothing, so there's nothing to save or undo.
     if next == work and next.essays.is_empty() { return }
     work = next
     work.stamp = stamp

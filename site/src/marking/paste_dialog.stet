@@ -21,11 +21,12 @@ var pasted = ""
 var are_revisions = false
 var chosen = Choices()
 
+live held = @chosen.held_in(desk.work)
 live found = intake.split(@pasted)
 live fresh = intake.without_repeats(@found, desk.work.essays)
 
 // No revision is left out as a repeat, since a student may hand in the same words again.
-live lines = if @are_revisions { pairing.preview(desk.work, @found, @chosen.held_in(desk.work)) } else { [] }
+live lines = if @are_revisions { pairing.preview(desk.work, @found, @held) } else { [] }
 
 live has_essays = not @fresh.is_empty() or not @lines.is_empty()
 live to_add = if @are_revisions { @lines.count(it => it.choice != :left_out) } else { @fresh.size }

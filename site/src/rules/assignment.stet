@@ -90,6 +90,7 @@ pub fn Assignment.successor(self, title: Str) -> Assignment {
   Assignment { ..self, title, essays: [] }
 }
 
+// The stamp isn't part of her work, so a backup leaves it out.
 pub fn Assignment.unstamped(self) -> Assignment { Assignment { ..self, stamp: none } }
 
 pub fn Assignment.category(self, id: CategoryId) -> Category? {
