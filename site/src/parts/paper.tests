@@ -98,7 +98,7 @@ fn scattered(seed: Int, stem: Str) -> (Assignment, List<Span>) {
   }
 
   class.add_mark(id, Mark { comment: class.bank[0].id, passage: none })
-  (class, spans.sorted_by(span => span.last))
+  (class, spans.sorted_by(span => (span.last, span.last - span.first)))
 }
 
 test "each note is level with its highlight's start, or just below the last, and covers nothing" {

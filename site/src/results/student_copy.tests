@@ -25,7 +25,7 @@ test "the page draws every word, and each mark's highlight, number and note" (
   (class, placed) = marked(pieces, marks)
   tab = open_copy(class)
 
-  in_order = placed.sorted_by(it => it.words.last() else pieces.size)
+  in_order = placed.sorted_by(it => (it.words.last() else pieces.size, it.words.size))
   for width in [1280, 390] {
     tab.resize(width, 800)
     expect shown(tab, ".aside") == in_order.map(it => it.mark.note)
