@@ -163,9 +163,10 @@ page.
   there's just one. The preview accepts it exactly when it's left out, is a new student's, or is the
   only one for a student whose newest draft is done. Which names match, and that each essay is then
   added as the preview says, are only tested.
-- **Her choice of student** counts only in the class that she made it in, and only for a student with
-  the same first draft. Telling that the class has been replaced, telling apart two students whose first
-  drafts have the same words, and that a choice is otherwise kept, are only tested.
+- **Her choice of student** counts only in the class that it's recorded for, and only for a student whose
+  first draft has the words that are recorded with it. Recording those, telling that the class has been
+  replaced, telling apart two students with the same words, and that a choice is otherwise kept, are
+  only tested.
 - **Who gets a copy.** Hand back has each student's latest finished draft, or just those that are
   revisions. If she picks one draft, it has that one, so long as it has a mark or is done.
 - **Changes.** Adding, changing or removing a mark, a note, a flag, a student's name, an essay, a
