@@ -119,12 +119,15 @@ test "two tabs that mark at the same moment keep both marks, but charge one slip
   expect shown(tab, ".total") == [total]
 }
 
-test "Undo keeps what another tab saved while this one was frozen" {
+test "Undo keeps what another tab saved while this one was frozen, and says so" {
   tab = open_sample()
   tab.type("Closing note", "Mine.")
   theirs = (tab.stored(:unsent, "assignment") else "").replace("Omar Haddad", "Omar H.")
   tab.store(:unsent, "assignment", theirs, is_heard: false)
   tab.click("Undo")
+  expect tab.is_visible("Another tab has made a change since, so there's nothing to undo or redo.")
+  expect tab.value("Closing note") == "Mine." and tab.is_disabled("Undo")
+  expect shown(tab, ".roster .student")[5] == "Omar H."
   tab.reload()
   expect shown(tab, ".roster .student")[5] == "Omar H."
 }

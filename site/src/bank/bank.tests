@@ -2,7 +2,7 @@ import json
 import test_tabs { BrowserTab, open_tab }
 import ../presets/sample
 import ../rules/assignment { Assignment }
-import ../steps { open_essay, open_sample, shown }
+import ../steps { add_revision, open_essay, open_sample, shown, word }
 
 with test_tabs
 
@@ -229,4 +229,47 @@ test "Escape asks before it drops a comment that's half written" {
   tab.press("escape")
   tab.click("Discard")
   expect not tab.is_visible("Save comment")
+}
+
+test "a category's new highlighter reaches each place that shows one of its comments" {
+  set_time_limit(120s)
+  conventions: List<Text> = ["Comma splice", "Sentence fragment", "Spelling or wrong word"]
+  tab = open_bank()
+  tab.click("Edit Conventions")
+  tab.type("Highlighter", "green")
+  for button in ["Save", "Reteach"] { tab.click(button) }
+  expect shown(tab, ".lesson[data-color=green] h2") == conventions
+
+  tab.click("Mark")
+  open_essay(tab, "Maya Okafor")
+  expect shown(tab, ".priorities [data-color=green] .title") == ["Comma splice"]
+  tab.click("Student's copy")
+  expect shown(tab, ".priorities [data-color=green] .title") == ["Comma splice"]
+
+  tab.click("Mark")
+  add_revision(tab, "Maya Okafor")
+  expect tab.is_visible("Asked for on draft 1")
+  expect shown(tab, ".since [data-color=green] .title") == ["Comma splice"]
+  tab.click(word(0))
+  expect shown(tab, ".offer[data-color=green] .title").sorted() == conventions
+
+  for _ in 0..2 { tab.click("Undo") }
+  expect tab.is_visible("Undid editing Conventions.")
+}
+
+test "a comment that's not in use is deleted unasked, and Undo brings it back" {
+  tab = open_bank()
+  tab.click("New comment")
+  enter(tab, "Name", "Passive voice")
+  tab.click("Delete Passive voice")
+  expect tab.is_visible("Deleted. No grade changed.") and not tab.is_visible("Cancel")
+  expect not shown(tab, ".wording strong").has("Passive voice")
+  tab.click("Undo")
+  expect tab.value("Points for Passive voice") == "1" and tab.value("Cap for Passive voice") == "3"
+}
+
+test "a category with no name is refused" {
+  tab = open_bank()
+  for button in ["New category", "Save"] { tab.click(button) }
+  expect tab.is_visible("Give the category a name.") and tab.is_visible("50 points")
 }

@@ -227,3 +227,24 @@ test "on the very same words, a mistake comes before praise, and gives the look"
     "School should start later because the current schedule punishes students for there biology."
   expect_drawn(tab, ["Vague wording", "Clear, arguable claim"], "pink", sentence)
 }
+
+test "the open picker outlasts a category that another tab takes away with its comment" {
+  set_time_limit(120s)
+  tab = open_sample()
+  untouched = tab.stored(:unsent, "assignment")
+  for button in ["Bank", "New category"] { tab.click(button) }
+  tab.type("Name", "Voice")
+  for button in ["Save", "New comment"] { tab.click(button) }
+  tab.type("Name", "Flat voice")
+  tab.type("Rubric category", "Voice")
+  for button in ["Save comment", "Mark"] { tab.click(button) }
+  open_essay(tab, "Omar Haddad")
+  tab.click(word(0))
+  attach(tab, "Flat voice")
+  tab.click(word(1))
+  expect shown(tab, ".total") == ["59 / 60"] and shown(tab, ".offer .tag").has("Voice")
+
+  tab.store(:unsent, "assignment", untouched)
+  expect tab.value("Student's name") == "Omar Haddad" and shown(tab, ".total") == ["50 / 50"]
+  expect shown(tab, ".offer .title").size == 16 and not tab.screen().contains("Voice")
+}

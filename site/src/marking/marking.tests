@@ -53,3 +53,14 @@ test "praise shows what it won back" {
     == ["Clear, arguable claim", "Well-chosen evidence", "Answers the other side"]
   expect shown(tab, ".strengths .cost") == ["0", "+1", "0"]
 }
+
+test "a blank title is put back, and isn't a step to undo" {
+  tab = open_sample()
+  tab.type("Assignment's title", " ")
+  tab.press("enter")
+  expect tab.value("Assignment's title") == "Should school start later?"
+  tab.click("Undo")
+  expect tab.is_visible("Undid starting “Should school start later?”.")
+  tab.click("Try a sample class")
+  expect tab.is_visible("4 of 7 marked") and not tab.is_visible("Go ahead")
+}

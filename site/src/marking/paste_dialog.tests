@@ -108,3 +108,41 @@ test "leaving the page asks exactly when essays are waiting, wherever she has go
   is_waiting = ending is :left_open | :escaped
   expect tab.browser_messages().size == if is_waiting { 1 } else { 0 }
 }
+
+test "her choices last while These are revisions is unticked, and only count while it's ticked" {
+  set_time_limit(120s)
+  tab = open_sample()
+  tab.click("Add essays")
+  tab.type("Pasted essays", "Maya Okafor\nOne two.\n---\nZed Quill\nThree four.")
+  tab.click("These are revisions")
+  tab.type("Student for essay 2, Zed Quill", "Leave it out")
+  expect tab.is_enabled("Add 1 essay")
+
+  tab.click("These are revisions")
+  expect shown(tab, ".found li") == ["Maya Okafor · 2 words", "Zed Quill · 2 words"]
+  expect tab.is_enabled("Add 2 essays")
+
+  tab.click("These are revisions")
+  expect shown(tab, ".left-out strong") == ["Zed Quill"]
+  tab.type("Student for essay 1, Maya Okafor", "Leave it out")
+  expect tab.is_disabled("Add 0 essays")
+
+  for button in ["These are revisions", "Add 2 essays"] { tab.click(button) }
+  expect shown(tab, ".roster .student")[7..] == ["Maya Okafor", "Zed Quill"]
+  expect tab.is_visible("4 of 9 marked")
+  tab.click("Undo")
+  expect tab.is_visible("Undid adding 2 essays.")
+}
+
+test "a file's ending may be in capitals, its name may have a stop, and a blank one is refused" {
+  tab = open_sample()
+  tab.click("Add essays")
+  tab.add_file("Al_Wu.MD", "text/markdown", "One two three.".bytes)
+  tab.add_file("Bo_Li.txt", "text/plain", " \n".bytes)
+  tab.add_file("Cy.B.txt", "text/plain", "Four five.".bytes)
+  tab.drop_files(css("#pasted"), ["Al_Wu.MD", "Bo_Li.txt", "Cy.B.txt"])
+  expect shown(tab, ".found li") == ["Al Wu · 3 words", "Cy.B · 2 words"]
+  expect tab.is_visible(
+    "Bo_Li.txt has no plain text to read. Open it, and paste its essay instead."
+  )
+}

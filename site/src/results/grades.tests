@@ -1,7 +1,8 @@
 import csv
 import test_tabs { BrowserTab, css, open_tab }
 import ../steps {
-  add_revision, attach, open_mayas_revision, open_priyas_revision, open_sample, shown,
+  add_revision, mark_word, open_draft, open_essay, open_mayas_revision, open_priyas_revision,
+  open_sample, shown,
 }
 
 with test_tabs
@@ -100,4 +101,23 @@ test "a tablet shows the last column without scrolling" {
   tab.click("Grades")
   last = tab.bounding_box(css("th:last-child"))
   expect last.width > 0 and last.x + last.width <= 800
+}
+
+test "a first draft that's unread again leaves its cell blank, in the table and in the CSV" {
+  set_time_limit(120s)
+  tab = open_sample()
+  open_essay(tab, "Omar Haddad")
+  tab.click("Done with this essay")
+  add_revision(tab, "Omar Haddad")
+  expect tab.is_visible("No mistakes are marked on that draft.")
+  mark_word(tab, 0, "Comma splice")
+  tab.click("Done with this essay")
+  open_essay(tab, "Omar Haddad")
+  open_draft(tab, 1)
+  tab.click("Mark as not done")
+
+  expect csv_rows(tab)[6] == "Omar Haddad,Done,49,98,10,15,10,8,6,Comma splice,2,"
+  expect [1, 2, 3, 4, 5, 6, 7].map(column => shown(tab, "td:nth-child({column})")[5])
+    == ["Omar Haddad", "Done", "Comma splice", "49", "98%", "2", ""]
+  expect shown(tab, ".total") == ["43.25 / 50"]
 }
