@@ -2,7 +2,7 @@ import calls { CallError }
 import widgets/dialog
 import ./assignment_menu
 import ./bank/bank
-import ./desk
+import ./desk/unreadable
 import ./frame { Frame }
 import ./marking/marking
 import ./results/copies
@@ -15,7 +15,7 @@ claim before assignment_menu.replace_assignment(_) {
 }
 
 // Nor is work that can't be read ever discarded.
-claim before desk.discard_unreadable(_) { dialog.confirm returned true }
+claim before unreadable.discard(_) { dialog.confirm returned true }
 
 view NotFound(error: CallError) at else in Frame {
   <title>"Not found"</title>

@@ -9,7 +9,8 @@ import widgets/dialog
 import widgets/floating
 import widgets/menus
 import widgets/toasts
-import ./desk
+import ./desk/desk
+import ./desk/saving
 import ./presets/sample
 import ./presets/starter
 import ./rules/assignment { Assignment }
@@ -68,7 +69,7 @@ pub action start_next() {
   skip if running
 
   menus.close_popover()
-  desk.catch_up()
+  saving.catch_up()
   question = "Clear {desk.work.essays.size.with_noun("essay", "essays")}?"
   detail =
     "Your comment bank and rubric stay. Save a backup first if you'll want these essays again."
@@ -90,8 +91,8 @@ fn may_replace(question: Str, detail: Str) -> Bool {
 }
 
 pub fn is_untouched() -> Bool {
-  desk.catch_up()
-  desk.work.unstamped() == starter.blank and not desk.is_unreadable
+  saving.catch_up()
+  desk.work.unstamped() == starter.blank and not saving.has_load_failed
 }
 
 pub fn replace_assignment(next: Assignment) {

@@ -1,13 +1,13 @@
-// The bar that goes above every screen.
-import browser
+// What goes round every screen: the bar at the top, and a place for warnings and notices.
 import icons { Icon }
 import router
 import widgets/dialog
 import widgets/toasts
 import widgets/tooltips
 import ./assignment_menu { AssignmentMenu }
-import ./desk
-import ./parts/unsaved { Unsaved }
+import ./desk/desk
+import ./desk/history
+import ./storage_alerts { StorageAlerts }
 import ./undo_keys
 
 pub view Frame(children: view()) {
@@ -20,7 +20,7 @@ pub view Frame(children: view()) {
           class="ghost icon"
           aria-label="Undo"
           data-tip="Undo"
-          disabled={not desk.can_undo}
+          disabled={not history.can_undo}
           on.click={desk.undo_change()}
         >
           <Icon name={icons.undo_2}/>
@@ -29,7 +29,7 @@ pub view Frame(children: view()) {
           class="ghost icon"
           aria-label="Redo"
           data-tip="Redo"
-          disabled={not desk.can_redo}
+          disabled={not history.can_redo}
           on.click={desk.redo_change()}
         >
           <Icon name={icons.redo_2}/>
@@ -65,42 +65,4 @@ view Screens() {
       <Icon name={icons.graduation_cap}/>"Grades"
     </a>
   </nav>
-}
-
-view StorageAlerts() {
-  if desk.has_save_failed {
-    <p class="alert danger storage-alert screen-only" class.behind={desk.is_behind} role="alert">
-      if desk.is_behind {
-        "This browser couldn't save your last change, and another tab has saved changes since. A backup from here won't have them. Reloading shows them, and drops what's unsaved here."
-      } else {
-        "This browser couldn't save your last change. Save a backup before you close the page."
-      }
-    </p>
-    <Unsaved question="Your work isn't saved, and closing the page will lose it. Go on?"/>
-  }
-  for at, text in desk.unreadable key at {
-    which = if desk.unreadable.size > 1 { " ({at + 1} of {desk.unreadable.size})" } else { "" }
-    <div class="alert danger storage-alert unreadable screen-only" role="alert">
-      <p>
-        "The work that was saved in this browser earlier{which} can't be read. Someone may be able to rescue it from a file. Open a backup, if you have one."
-      </p>
-      <button class="small" on.click={Files.download(File([text], "Unreadable work{which}.json"))}>
-        "Download it"
-      </button>
-      <button class="small" on.click={ask_to_discard(text)}>"Discard it"</button>
-    </div>
-  }
-}
-
-action ask_to_discard(text: Text) {
-  skip if running
-
-  is_sure = await dialog.confirm(
-    "Discard the work that can't be read?",
-    detail: "Undo won't bring it back, so download it first if you may want it. The essays that you can see stay.",
-    accept: "Discard for good",
-    decline: "Keep it",
-    is_destructive: true,
-  )
-  if is_sure { desk.discard_unreadable(text) }
 }

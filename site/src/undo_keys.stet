@@ -1,7 +1,7 @@
 // The keys for Undo and Redo, which the page shares with the browser's own undo for typing.
 import browser
 import widgets/shortcuts
-import ./desk
+import ./desk/desk
 
 type Action = undo | redo
 

@@ -1,7 +1,7 @@
 // Changes to the bank, each of which tells the teacher whose grades it moved.
 import widgets/dialog
 import widgets/toasts
-import ../desk
+import ../desk/desk
 import ../rules/assignment { Assignment, Refusal }
 import ../rules/rubric { Comment, CommentId }
 import ../rules/statistics

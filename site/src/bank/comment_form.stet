@@ -1,5 +1,5 @@
 // The dialogs for writing a comment, and for rewriting one.
-import ../desk
+import ../desk/desk
 import ../parts/unsaved { FormDialog }
 import ../rules/points
 import ../rules/rubric { CategoryId, Comment, CommentId, Effect }

@@ -3,7 +3,7 @@ import fields
 import icons { Icon }
 import extra/data_table
 import widgets/toasts
-import ../desk
+import ../desk/desk
 import ../parts/unsaved { InPlaceField }
 import ../rules/points { Points }
 import ../rules/rubric { Comment, CommentId, Effect }

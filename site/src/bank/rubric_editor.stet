@@ -1,6 +1,6 @@
 // The rubric's categories, and the dialog that changes one.
 import icons { Icon }
-import ../desk
+import ../desk/desk
 import ../parts/unsaved { FormDialog }
 import ../rules/points
 import ../rules/rubric { Category, CategoryId, Color, Worth }

@@ -2,7 +2,8 @@
 import icons { Icon }
 import router
 import widgets/toasts
-import ../desk
+import ../desk/desk
+import ../desk/history
 import ../parts/figures { Total }
 import ../parts/unsaved { InPlaceField }
 import ../rules/drafts
@@ -85,7 +86,7 @@ view Ending(essay: Essay) {
     (id, name) = (essay.id, "{essay.student}'s {@noun}")
     earlier = drafts.previous(desk.work, essay)?.id
     if not desk.change("deleting {name}", work => work.remove_essay(id)) { return }
-    toasts.show("Deleted {name}.{if desk.can_undo { " Undo brings it back." } else { "" }}")
+    toasts.show("Deleted {name}.{if history.can_undo { " Undo brings it back." } else { "" }}")
     if earlier is some(next) { router.replace("/essays/{Int(next)}") }
   }
 

@@ -2,7 +2,7 @@
 import icons { Icon }
 import widgets/floating
 import ../bank/comment_form { NewComment }
-import ../desk
+import ../desk/desk
 import ../parts/paper { Paper }
 import ../rules/annotation
 import ../rules/essay { Essay, Mark, Passage }

@@ -2,7 +2,7 @@
 // serious or take it off.
 import icons { Icon }
 import widgets/menus
-import ../desk
+import ../desk/desk
 import ../parts/paper { NoteText }
 import ../rules/annotation { Note }
 import ../rules/essay { Essay }

@@ -1,6 +1,6 @@
 // The screen for marking: the stack of essays, the one that's open, and its grade.
 import router
-import ../desk
+import ../desk/desk
 import ../frame { Frame }
 import ../rules/drafts
 import ../rules/essay { Essay, EssayId }

@@ -1,5 +1,5 @@
 // The preview of a stack of revisions, where the teacher settles whose each one is.
-import ../desk
+import ../desk/desk
 import ../rules/essay { StudentId }
 import ../rules/pairing { Candidate, Choice, Line, Pasted }
 import ../rules/prose

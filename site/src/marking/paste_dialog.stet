@@ -3,7 +3,7 @@ import icons { Icon }
 import router
 import uploads
 import widgets/dialog
-import ../desk
+import ../desk/desk
 import ../parts/unsaved { Unsaved }
 import ../rules/intake { Submission }
 import ../rules/prose

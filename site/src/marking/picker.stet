@@ -1,7 +1,7 @@
 // The comment bank as it opens beside a highlighted passage.
 import icons { Icon }
 import widgets/combobox
-import ../desk
+import ../desk/desk
 import ../rules/essay { Essay }
 import ../rules/rubric { Comment, CommentId }
 import ../rules/scoring

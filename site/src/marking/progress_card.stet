@@ -1,5 +1,5 @@
 // What the teacher asked for on the draft before, and how the open revision is doing on it.
-import ../desk
+import ../desk/desk
 import ../parts/figures { VerdictBadge }
 import ../parts/paper { Quotation }
 import ../rules/drafts

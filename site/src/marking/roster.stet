@@ -1,7 +1,7 @@
 // The stack of essays, with a row for each student, and how far the marking has got.
 import icons { Icon }
 import ../assignment_menu
-import ../desk
+import ../desk/desk
 import ../parts/unsaved { InPlaceField }
 import ../presets/sample
 import ../rules/drafts

@@ -1,5 +1,5 @@
 // The open essay's grade, which follows each mark as it's made.
-import ../desk
+import ../desk/desk
 import ../parts/figures { CategoryBar }
 import ../rules/grading { Grade }
 import ../rules/scoring { Group }

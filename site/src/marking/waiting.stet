@@ -2,7 +2,8 @@
 // dialog, so that a stray Escape doesn't lose thirty essays.
 import browser
 import widgets/toasts
-import ../desk
+import ../desk/desk
+import ../desk/saving
 import ../rules/batch
 import ../rules/choices { Choices }
 import ../rules/intake
@@ -63,7 +64,7 @@ pub fn add() -> Bool {
   (seen, her_choices) = (copy @preview, copy @choices)
   name = "adding {seen.count_to_add().with_noun("essay", "essays")}"
   is_added = desk.change(name, work => seen.add_to(edit work, her_choices))
-  if is_added { clear() } else { desk.catch_up() }
+  if is_added { clear() } else { saving.catch_up() }
   is_added
 }
 

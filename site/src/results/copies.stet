@@ -1,7 +1,7 @@
 // The screen that has the students' copies, to print or to paste into a message.
 import icons { Icon }
 import widgets/toasts
-import ../desk
+import ../desk/desk
 import ../frame { Frame }
 import ../parts/nothing_yet { NothingYet }
 import ../rules/drafts

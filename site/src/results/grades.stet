@@ -3,7 +3,7 @@ import browser
 import fields
 import icons { Icon }
 import extra/data_table
-import ../desk
+import ../desk/desk
 import ../frame { Frame }
 import ../parts/figures { CategoryBar, Total }
 import ../parts/nothing_yet { NothingYet }

@@ -1,6 +1,6 @@
 // The screen that lists what to reteach. Names stay folded away, so it can go on a projector.
 import icons { Icon }
-import ../desk
+import ../desk/desk
 import ../frame { Frame }
 import ../parts/nothing_yet { NothingYet }
 import ../parts/paper { Quotation }

@@ -1,5 +1,5 @@
 // What a student gets back. It leads with what to fix, and then accounts for every point.
-import ../desk
+import ../desk/desk
 import ../parts/figures { CategoryBar, Total, VerdictBadge }
 import ../parts/paper { NoteText, Paper, Quotation }
 import ../rules/annotation

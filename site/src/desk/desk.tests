@@ -1,5 +1,5 @@
 import test_tabs { BrowserTab, css, open_tab }
-import ./steps { attach, choose_backup, mark_word, open_essay, open_sample, shown, word }
+import ../steps { attach, choose_backup, mark_word, open_essay, open_sample, shown, word }
 
 with test_tabs
 
