@@ -1,5 +1,5 @@
 import test_tabs { BrowserTab, css, open_tab }
-import ./steps { choose_backup, shown }
+import ./steps { backup_of, choose_backup, save_from_elsewhere, saved_work, shown }
 
 with test_tabs
 
@@ -12,11 +12,9 @@ const old_copies: [u8] = embed "before_drafts/copies.txt"
 const backup_before_flags: [u8] = embed "before_flags/backup.json"
 
 test "a backup carries the work to another browser" {
-  school = steps.open_sample()
-  school.click("Assignment")
-  school.click("Save a backup")
+  backup = backup_of(steps.open_sample())
   home = open_tab("/", browser: "home")
-  choose_backup(home, school.downloads()[0].text())
+  choose_backup(home, backup)
   expect shown(home, ".roster .points") == ["45", "35", "49", "34", "47.5"]
 }
 
@@ -24,11 +22,7 @@ test "work from before there were drafts or flags opens, and gives the same CSV 
   set_time_limit(120s)
   saved = each(old_backup.utf8_lossy(), backup_before_flags.utf8_lossy())
   tab = open_tab("/")
-  if each(true, false) {
-    choose_backup(tab, saved)
-  } else {
-    tab.store(:unsent, "assignment", saved)
-  }
+  if each(true, false) { choose_backup(tab, saved) } else { save_from_elsewhere(tab, saved) }
 
   expect tab.is_visible("4 of 7 marked") and shown(tab, ".roster .student").size == 7
   tab.click("Hand back")
@@ -48,10 +42,9 @@ test "work from before there were drafts or flags opens, and gives the same CSV 
 
 test "a backup that's opened and saved again is the same file" {
   tab = steps.open_sample()
-  for button in ["Assignment", "Save a backup"] { tab.click(button) }
-  choose_backup(tab, tab.downloads()[0].text())
-  for button in ["Go ahead", "Assignment", "Save a backup"] { tab.click(button) }
-  expect tab.downloads()[1].text() == tab.downloads()[0].text()
+  backup = backup_of(tab)
+  steps.open_backup(tab, backup)
+  expect backup_of(tab) == backup
 }
 
 test "a file that isn't a backup changes nothing" {
@@ -84,9 +77,9 @@ test "the sample class says how to clear it" {
 
 test "the sample doesn't replace saved work unasked, just because it can't be read" {
   tab = open_tab("/")
-  tab.store(:unsent, "assignment", "damaged")
+  save_from_elsewhere(tab, "damaged")
   tab.click("Try a sample class")
-  expect tab.stored(:unsent, "assignment") == "damaged"
+  expect saved_work(tab) == "damaged"
 }
 
 type Replacement = sample | backup | next
@@ -94,12 +87,12 @@ type Replacement = sample | backup | next
 test "saved work is never replaced unasked, even in a tab that looks empty" {
   set_time_limit(120s)
   other = steps.open_sample()
-  backup = other.stored(:unsent, "assignment") else ""
+  backup = saved_work(other)
   other.click("Done with this essay")
-  saved = each(other.stored(:unsent, "assignment"), some("damaged"))
+  saved = each(saved_work(other), "damaged")
 
   tab = open_tab("/", browser: "home")
-  tab.store(:unsent, "assignment", saved, is_heard: false)
+  save_from_elsewhere(tab, saved, is_heard: false)
   replacement = each(Replacement.all)
   match replacement {
     :sample => tab.click("Try a sample class")
@@ -107,11 +100,11 @@ test "saved work is never replaced unasked, even in a tab that looks empty" {
     :next => for button in ["Assignment", "Start the next assignment"] { tab.click(button) }
   }
 
-  expect tab.stored(:unsent, "assignment") == saved
+  expect saved_work(tab) == saved
   if saved == "damaged" {
     // The assignment after a blank one is the same, so there's nothing to save.
     tab.click("Go ahead")
-    expect (tab.stored(:unsent, "assignment") == saved) == (replacement == :next)
+    expect (saved_work(tab) == saved) == (replacement == :next)
   } else {
     expect tab.is_visible("5 of 7 marked")
   }
@@ -122,9 +115,10 @@ test "a reload and a backup keep the drafts and which counts, and the next assig
   school = steps.open_priyas_revision()
   school.click("Grades")
   school.type("Which draft counts", "Best finished draft")
-  for button in ["Mark", "Assignment", "Save a backup"] { school.click(button) }
+  school.click("Mark")
+  backup = backup_of(school)
   home = open_tab("/", browser: "home")
-  choose_backup(home, school.downloads()[0].text())
+  choose_backup(home, backup)
   school.reload()
   for tab in [school, home] {
     steps.open_essay(tab, "Priya Raman")
@@ -147,9 +141,9 @@ test "a reload and a backup keep a flag, on Mark and on the copy, until it's tak
 
   // His fifth note is on "there", and his ninth on "loose".
   steps.toggle_flag(school, 9)
-  for button in ["Assignment", "Save a backup"] { school.click(button) }
+  backup = backup_of(school)
   home = open_tab("/", browser: "home")
-  choose_backup(home, school.downloads()[0].text())
+  choose_backup(home, backup)
   school.reload()
   working = "2 marks, 1 serious at double points: 1 × 0.5 + 1 × 1"
   for tab in [school, home] {

@@ -1,5 +1,5 @@
 import test_tabs { BrowserTab, css, open_tab, wait }
-import ./steps { shown }
+import ./steps { save_from_elsewhere, shown, slot_key }
 
 with test_tabs
 
@@ -9,7 +9,7 @@ fn is_warned(tab: BrowserTab) -> Bool {
 
 test "saved work that can't be read is offered as a file, until she discards it" {
   tab = open_tab("/")
-  tab.store(:unsent, "assignment", "damaged")
+  save_from_elsewhere(tab, "damaged")
   tab.reload()
   tab.click("Paste your essays")
   tab.type("Pasted essays", "Ada King\nOne two.")
@@ -30,8 +30,8 @@ test "saved work that can't be read is offered as a file, until she discards it"
 
 test "work that was set aside before the page opened is offered too, once, and isn't printed" {
   tab = open_tab("/")
-  for key in ["assignment", "assignment.unread"] { tab.store(:unsent, key, "damaged") }
-  tab.store(:unsent, "assignment.unread.2", "older")
+  for key in [slot_key, "{slot_key}.unread"] { tab.store(:unsent, key, "damaged") }
+  tab.store(:unsent, "{slot_key}.unread.2", "older")
   tab.reload()
   expect offered(tab) == ["damaged", "older"]
   tab.set_printing(true)
@@ -40,7 +40,7 @@ test "work that was set aside before the page opened is offered too, once, and i
 
 test "with no room to set it aside, it's still offered, and discarding it keeps the new work" {
   tab = open_tab("/bank")
-  tab.store(:unsent, "assignment", "damaged")
+  save_from_elsewhere(tab, "damaged")
   tab.set_storage_full(true)
   add_category(tab)
   expect tab.count(css(".storage-alert")) == 2
@@ -56,11 +56,11 @@ test "with no room to set it aside, it's still offered, and discarding it keeps 
 
 test "a discard takes only what she was asked about, whatever another tab saves meanwhile" {
   tab = open_tab("/bank")
-  tab.store(:unsent, "assignment", "damaged")
+  save_from_elsewhere(tab, "damaged")
   other = open_tab("/bank")
   tab.click("Discard it")
   add_category(other)
-  other.store(:unsent, "assignment.unread.2", "newer")
+  other.store(:unsent, "{slot_key}.unread.2", "newer")
   tab.click("Discard for good")
   expect offered(tab) == ["newer"] and offered(other) == ["newer"]
   tab.reload()
@@ -107,7 +107,7 @@ test "whatever happens, she's offered just the unreadable work that she hasn't d
       :damage | :missed_damage => {
         // This saves first, since the page can't keep what's overwritten behind its back.
         add_category(tab)
-        tab.store(:unsent, "assignment", text, is_heard: event == :damage)
+        save_from_elsewhere(tab, text, is_heard: event == :damage)
         if event == :missed_damage { add_category(tab) }
         kept.push(text)
       }

@@ -35,10 +35,42 @@ pub fn toggle_flag(tab: BrowserTab, number: Int) {
   tab.press("escape")
 }
 
+pub const slot_key = "assignment"
+
+// The text that this tab's browser has saved.
+pub fn saved_work(tab: BrowserTab) -> Text {
+  tab.stored(:unsent, slot_key) else panic("the test has saved something by now")
+}
+
+// Saves as another tab would. A tab that's frozen doesn't hear of it.
+pub fn save_from_elsewhere(tab: BrowserTab, text: Str, is_heard: Bool = true) {
+  tab.store(:unsent, slot_key, text, is_heard: is_heard)
+}
+
+// Another tab renames Omar, who's sixth in the sample class, to "Omar H.". Gives what it saved.
+pub fn rename_omar_elsewhere(tab: BrowserTab, is_heard: Bool) -> ignorable Text {
+  theirs = saved_work(tab).replace("Omar Haddad", "Omar H.")
+  save_from_elsewhere(tab, theirs, is_heard: is_heard)
+  theirs
+}
+
+// Saves a backup, and gives what's in the file.
+pub fn backup_of(tab: BrowserTab) -> Text {
+  earlier = tab.downloads().size
+  for button in ["Assignment", "Save a backup"] { tab.click(button) }
+  tab.downloads()[earlier].text()
+}
+
 pub fn choose_backup(tab: BrowserTab, contents: Str) {
   tab.add_file("backup.json", "application/json", contents.bytes)
   tab.click("Assignment")
   tab.type(css("input[type=file]"), "backup.json")
+}
+
+// This is for a tab that has work already, and so asks first.
+pub fn open_backup(tab: BrowserTab, contents: Str) {
+  choose_backup(tab, contents)
+  tab.click("Go ahead")
 }
 
 pub const revised_text = "One two three four five six."
@@ -61,10 +93,7 @@ pub fn open_draft(tab: BrowserTab, number: Int) { tab.click(css(".draft", text: 
 pub fn open_mayas_revision() -> BrowserTab {
   tab = open_sample()
   add_revision(tab, "maya okafor")
-  for at, typed in ["comma", "comma", "comma", "abrupt"] {
-    tab.click(word(at))
-    attach(tab, typed)
-  }
+  for at, typed in ["comma", "comma", "comma", "abrupt"] { mark_word(tab, at, typed) }
 
   tab
 }
@@ -73,8 +102,7 @@ pub fn open_mayas_revision() -> BrowserTab {
 pub fn open_priyas_revision() -> BrowserTab {
   tab = open_sample()
   add_revision(tab, "Priya Raman")
-  tab.click(word(0))
-  attach(tab, "claim needs")
+  mark_word(tab, 0, "claim needs")
   tab.click("Done with this essay")
   tab
 }

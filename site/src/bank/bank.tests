@@ -2,7 +2,9 @@ import json
 import test_tabs { BrowserTab, open_tab }
 import ../presets/sample
 import ../rules/assignment { Assignment }
-import ../steps { add_revision, open_essay, open_sample, shown, word }
+import ../steps {
+  add_revision, open_essay, open_sample, save_from_elsewhere, saved_work, shown, word,
+}
 
 with test_tabs
 
@@ -191,15 +193,15 @@ test "no edit is saved over a version that the teacher hasn't seen" {
   if ours.0 is some(button) { tab.click(button) }
 
   other = open_tab("/bank", browser: "other")
-  other.store(:unsent, "assignment", tab.stored(:unsent, "assignment"))
+  save_from_elsewhere(other, saved_work(tab))
   if theirs.0 is some(button) { other.click(button) }
   enter(other, theirs.1, "2")
-  newest = other.stored(:unsent, "assignment")
+  newest = saved_work(other)
 
   // A form keeps the version that it opened with. The table is behind only if its tab was frozen.
-  tab.store(:unsent, "assignment", newest, is_heard: ours.0 is not none)
+  save_from_elsewhere(tab, newest, is_heard: ours.0 is not none)
   enter(tab, ours.1, "2.5")
-  expect tab.stored(:unsent, "assignment") == newest
+  expect saved_work(tab) == newest
   expect tab.screen().contains("Another tab has changed that")
   if ours.0 is not none { expect tab.value(ours.1) == "2.5" }
 }
@@ -211,7 +213,7 @@ test "no edit moves a cap, unless it's typed in that cap's own field" {
   for typed in ["0", "3", "3.01", "1000", "1"] {
     if button is some(opener) and not tab.is_visible("Cancel") { tab.click(opener) }
     enter(tab, field, typed)
-    saved = json.decode<Assignment>(tab.stored(:unsent, "assignment") else "")
+    saved = json.decode<Assignment>(saved_work(tab))
     expect saved.bank.map(it => it.effect.cap) == sample.class.bank.map(it => it.effect.cap)
 
     // A new name would change the button's label.

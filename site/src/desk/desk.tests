@@ -1,5 +1,8 @@
 import test_tabs { BrowserTab, css, open_tab }
-import ../steps { attach, choose_backup, mark_word, open_essay, open_sample, shown, word }
+import ../steps {
+  attach, backup_of, choose_backup, mark_word, open_essay, open_sample, rename_omar_elsewhere,
+  save_from_elsewhere, saved_work, shown, word,
+}
 
 with test_tabs
 
@@ -37,7 +40,7 @@ test "two tabs keep each other's changes, and neither can undo the other's" {
 test "the page says so if it can't read what's saved" {
   tab = open_sample()
   expect shown(tab, ".storage-alert").is_empty()
-  tab.store(:unsent, "assignment", "damaged")
+  save_from_elsewhere(tab, "damaged")
   expect shown(tab, ".storage-alert")[0].starts_with("The work that was saved")
 }
 
@@ -47,17 +50,15 @@ test "when storage is full, the page says so, and a backup still has the work" {
   tab.type("Closing note", "Keep this")
   tab.click("Done with this essay")
   expect shown(tab, ".storage-alert")[0].starts_with("This browser couldn't save")
-  tab.click("Assignment")
-  tab.click("Save a backup")
-  expect tab.downloads()[0].text().contains("Keep this")
+  expect backup_of(tab).contains("Keep this")
 }
 
 test "a change that another tab saved a moment before survives a regrade and its undoing" {
   tab = open_sample()
-  with_hana = tab.stored(:unsent, "assignment")
+  with_hana = saved_work(tab)
   tab.click("Delete essay")
   tab.click("Bank")
-  tab.store(:unsent, "assignment", with_hana, is_heard: false)
+  save_from_elsewhere(tab, with_hana, is_heard: false)
   tab.type("Cap for Comma splice", "4")
   tab.press("enter")
   expect tab.is_visible("1 grade changed: Maya Okafor 45 → 44.")
@@ -84,8 +85,7 @@ test "undoing one student's note leaves that of another with the same name" {
 test "a run of typing is its own step to undo, even if its first key changed nothing" {
   tab = open_sample()
   tab.type("Closing note", "G")
-  tab.click(word(0))
-  attach(tab, "comma")
+  mark_word(tab, 0, "comma")
   for text in ["G", "Good"] { tab.type("Closing note", text) }
   tab.click("Undo")
   expect tab.value("Closing note") == "G" and shown(tab, ".total") == ["46.5 / 50"]
@@ -108,12 +108,11 @@ test "two tabs that mark at the same moment keep both marks, but charge one slip
   (other_word, total) = each((1, "45.5 / 50"), (0, "46.5 / 50"))
   other = open_tab("/", browser: "other")
   other.click("Try a sample class")
-  other.click(word(other_word))
-  attach(other, "comma")
+  mark_word(other, other_word, "comma")
 
   tab = open_sample()
   tab.click(word(0))
-  tab.store(:unsent, "assignment", other.stored(:unsent, "assignment"), is_heard: false)
+  save_from_elsewhere(tab, saved_work(other), is_heard: false)
   attach(tab, "comma")
   tab.reload()
   expect shown(tab, ".total") == [total]
@@ -122,8 +121,7 @@ test "two tabs that mark at the same moment keep both marks, but charge one slip
 test "Undo keeps what another tab saved while this one was frozen, and says so" {
   tab = open_sample()
   tab.type("Closing note", "Mine.")
-  theirs = (tab.stored(:unsent, "assignment") else "").replace("Omar Haddad", "Omar H.")
-  tab.store(:unsent, "assignment", theirs, is_heard: false)
+  rename_omar_elsewhere(tab, is_heard: false)
   tab.click("Undo")
   expect tab.is_visible("Another tab has made a change since, so there's nothing to undo or redo.")
   expect tab.value("Closing note") == "Mine." and tab.is_disabled("Undo")
@@ -152,10 +150,9 @@ test "no write erases another tab's work, whatever came before it" {
   tab = open_sample()
   make(tab, :change, "One")
   make(tab, each(Write.all), "Two")
-  theirs = (tab.stored(:unsent, "assignment") else "").replace("Omar Haddad", "Omar H.")
-  tab.store(:unsent, "assignment", theirs, is_heard: false)
+  rename_omar_elsewhere(tab, is_heard: false)
   make(tab, each(Write.all), "Three")
-  expect (tab.stored(:unsent, "assignment") else "").contains("Omar H.")
+  expect saved_work(tab).contains("Omar H.")
   for _ in 0..2 { make(tab, :undo, "") }
   tab.reload()
   expect shown(tab, ".roster .student")[5] == "Omar H."
@@ -202,9 +199,9 @@ test "after a failed save, Undo and Redo leave what another tab has saved, and t
     expect shown(tab, ".total") == ["47 / 50"] and tab.value("Closing note") == "Well argued."
   }
 
-  for button in ["Assignment", "Save a backup"] { first.click(button) }
+  backup = backup_of(first)
   home = open_tab("/", browser: "home")
-  choose_backup(home, first.downloads()[0].text())
+  choose_backup(home, backup)
   expect shown(home, ".roster .points").last_items(2) == ["34", "46.5"]
 
   first.reload()
@@ -261,9 +258,9 @@ test "whichever saves fail, each tab keeps its work, and she's told when they di
   for at, turn in turns {
     if turn.rival != :idle {
       have_parted = not shown(tab, ".storage-alert").is_empty()
-      theirs = (tab.stored(:unsent, "assignment") else "").replace(name, "{name}!")
+      theirs = saved_work(tab).replace(name, "{name}!")
       tab.set_storage_full(false)
-      tab.store(:unsent, "assignment", theirs, is_heard: turn.rival == :heard)
+      save_from_elsewhere(tab, theirs, is_heard: turn.rival == :heard)
       name.add("!")
       if turn.rival == :heard {
         expect shown(tab, ".storage-alert").has(other_tab_warning) == have_parted
@@ -273,7 +270,7 @@ test "whichever saves fail, each tab keeps its work, and she's told when they di
     (before, text) = (typed_so_far(tab), "Mine".repeat(at + 1))
     tab.set_storage_full(turn.is_full)
     make(tab, turn.write, text)
-    kept = tab.stored(:unsent, "assignment") else ""
+    kept = saved_work(tab)
     expect kept.contains(`"student":"` + name + `"`)
 
     match turn.write {
@@ -301,12 +298,11 @@ test "a tab that's behind catches up if she takes back by hand all that it could
   tab.set_storage_full(true)
   make(tab, write, "Mine")
   tab.set_storage_full(false)
-  theirs = (tab.stored(:unsent, "assignment") else "").replace("Omar Haddad", "Omar H.")
-  tab.store(:unsent, "assignment", theirs, is_heard: each(true, false))
+  theirs = rename_omar_elsewhere(tab, is_heard: each(true, false))
   make(tab, write, original)
   expect shown(tab, ".storage-alert").is_empty() and shown(tab, ".roster .student")[5] == "Omar H."
   tab.press_in("Delete essay", "ctrl+z")
-  expect tab.stored(:unsent, "assignment") == theirs and tab.is_disabled("Undo")
+  expect saved_work(tab) == theirs and tab.is_disabled("Undo")
 }
 
 test "the warning of another tab's work covers nothing, even on a phone" {

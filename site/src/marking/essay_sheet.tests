@@ -1,6 +1,6 @@
 import test_tabs { css, open_tab }
 import ../steps {
-  add_revision, attach, open_draft, open_essay, open_mayas_revision, open_sample, shown, word,
+  add_revision, mark_word, open_draft, open_essay, open_mayas_revision, open_sample, shown,
 }
 
 with test_tabs
@@ -69,13 +69,11 @@ test "what's typed in a note goes on its own mark, wherever another is added mea
   set_time_limit(120s)
   tab = open_sample()
   open_essay(tab, "Omar Haddad")
-  tab.click(word(5))
-  attach(tab, "vague")
+  mark_word(tab, 5, "vague")
   tab.click(css(".note-title"))
 
   other = open_tab(tab.address())
-  other.click(word(each(0, 5, 9, 90)))
-  attach(other, each("vague", "comma"))
+  mark_word(other, each(0, 5, 9, 90), each("vague", "comma"))
   tab.type("Add a word of your own", "Which?")
 
   number = shown(tab, "mark:has(#word-5) sup")[0]

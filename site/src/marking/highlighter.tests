@@ -1,5 +1,7 @@
 import test_tabs { BrowserTab, css, open_blank_tab }
-import ../steps { attach, open_essay, open_sample, shown, word }
+import ../steps {
+  attach, mark_word, open_essay, open_sample, save_from_elsewhere, saved_work, shown, word,
+}
 
 with test_tabs
 
@@ -56,10 +58,7 @@ test "a category stops at zero" {
   set_time_limit(120s)
   tab = open_unmarked()
   for typed in ["comma", "fragment", "spelling"] {
-    for at in 0..4 {
-      tab.click(word(at))
-      attach(tab, typed)
-    }
+    for at in 0..4 { mark_word(tab, at, typed) }
   }
 
   expect shown(tab, ".earned").last() == "0 / 7"
@@ -69,8 +68,7 @@ test "a category stops at zero" {
 
 test "the same comment isn't charged twice for the same words" {
   tab = open_unmarked()
-  tab.click(word(3))
-  attach(tab, "comma")
+  mark_word(tab, 3, "comma")
   tab.double_click(word(1))
   expect shown(tab, ".picker q")
     == ["Every morning I set four alarms, and every morning I sleep through three."]
@@ -146,13 +144,11 @@ test "a tap where the bank is about to open doesn't pick from it" {
 
 test "a comment that isn't in the bank can be written on the spot, and used again" {
   tab = open_unmarked()
-  tab.click(word(0))
-  attach(tab, "Cliché")
+  mark_word(tab, 0, "Cliché")
   expect tab.value("Name") == "Cliché"
   tab.type("Rubric category", "Style")
   tab.click("Save comment")
-  tab.click(word(7))
-  attach(tab, "cliche")
+  mark_word(tab, 7, "cliche")
   expect shown(tab, "mark") == ["Every1", "every2"]
   expect shown(tab, ".earned")[3] == "6 / 8"
 }
@@ -170,8 +166,7 @@ test "Shift and a click extend a selection, and a button widens it to its senten
 
 test "one highlight inside another leaves the words as they were" {
   tab = open_unmarked()
-  tab.click(word(3))
-  attach(tab, "spelling")
+  mark_word(tab, 3, "spelling")
   tab.double_click(word(1))
   attach(tab, "vivid")
 
@@ -231,7 +226,7 @@ test "on the very same words, a mistake comes before praise, and gives the look"
 test "the open picker outlasts a category that another tab takes away with its comment" {
   set_time_limit(120s)
   tab = open_sample()
-  untouched = tab.stored(:unsent, "assignment")
+  untouched = saved_work(tab)
   for button in ["Bank", "New category"] { tab.click(button) }
   tab.type("Name", "Voice")
   for button in ["Save", "New comment"] { tab.click(button) }
@@ -239,12 +234,11 @@ test "the open picker outlasts a category that another tab takes away with its c
   tab.type("Rubric category", "Voice")
   for button in ["Save comment", "Mark"] { tab.click(button) }
   open_essay(tab, "Omar Haddad")
-  tab.click(word(0))
-  attach(tab, "Flat voice")
+  mark_word(tab, 0, "Flat voice")
   tab.click(word(1))
   expect shown(tab, ".total") == ["59 / 60"] and shown(tab, ".offer .tag").has("Voice")
 
-  tab.store(:unsent, "assignment", untouched)
+  save_from_elsewhere(tab, untouched)
   expect tab.value("Student's name") == "Omar Haddad" and shown(tab, ".total") == ["50 / 50"]
   expect shown(tab, ".offer .title").size == 16 and not tab.screen().contains("Voice")
 }

@@ -1,7 +1,8 @@
 import csv
 import test_tabs { BrowserTab, css, open_tab }
 import ../steps {
-  add_revision, attach, open_draft, open_essay, open_sample, shown, toggle_flag, word,
+  add_revision, attach, mark_word, open_draft, open_essay, open_sample, save_from_elsewhere,
+  saved_work, shown, toggle_flag, word,
 }
 
 with test_tabs
@@ -105,8 +106,7 @@ test "a serious mark on a revision is one mark in its progress, and leaves the f
   set_time_limit(120s)
   tab = open_sample()
   add_revision(tab, "Maya Okafor")
-  tab.click(word(0))
-  attach(tab, "abrupt")
+  mark_word(tab, 0, "abrupt")
   toggle_flag(tab, 1)
   tab.click("Done with this essay")
   open_essay(tab, "Maya Okafor")
@@ -168,12 +168,12 @@ test "a flag isn't put on a comment that another tab has just turned into praise
   set_time_limit(120s)
   other = open_sample()
   tab = open_tab("/", browser: "home")
-  tab.store(:unsent, "assignment", other.stored(:unsent, "assignment"))
+  save_from_elsewhere(tab, saved_work(other))
   tab.click(css(".note-title", text: "Missing citation"))
   set_effect(other, "Missing citation", "Wins points back")
-  tab.store(:unsent, "assignment", other.stored(:unsent, "assignment"), is_heard: false)
+  save_from_elsewhere(tab, saved_work(other), is_heard: false)
   tab.click(checkbox)
   expect tab.is_visible("That comment is praise now, so it can't be flagged as serious.")
-  expect tab.stored(:unsent, "assignment") == other.stored(:unsent, "assignment")
+  expect saved_work(tab) == saved_work(other)
   expect tab.count(css(".details :checked")) == 0
 }

@@ -1,6 +1,7 @@
 import test_tabs { BrowserTab, css, open_tab }
 import ../steps {
-  add_revision, choose_backup, open_essay, open_sample, paste_revisions, revised_text, shown,
+  add_revision, backup_of, open_backup, open_essay, open_sample, paste_revisions, revised_text,
+  save_from_elsewhere, saved_work, shown,
 }
 
 with test_tabs
@@ -32,7 +33,7 @@ test "nothing is added until each revision is settled, and one Undo takes the st
   tab.click("Add essays")
   tab.type("Pasted essays", "Daniel Reyes\nI am the other one.")
   tab.click("Add 1 essay")
-  before = tab.stored(:unsent, "assignment")
+  before = saved_work(tab)
 
   paste_revisions(tab, ["Daniel Reyes", "Zed Quill", "Hana Sato", "Tyler Brandt", "Tyler Brandt"])
   expect shown(tab, ".obstacle") == [
@@ -62,7 +63,7 @@ test "nothing is added until each revision is settled, and one Undo takes the st
   expect tab.is_visible("2 of 9 marked")
   expect shown(tab, ".roster .done .student") == ["Maya Okafor", "Priya Raman"]
   tab.click("Undo")
-  expect tab.stored(:unsent, "assignment") == before and tab.is_visible("4 of 8 marked")
+  expect saved_work(tab) == before and tab.is_visible("4 of 8 marked")
 }
 
 test "dropped files can be revisions, and one can be given to a student of another name" {
@@ -101,12 +102,12 @@ test "Escape keeps her choices, a reload asks, and Cancel forgets them" {
 test "if another tab has just revised one of the students, none is added and none is lost" {
   tab = open_sample()
   add_revision(tab, "Priya Raman")
-  revised = tab.stored(:unsent, "assignment")
+  revised = saved_work(tab)
   tab.click("Undo")
   paste_revisions(tab, ["Maya Okafor", "Priya Raman"])
-  tab.store(:unsent, "assignment", revised, is_heard: false)
+  save_from_elsewhere(tab, revised, is_heard: false)
   tab.click("Add 2 essays")
-  expect tab.stored(:unsent, "assignment") == revised and shown(tab, ".obstacle").size == 1
+  expect saved_work(tab) == revised and shown(tab, ".obstacle").size == 1
   choose(tab, 2, "Priya Raman", "Leave it out")
   tab.click("Add 1 essay")
   expect tab.is_visible("2 of 7 marked")
@@ -135,16 +136,6 @@ fn add_class(tab: BrowserTab, names: [Text], text: Str = "My essay.") {
   tab.click("Add {names.size.with_noun("essay", "essays")}")
   for _ in names { tab.click("Done with this essay") }
   tab.click("Mark")
-}
-
-fn backup_of(tab: BrowserTab) -> Text {
-  for button in ["Assignment", "Save a backup"] { tab.click(button) }
-  tab.downloads().last()?.text() else panic("it has just been saved")
-}
-
-fn open_backup(tab: BrowserTab, backup: Str) {
-  choose_backup(tab, backup)
-  tab.click("Go ahead")
 }
 
 test "once a backup is opened, a waiting revision is paired afresh" {
@@ -231,9 +222,7 @@ test "whatever becomes of the class, a revision goes to the student she chose, o
   }
 
   is_frozen = scene == :while_frozen
-  if is_frozen {
-    tab.store(:unsent, "assignment", actor.stored(:unsent, "assignment"))
-  }
+  if is_frozen { save_from_elsewhere(tab, saved_work(actor)) }
 
   paste_revisions(tab, ["Ada"])
   choose(tab, 1, "Ada", "Ben")
@@ -242,7 +231,7 @@ test "whatever becomes of the class, a revision goes to the student she chose, o
   // To a frozen tab, Cy with Ben's id and words would be Ben renamed.
   bring_about(actor, event, if is_frozen { "Other words." } else { "My essay." })
   if is_frozen {
-    tab.store(:unsent, "assignment", actor.stored(:unsent, "assignment"), is_heard: false)
+    save_from_elsewhere(tab, saved_work(actor), is_heard: false)
     tab.click("Add 1 essay")
   }
 

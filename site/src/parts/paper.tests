@@ -6,7 +6,7 @@ import ../rules/assignment { Assignment }
 import ../rules/essay { Mark }
 import ../rules/prose
 import ../rules/selection { Selection }
-import ../steps { attach, shown, word }
+import ../steps { mark_word, save_from_elsewhere, shown }
 
 with test_tabs
 
@@ -32,8 +32,7 @@ const slack = 8.0
 test "a note on a long paragraph's last word is level with it" {
   set_time_limit(120s)
   tab = open_long_paragraph()
-  tab.click(word(159))
-  attach(tab, "comma")
+  mark_word(tab, 159, "comma")
   go_to(tab, each(Place.all))
   expect (tab.bounding_box(css(".note")).y - tab.bounding_box(css(".prose mark")).y).abs() < slack
 }
@@ -41,7 +40,7 @@ test "a note on a long paragraph's last word is level with it" {
 test "a note can be opened where it stands, in either direction of writing" {
   set_time_limit(120s)
   tab = open_tab("/")
-  tab.store(:unsent, "assignment", json.encode(scattered(1, each("word", "كلمة")).0))
+  save_from_elsewhere(tab, json.encode(scattered(1, each("word", "كلمة")).0))
   before = shown(tab, ".note").size
   note = tab.bounding_box(css(".note-number", text: "1"))
   tab.click(css(".note-number", text: "1"))
@@ -53,10 +52,7 @@ test "a note can be opened where it stands, in either direction of writing" {
 test "three notes on one word follow one another, and a phone has them under the paragraph" {
   set_time_limit(120s)
   tab = open_long_paragraph()
-  for comment in ["comma", "vague", "informal"] {
-    tab.click(word(0))
-    attach(tab, comment)
-  }
+  for comment in ["comma", "vague", "informal"] { mark_word(tab, 0, comment) }
 
   go_to(tab, each(Place.marking, Place.handed_back))
   notes = tab.bounding_boxes(css(".note"))
@@ -106,7 +102,7 @@ test "each note is level with its highlight's start, or just below the last, and
   (seed, stem) = each((1, "word"), (2, "well-to-do"), (3, "كلمة"))
   (class, spans) = scattered(seed, stem)
   tab = open_tab("/")
-  tab.store(:unsent, "assignment", json.encode(class))
+  save_from_elsewhere(tab, json.encode(class))
   go_to(tab, each(Place.all))
 
   for width in [641, 700, 830, 1000, 1280] {

@@ -2,7 +2,7 @@ import json
 import test_tabs { BrowserTab, open_tab }
 import ../rules/assignment { Assignment }
 import ../rules/drawn { DrawnMark, Piece, marked }
-import ../steps { shown }
+import ../steps { save_from_elsewhere, shown }
 
 with test_tabs
 
@@ -10,7 +10,7 @@ with test_tabs
 fn open_copy(take class: Assignment) -> BrowserTab {
   class.set_done(class.essays[0].id, class.essays[0].marks.is_empty())
   tab = open_tab("/copies")
-  tab.store(:unsent, "assignment", json.encode(class))
+  save_from_elsewhere(tab, json.encode(class))
   tab.type("Whose copy", class.essays[0].student)
   tab
 }

@@ -1,13 +1,13 @@
 import ./drawn { DrawnMark, Piece, Placed, marked, typed }
 import ./excerpt
-import ./helpers { category_worth, mistake, strength }
+import ./helpers { empty_class, mistake, strength }
 import ./rubric { CommentId }
 
 const text = "One two three four.\nFive six."
 
 // Each mark is a comment's id, which is 2 or 3, and the words that it's on, if any.
 fn annotated(marks: [(Int, Str)]) -> Annotated {
-  var class = Assignment("Essay 1", category_worth(1, 20))
+  var class = empty_class()
   for _ in 0..2 { class.add_comment(mistake(0, 1, 1, 5)) }
   id = class.add_essay("Ada", text)
   for (comment, quote) in marks {
@@ -140,7 +140,7 @@ fn Laid.overtakes(self, earlier: Laid) -> Bool {
 test "notes go by last word, shortness, mistake before praise, and then as they were attached" (
   marks: List<Laid>,
 ) {
-  var class = Assignment("Essay 1", category_worth(1, 20))
+  var class = empty_class()
   id = class.add_essay("Ada", "(a) (b) (c)")
   for laid in marks {
     trim = if laid.is_trimmed { 1 } else { 0 }

@@ -1,6 +1,6 @@
 import ./drawn { DrawnMark, Piece, marked }
 import ./essay { Passage }
-import ./helpers { category_worth, mistake }
+import ./helpers { category_worth, empty_class, mistake }
 
 const splice = CommentId(2)
 const spelling = CommentId(3)
@@ -13,7 +13,7 @@ fn mark_at(comment: CommentId, start: Size, end: Size) -> Mark {
 
 // Ada has two comma splices, Ben has one and a spelling mistake, and Cy has no marks.
 fn marked_class() -> Assignment {
-  var class = Assignment("Essay 1", category_worth(1, 20))
+  var class = empty_class()
   class.add_comment(mistake(0, 1, 1, 5))
   class.add_comment(mistake(0, 1, 0.5, 5))
   for student in ["Ada", "Ben", "Cy"] { class.add_essay(student, "One two three.") }

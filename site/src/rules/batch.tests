@@ -1,7 +1,7 @@
-import ./helpers { category_worth }
+import ./helpers { empty_class }
 
 fn with_ada_done() -> Assignment {
-  var class = Assignment("Essay 1", category_worth(1, 20))
+  var class = empty_class()
   class.set_done(class.add_essay("Ada", "Words."), true)
   class
 }

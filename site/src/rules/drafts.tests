@@ -1,12 +1,12 @@
 import ./essay { Mark, Passage }
-import ./helpers { category_worth, mistake }
+import ./helpers { empty_class, mistake }
 import ./statistics
 
 const slip = mistake(2, 1, 1, 9)
 
 // Each of Ada's drafts loses a point for each of its marks, and is done or not.
 fn ada_with(drafts: [(Int, Bool)], counting: Counting) -> Assignment {
-  var class = Assignment("Essay 1", category_worth(1, 20))
+  var class = empty_class()
   class.add_comment(slip)
   class.counting = counting
   for at, (marks, _) in drafts {

@@ -1,7 +1,7 @@
 // Generated essays and marks, for the tests of what a student's copy shows.
 import ./assignment { Assignment }
 import ./essay { Mark }
-import ./helpers { category_worth, mistake }
+import ./helpers { empty_class, mistake }
 import ./prose
 import ./selection { Selection }
 
@@ -28,7 +28,7 @@ pub fn typed(pieces: [Piece]) -> Text { pieces.map(piece => "{piece.word}{piece.
 
 // Marks an essay as the page does, by selecting its words. A repeat is refused, and is left out.
 pub fn marked(pieces: [Piece], drawn: [DrawnMark]) -> (Assignment, List<Placed>) {
-  var class = Assignment("Essay 1", category_worth(1, 20)), placed = List<Placed>()
+  var class = empty_class(), placed = List<Placed>()
   for _ in 0..3 { class.add_comment(mistake(0, 1, 1, 5)) }
   id = class.add_essay("Ada", typed(pieces))
   words = prose.words(typed(pieces))

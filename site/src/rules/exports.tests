@@ -1,11 +1,11 @@
 import ./essay { Mark, Passage }
-import ./helpers { category_worth, mistake, strength }
+import ./helpers { empty_class, mistake, strength }
 import ./points { Points }
 import ./rubric { Comment }
 
 // Ada has four kinds of mistake and some praise. Ben has a mark and a note of his own.
 fn marked_class() -> Assignment {
-  var class = Assignment("Essay 1", category_worth(1, 20))
+  var class = empty_class()
   splice = class.add_comment(Comment { ..mistake(0, 1, 2, 3), title: "Splice", advice: "Stop." })
   vague = class.add_comment(Comment { ..mistake(0, 1, 0.5, 3), title: "Vague" })
   thesis = class.add_comment(Comment { ..mistake(0, 1, 4, 4), title: "Thesis" })
@@ -97,7 +97,7 @@ test "a comma or a quote in a name doesn't move its grade to another column" {
 
 // Ada's first draft has been reopened, and has no marks.
 fn with_unread_first_draft(is_second_done: Bool) -> Assignment {
-  var class = Assignment("Essay 1", category_worth(1, 20))
+  var class = empty_class()
   splice = class.add_comment(Comment { ..mistake(0, 1, 2, 3), title: "Splice" })
   first = class.add_essay("Ada", "One.")
   class.set_done(first, true)
@@ -157,7 +157,7 @@ fn follow(working: Str, each_time: Points) -> Points {
 test "each working in a text copy comes to its cost, and the costs to the total" (
   marks: List<(Pick, Bool)>,
 ) {
-  var class = Assignment("Essay 1", category_worth(1, 9))
+  var class = empty_class(worth: 9)
   for at, comment in [
     mistake(0, 1, 0.25, 3), mistake(0, 1, 1, 5), mistake(0, 1, 1.5, 2), mistake(0, 1, 4, 4),
     strength(0, 1, 1, 3),

@@ -1,10 +1,16 @@
 // Short ways to build the values that the rules' tests need.
+import ./assignment { Assignment }
 import ./essay { Essay, EssayId, Mark, Passage }
 import ./points { Amount }
 import ./rubric { Category, CategoryId, Comment, CommentId, Effect, Worth }
 
 pub fn category_worth(id: Int, worth: Worth) -> Category {
   Category { id: CategoryId(id), name: "Category {id}", worth, color: :blue }
+}
+
+// It has one category, whose id is 1. Whatever is added to it gets the ids from 2 up.
+pub fn empty_class(worth: Worth = 20) -> Assignment {
+  Assignment("Essay 1", category_worth(1, worth))
 }
 
 pub fn mistake(id: Int, category: Int, each_time: Amount, cap: Amount) -> Comment {

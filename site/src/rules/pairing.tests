@@ -1,8 +1,8 @@
-import ./helpers { category_worth }
+import ./helpers { empty_class }
 
 // Their ids are 2 to 6. Only Cy's essay isn't done.
 fn small_class() -> Assignment {
-  var class = Assignment("Essay 1", category_worth(1, 20))
+  var class = empty_class()
   for student in ["Zoë  King", "Ben", "Cy", "ben", intake.unnamed] {
     class.set_done(class.add_essay(student, "One two three four five six seven."), student != "Cy")
   }

@@ -1,9 +1,9 @@
-import ./helpers { category_worth, marked_with, mistake, strength }
+import ./helpers { empty_class, marked_with, mistake, strength }
 import ./points { Amount }
 
 // Comments 2 to 5 cost 4, 3, 2 and 1 points, however often they're used. Comment 6 is praise.
 fn small_class() -> Assignment {
-  var class = Assignment("Essay 1", category_worth(1, 20))
+  var class = empty_class()
   costs: List<Amount> = [4, 3, 2, 1]
   for cost in costs { class.add_comment(mistake(0, 1, cost, cost)) }
   class.add_comment(strength(0, 1, 1, 1))

@@ -5,7 +5,7 @@ import ./assignment { Assignment }
 import ./drafts { Counting }
 import ./essay { EssayId, Mark, Passage }
 import ./exports
-import ./helpers { category_worth, mistake }
+import ./helpers { empty_class, mistake }
 import ./reteach
 import ./statistics
 
@@ -86,7 +86,7 @@ fn take_step(step: Step, edit class: Assignment, edit model: List<List<Draft>>) 
 
 test "the CSV, Reteach and Hand back agree with a plain model" (steps: List<Step>) {
   set_time_limit(120s)
-  var class = Assignment("Essay 1", category_worth(1, 20)), model = List<List<Draft>>()
+  var class = empty_class(), model = List<List<Draft>>()
   class.add_comment(splice)
   for step in [Step.enroll, Step.enroll] + steps {
     take_step(step, edit class, edit model)

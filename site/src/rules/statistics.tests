@@ -2,11 +2,11 @@ import csv
 import ./drawn { Choice, DrawnMark, marked }
 import ./essay { Mark }
 import ./exports
-import ./helpers { category_worth, mistake }
+import ./helpers { empty_class, mistake }
 import ./rubric { Comment, Effect }
 
 test "an essay that loses its only mark is said to have no grade, and not full points" {
-  var before = Assignment("Essay 1", category_worth(1, 20))
+  var before = empty_class()
   comment = before.add_comment(mistake(0, 1, 1, 5))
   ada = before.add_essay("Ada", "Words.")
   before.add_mark(ada, Mark { comment, passage: none })
