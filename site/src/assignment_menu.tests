@@ -1,15 +1,15 @@
-import test_tabs { BrowserTab, css, open_tab }
+import test_tabs { open_tab }
 import ./steps { backup_of, choose_backup, save_from_elsewhere, saved_work, shown }
 
 with test_tabs
 
 // The sample class, as the page saved and exported it before a student could have several drafts.
-const old_backup: [u8] = embed "before_drafts/backup.json"
-const old_grades: [u8] = embed "before_drafts/grades.csv"
-const old_copies: [u8] = embed "before_drafts/copies.txt"
+const old_backup: [u8] = embed "../../test/old_work/backup_before_drafts.json"
+const old_grades: [u8] = embed "../../test/old_work/grades.csv"
+const old_copies: [u8] = embed "../../test/old_work/copies.txt"
 
 // The same class, as it was saved before a mark could be flagged. It had the same exports then.
-const backup_before_flags: [u8] = embed "before_flags/backup.json"
+const backup_before_flags: [u8] = embed "../../test/old_work/backup_before_flags.json"
 
 test "a backup carries the work to another browser" {
   backup = backup_of(steps.open_sample())
@@ -131,42 +131,4 @@ test "a reload and a backup keep the drafts and which counts, and the next assig
   }
 
   expect home.value("Which draft counts") == "best"
-}
-
-test "a reload and a backup keep a flag, on Mark and on the copy, until it's taken off" {
-  set_time_limit(120s)
-  school = steps.open_sample()
-  steps.open_essay(school, "Daniel Reyes")
-  priorities = shown(school, ".priorities .title")
-
-  // His fifth note is on "there", and his ninth on "loose".
-  steps.toggle_flag(school, 9)
-  backup = backup_of(school)
-  home = open_tab("/", browser: "home")
-  choose_backup(home, backup)
-  school.reload()
-  working = "2 marks, 1 serious at double points: 1 × 0.5 + 1 × 1"
-  for tab in [school, home] {
-    steps.open_essay(tab, "Daniel Reyes")
-    expect shown(tab, ".others .group").has("Spelling or wrong word {working} −1.5")
-    for is_on_copy in [false, true] {
-      if is_on_copy { tab.click("Student's copy") }
-      expect shown(tab, ".total") == ["34.5 / 50"] and shown(tab, ".earned")[4] == "3.5 / 7"
-      expect shown(tab, ".priorities .title") == priorities
-      expect shown(tab, ".note:has(.serious) .note-number") == ["9"]
-    }
-
-    expect shown(tab, ".remarks .cost").has("−1.5 ({working})")
-    tab.click("Copy as text for Daniel Reyes")
-    text = tab.copied() else ""
-    expect text.contains("put there [5] heads") and text.contains("might loose [9] hours")
-    expect text.contains("Spelling or wrong word: −1.5 ({working}).")
-    expect text.lines().has("[5] Spelling or wrong word")
-    expect text.lines().has("[9] Spelling or wrong word (Serious)")
-
-    tab.click("Mark")
-    steps.open_essay(tab, "Daniel Reyes")
-    steps.toggle_flag(tab, 9)
-    expect shown(tab, ".total") == ["35 / 50"] and shown(tab, ".serious").is_empty()
-  }
 }

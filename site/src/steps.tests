@@ -12,6 +12,13 @@ pub fn open_essay(tab: BrowserTab, student: Str) {
   tab.click(css(".roster .student", text: student))
 }
 
+// Omar's essay begins "Every morning I set four alarms, and every morning I sleep through three."
+pub fn open_unmarked() -> BrowserTab {
+  tab = open_sample()
+  open_essay(tab, "Omar Haddad")
+  tab
+}
+
 pub fn shown(tab: BrowserTab, selector: Str) -> List<Text> { tab.texts(css(selector)) }
 
 // A word of the open essay, counted from 0.
@@ -73,6 +80,8 @@ pub fn open_backup(tab: BrowserTab, contents: Str) {
   tab.click("Go ahead")
 }
 
+pub const two_essays = "Ada King\nOne two three.\n---\nNo name is given here."
+
 pub const revised_text = "One two three four five six."
 
 // Leaves the preview open, with a revision under each of these names.
@@ -80,6 +89,11 @@ pub fn paste_revisions(tab: BrowserTab, names: [Text]) {
   tab.click("Add essays")
   tab.type("Pasted essays", names.map(name => "{name}\n{revised_text}").join("\n---\n"))
   tab.click("These are revisions")
+}
+
+// Settles one essay in the preview of revisions.
+pub fn choose_for(tab: BrowserTab, number: Int, name: Str, choice: Str) {
+  tab.type("Student for essay {number}, {name}", choice)
 }
 
 pub fn add_revision(tab: BrowserTab, name: Text) {

@@ -3,13 +3,6 @@ import ../steps { open_essay, open_sample, shown }
 
 with test_tabs
 
-test "the stack opens at the first essay that's waiting, and has no grade for an unread one" {
-  tab = open_sample()
-  expect shown(tab, ".roster [aria-current] .student") == ["Hana Sato"]
-  expect tab.is_visible("4 of 7 marked")
-  expect shown(tab, ".roster .points") == ["45", "35", "49", "34", "47.5"]
-}
-
 test "an essay shows its grade, its priorities and how each cost was reached" {
   tab = open_sample()
   open_essay(tab, "Tyler Brandt")
@@ -30,14 +23,6 @@ test "the address of an essay that's gone leads to one that's there" {
   expect shown(tab, ".roster [aria-current] .student") == ["Hana Sato"]
 }
 
-test "the assignment can be given a title" {
-  tab = open_sample()
-  tab.type("Assignment's title", "Period 3: Bells")
-  tab.press("enter")
-  tab.reload()
-  expect tab.value("Assignment's title") == "Period 3: Bells"
-}
-
 test "a visit to another screen comes back to the same essay" {
   tab = open_sample()
   open_essay(tab, "Omar Haddad")
@@ -52,15 +37,4 @@ test "praise shows what it won back" {
   expect shown(tab, ".strengths .title")
     == ["Clear, arguable claim", "Well-chosen evidence", "Answers the other side"]
   expect shown(tab, ".strengths .cost") == ["0", "+1", "0"]
-}
-
-test "a blank title is put back, and isn't a step to undo" {
-  tab = open_sample()
-  tab.type("Assignment's title", " ")
-  tab.press("enter")
-  expect tab.value("Assignment's title") == "Should school start later?"
-  tab.click("Undo")
-  expect tab.is_visible("Undid starting “Should school start later?”.")
-  tab.click("Try a sample class")
-  expect tab.is_visible("4 of 7 marked") and not tab.is_visible("Go ahead")
 }

@@ -13,20 +13,6 @@ test "only finished essays are handed back together" {
   expect tab.is_enabled("Print 4 copies")
 }
 
-test "a copy has three priorities, each with the student's own words, and accounts for the rest" {
-  tab = open_sample()
-  tab.click("Hand back")
-  tab.type("Whose copy", "Maya Okafor")
-  expect shown(tab, ".priorities .title")
-    == ["Comma splice", "Claim needs evidence", "Abrupt transition"]
-  expect shown(tab, ".priorities .cost") == ["−3 (5 × 1, capped at 3)", "−2 (once)", "−1 (once)"]
-  expect shown(tab, ".priorities mark")[0] == "not lazy, their bodies"
-  expect shown(tab, ".remarks .cost strong") == ["0", "+1", "+0.5", "−0.5"]
-  expect shown(tab, ".earned") == ["10 / 10", "14 / 15", "9 / 10", "8 / 8", "4 / 7"]
-  expect shown(tab, ".note").size == 11
-  expect shown(tab, ".closing")[0].starts_with("Your opening image")
-}
-
 test "a printed copy has none of the teacher's controls, and no other student's name" {
   tab = open_sample()
   tab.click("Student's copy")

@@ -2,7 +2,7 @@ import json
 import test_tabs { BrowserTab, open_tab }
 import ../rules/assignment { Assignment }
 import ../rules/drawn { DrawnMark, Piece, marked }
-import ../steps { save_from_elsewhere, shown }
+import ../steps { open_sample, save_from_elsewhere, shown }
 
 with test_tabs
 
@@ -48,4 +48,18 @@ test "the page draws every word, and each mark's highlight, number and note" (
 
   expect shown(tab, ".prose").join("\n") == essay.trim_end()
   expect shown(tab, ".prose mark").join("").replace(" ", "") == highlighted
+}
+
+test "a copy has three priorities, each with the student's own words, and accounts for the rest" {
+  tab = open_sample()
+  tab.click("Hand back")
+  tab.type("Whose copy", "Maya Okafor")
+  expect shown(tab, ".priorities .title")
+    == ["Comma splice", "Claim needs evidence", "Abrupt transition"]
+  expect shown(tab, ".priorities .cost") == ["−3 (5 × 1, capped at 3)", "−2 (once)", "−1 (once)"]
+  expect shown(tab, ".priorities mark")[0] == "not lazy, their bodies"
+  expect shown(tab, ".remarks .cost strong") == ["0", "+1", "+0.5", "−0.5"]
+  expect shown(tab, ".earned") == ["10 / 10", "14 / 15", "9 / 10", "8 / 8", "4 / 7"]
+  expect shown(tab, ".note").size == 11
+  expect shown(tab, ".closing")[0].starts_with("Your opening image")
 }

@@ -1,5 +1,5 @@
 import test_tabs { BrowserTab, css, open_tab, wait }
-import ./steps { save_from_elsewhere, shown, slot_key }
+import ../steps { open_sample, save_from_elsewhere, shown, slot_key }
 
 with test_tabs
 
@@ -135,4 +135,11 @@ test "whatever happens, she's offered just the unreadable work that she hasn't d
 
   tab.reload()
   expect offered(tab).sorted() == kept.sorted()
+}
+
+test "the page says so if it can't read what's saved" {
+  tab = open_sample()
+  expect shown(tab, ".storage-alert").is_empty()
+  save_from_elsewhere(tab, "damaged")
+  expect shown(tab, ".storage-alert")[0].starts_with("The work that was saved")
 }
