@@ -13,7 +13,7 @@ pub view Total(earned: Points, worth: Points) {
 pub view CategoryBar(category: Category, earned: Points) {
   <li class="category-bar" data-color={category.color}>
     <span>{category.name}</span>
-    <span class="earned">"{points.plain(earned)} / {points.plain(category.worth)}"</span>
+    <span class="earned">{points.out_of(earned, category.worth)}</span>
     <span class="track" aria-hidden="true">
       <span class="fill" style.width="{points.percent(earned, category.worth)}%"></span>
     </span>

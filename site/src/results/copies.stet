@@ -6,11 +6,12 @@ import ../frame { Frame }
 import ../parts/nothing_yet { NothingYet }
 import ../rules/drafts
 import ../rules/essay { EssayId, ReadEssay }
-import ../rules/exports
+import ../rules/handing_back
+import ../rules/text_copy
 import ./student_copy { StudentCopy }
 
 view Copies(edit essay: Int? = none, edit revisions: Bool = false) at "/copies" in Frame {
-  live chosen = exports.to_hand_back(desk.work, @essay.map(id => EssayId(id)), @revisions)
+  live chosen = handing_back.to_hand_back(desk.work, @essay.map(id => EssayId(id)), @revisions)
   live has_revisions = drafts.has_revisions(desk.work)
   live named = desk.work.essays.first_where(it => some(Int(it.id)) == @essay)
 
@@ -83,7 +84,7 @@ view Copies(edit essay: Int? = none, edit revisions: Bool = false) at "/copies" 
 action copy_as_text(essay: ReadEssay) {
   queue if running
 
-  if await Clipboard.write(exports.feedback_text(desk.work, essay)) {
+  if await Clipboard.write(text_copy.feedback_text(desk.work, essay)) {
     toasts.show("Copied {essay.student}'s feedback.", kind: :success)
   } else {
     toasts.show("This browser wouldn't copy it.", kind: :error)

@@ -8,24 +8,23 @@ import ../frame { Frame }
 import ../parts/figures { CategoryBar, Total }
 import ../parts/nothing_yet { NothingYet }
 import ../rules/drafts { Counting }
-import ../rules/essay { Essay }
-import ../rules/exports
+import ../rules/gradebook
 import ../rules/points { Points }
 import ../rules/statistics
 
-// An essay that hasn't been read has no points, so it can't be mistaken for a perfect one.
-data Row {
+// A row of the gradebook, with a field for each column that the table can sort by.
+data TableRow {
   id: Int,
   student: Text,
   status: Text,
-  earned: Points? = none,
-  percent: Int? = none,
-  priorities: Text = "",
-  draft: Int? = none,
-  first_draft: Points? = none,
+  earned: Points?,
+  percent: Int?,
+  priorities: Text,
+  draft: Int?,
+  first_draft: Points?,
 }
 
-pub Row is fields.Fields
+pub TableRow is fields.Fields
 
 const columns: List<data_table.Column> = [
   data_table.column("student", "Student", width: 220),
@@ -46,23 +45,21 @@ const with_drafts: List<data_table.Column> = [
   data_table.column("first_draft", "First draft", width: 104),
 ]
 
-fn row_for(essay: Essay) -> Row {
-  unread = Row { id: Int(essay.id), student: essay.student, status: essay.status() }
-  if not essay.is_started() { return unread }
-
-  grade = desk.work.grade(essay)
-  Row {
-    ..unread,
-    earned: grade.earned(),
-    percent: points.percent(grade.earned(), desk.work.worth()),
-    priorities: grade.priorities.map(group => group.comment.title).join(" · "),
-    draft: drafts.number(desk.work, essay),
-    first_draft: desk.work.total(drafts.first_beside(desk.work, essay)),
+fn table_row(row: gradebook.Row) -> TableRow {
+  TableRow {
+    id: Int(row.essay),
+    student: row.student,
+    status: row.status,
+    earned: row.figures?.earned,
+    percent: row.figures?.percent,
+    priorities: row.figures?.priorities.join(" · ") else "",
+    draft: row.figures?.draft_number,
+    first_draft: row.figures?.first_draft_total,
   }
 }
 
 fn download() {
-  Files.download(File([exports.grades_csv(desk.work)], "{desk.work.title}.csv"))
+  Files.download(File([gradebook.grades_csv(desk.work)], "{desk.work.title}.csv"))
 }
 
 view Grades() at "/grades" in Frame {
@@ -119,7 +116,7 @@ view Averages(earned: Points) {
 }
 
 view GradeTable() {
-  live rows = drafts.counted(desk.work).map(essay => row_for(essay))
+  live rows = gradebook.rows(desk.work).map(table_row)
   live wanted = if drafts.has_revisions(desk.work) { with_drafts } else { columns }
   live table = data_table.table(@rows, row => "{row.id}", @wanted, is_paged: false)
 

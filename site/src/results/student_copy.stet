@@ -3,10 +3,10 @@ import ../desk/desk
 import ../parts/figures { CategoryBar, Total, VerdictBadge }
 import ../parts/paper { NoteText, Paper, Quotation }
 import ../rules/annotation
+import ../rules/draft_wording
 import ../rules/drafts
 import ../rules/essay { Essay, ReadEssay }
 import ../rules/excerpt
-import ../rules/exports
 import ../rules/progress
 import ../rules/scoring { Group }
 import ../rules/wording
@@ -19,7 +19,7 @@ pub view StudentCopy(essay: ReadEssay) {
       <div>
         <p class="eyebrow">{desk.work.title}</p>
         <h2>{essay.student}</h2>
-        if exports.draft_notice(desk.work, essay) is some(notice) {
+        if draft_wording.which_draft(desk.work, essay) is some(notice) {
           <p class="which-draft">{notice}</p>
         }
       </div>
@@ -55,7 +55,7 @@ pub view StudentCopy(essay: ReadEssay) {
 view Since(earlier: Essay, revision: Essay) {
   <section class="since">
     <h3 class="eyebrow">"Since your last draft"</h3>
-    <p>{exports.earlier_total(desk.work, earlier)}</p>
+    <p>{draft_wording.earlier_total(desk.work, earlier)}</p>
     <ul class="bare-list">
       for outcome in progress.since(desk.work, earlier, revision) key outcome.comment.id {
         <li>

@@ -23,6 +23,9 @@ pub fn parse(typed: Str) -> Amount? {
 
 pub fn plain(points: Points) -> Text { "{points}".without_trailing_zeros() }
 
+// Gives, for example, "45 / 50".
+pub fn out_of(earned: Points, worth: Points) -> Text { "{plain(earned)} / {plain(worth)}" }
+
 // Rounds to the nearest whole percent.
 pub fn percent(part: Points, whole: Points) -> Int {
   require whole > 0

@@ -4,7 +4,8 @@ import json
 import ./assignment { Assignment }
 import ./drafts { Counting }
 import ./essay { EssayId, Mark, Passage }
-import ./exports
+import ./gradebook
+import ./handing_back
 import ./helpers { empty_class, mistake }
 import ./reteach
 import ./statistics
@@ -90,7 +91,7 @@ test "the CSV, Reteach and Hand back agree with a plain model" (steps: List<Step
   class.add_comment(splice)
   for step in [Step.enroll, Step.enroll] + steps {
     take_step(step, edit class, edit model)
-    rows = csv.rows(exports.grades_csv(class), ',')[1..]
+    rows = csv.rows(gradebook.grades_csv(class), ',')[1..]
     expect rows.size == model.size
     var counted = List<Draft>()
     for i, theirs in model {
@@ -115,7 +116,7 @@ test "the CSV, Reteach and Hand back agree with a plain model" (steps: List<Step
 
     expect class.stack().map(it => it.id) == model.filter_map(theirs => theirs.last()?.id)
     for skipped in [0, 1] {
-      expect exports.to_hand_back(class, none, skipped == 1).map(it => it.id)
+      expect handing_back.to_hand_back(class, none, skipped == 1).map(it => it.id)
         == model.filter_map(theirs => theirs[skipped..].last_where(it => it.is_done)?.id)
     }
   }

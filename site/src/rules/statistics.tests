@@ -1,7 +1,7 @@
 import csv
 import ./drawn { Choice, DrawnMark, marked }
 import ./essay { Mark }
-import ./exports
+import ./gradebook
 import ./helpers { empty_class, mistake }
 import ./rubric { Comment, Effect }
 
@@ -16,7 +16,7 @@ test "an essay that loses its only mark is said to have no grade, and not full p
 }
 
 fn total_in_csv(class: Assignment) -> Text {
-  total = csv.rows(exports.grades_csv(class), ',')[1][2]
+  total = csv.rows(gradebook.grades_csv(class), ',')[1][2]
   if total.is_empty() { "no grade" } else { total }
 }
 

@@ -1,34 +1,8 @@
+import ./classes { marked_class, with_unread_first_draft }
 import ./essay { Mark, Passage }
 import ./helpers { empty_class, mistake, strength }
 import ./points { Points }
 import ./rubric { Comment }
-
-// Ada has four kinds of mistake and some praise. Ben has a mark and a note of his own.
-fn marked_class() -> Assignment {
-  var class = empty_class()
-  splice = class.add_comment(Comment { ..mistake(0, 1, 2, 3), title: "Splice", advice: "Stop." })
-  vague = class.add_comment(Comment { ..mistake(0, 1, 0.5, 3), title: "Vague" })
-  thesis = class.add_comment(Comment { ..mistake(0, 1, 4, 4), title: "Thesis" })
-  source = class.add_comment(Comment { ..mistake(0, 1, 1, 3), title: "Source" })
-  vivid = class.add_comment(Comment { ..strength(0, 1, 1, 1), title: "Vivid" })
-
-  ada = class.add_essay("Ada", "One two six.\nTen men.")
-  for (comment, start, end) in [
-    (splice, 13, 16),
-    (vague, 4, 7),
-    (splice, 0, 7),
-    (source, 8, 16),
-    (vivid, 17, 21),
-  ] {
-    class.add_mark(ada, Mark { comment, passage: Passage { start, end } })
-  }
-
-  class.add_mark(ada, Mark { comment: thesis, passage: none, note: "Which side?" })
-  ben = class.add_essay("Okri, \"Ben\"", "Other words.")
-  class.add_mark(ben, Mark { comment: vague, passage: none, note: "For Ben." })
-  class.set_closing_note(ben, "See me.")
-  class
-}
 
 test "a text copy has each mistake and each mark once, and nothing of another student's" {
   class = marked_class()
@@ -86,33 +60,6 @@ test "a text copy says which marks are serious, unless their comment is praise" 
   as_praise = feedback_text(class, class.essays[0])
   expect as_praise.contains("Splice: +3 (2 × 2, capped at 3).")
     and as_praise.contains("[3] Splice\n")
-}
-
-test "a comma or a quote in a name doesn't move its grade to another column" {
-  expect csv.rows(grades_csv(marked_class()), ',')[1..].map(row => row.join("|")) == [
-    "Ada|In progress|12.5|63|12.5|Thesis; Splice; Source",
-    "Okri, \"Ben\"|In progress|19.5|98|19.5|Vague",
-  ]
-}
-
-// Ada's first draft has been reopened, and has no marks.
-fn with_unread_first_draft(is_second_done: Bool) -> Assignment {
-  var class = empty_class()
-  splice = class.add_comment(Comment { ..mistake(0, 1, 2, 3), title: "Splice" })
-  first = class.add_essay("Ada", "One.")
-  class.set_done(first, true)
-  second = class.add_revision(class.essays[0].author(), "Two.")
-  class.add_mark(second, Mark { comment: splice, passage: none })
-  class.set_done(second, is_second_done)
-  class.set_done(first, false)
-  class
-}
-
-test "a cell about a draft that's unread is blank" {
-  (is_second_done, expected) =
-    each((true, "Ada|Done|18|90|18|Splice|2|"), (false, "Ada|Waiting||||||"))
-  rows = csv.rows(grades_csv(with_unread_first_draft(is_second_done)), ',')
-  expect rows[1..].map(row => row.join("|")) == [expected]
 }
 
 test "a revision's copy gives no total for a draft that's unread" {
