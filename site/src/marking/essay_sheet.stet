@@ -44,10 +44,10 @@ pub view EssaySheet(essay: Essay, grade: Grade, children: view()) {
 }
 
 view DraftLinks(open: Essay) {
-  live counted = drafts.counted_beside(desk.work, open).id
+  live counted = drafts.counted_of(desk.work, open.author()).id
 
   <div class="drafts row" role="navigation" aria-label="Drafts">
-    for at, draft in desk.work.drafts_by(open.author()) {
+    for at, draft in drafts.all_of(desk.work, open.author()) {
       <a href="/essays/{Int(draft.id)}" aria-current={if draft.id == open.id { "page" }}>
         <span class="draft">"Draft {at + 1}"</span>
         if draft.id == @counted { " " <span class="badge success">"counts"</span> }
@@ -58,7 +58,7 @@ view DraftLinks(open: Essay) {
 }
 
 view Ending(essay: Essay) {
-  live is_newest = desk.work.is_newest(essay)
+  live is_newest = drafts.is_newest(desk.work, essay)
   live noun = drafts.noun(desk.work, essay)
 
   fn write(note: Str) {
@@ -69,7 +69,7 @@ view Ending(essay: Essay) {
   fn finish() {
     (id, author) = (essay.id, essay.author())
     desk.change("finishing {essay.student}'s {@noun}", work => work.set_done(id, true))
-    if desk.work.next_waiting(after: author) is some(next) {
+    if drafts.next_waiting(desk.work, after: author) is some(next) {
       return router.push("/essays/{Int(next)}")
     }
 

@@ -16,7 +16,7 @@ var last_opened: EssayId? = none
 // always names the one that's open.
 view Home() at "/" in Frame {
   live resumed = desk.work.essays.first_where(essay => some(essay.id) == @last_opened)?.id
-  live first = @resumed else desk.work.next_waiting() else desk.work.stack().first()?.id
+  live first = @resumed else drafts.next_waiting(desk.work) else drafts.stack(desk.work).first()?.id
 
   task open_first {
     restart on @first

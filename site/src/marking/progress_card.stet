@@ -33,7 +33,7 @@ view Passages(essay: Essay, comment: CommentId) {
   live passages = excerpt.all_in(essay, comment)
 
   for at, quoted in @passages key at { <Quotation quoted={quoted}/> }
-  if essay.marks.any(mark => mark.id() == (comment, none)) {
+  if essay.marks.any(mark => mark.comment == comment and mark.passage is none) {
     <small class="whole muted">"On the whole essay"</small>
   }
 }

@@ -17,7 +17,7 @@ fn retitle(typed: Str) {
 
 pub view Roster(open: StudentId) {
   var is_pasting = false
-  live essays = desk.work.stack()
+  live essays = drafts.stack(desk.work)
   live counted = drafts.counted(desk.work)
   live done = @essays.count(essay => essay.is_done)
 

@@ -36,8 +36,8 @@ view Copies(edit essay: Int? = none, edit revisions: Bool = false) at "/copies" 
           <option value="">
             if @has_revisions { "Latest finished drafts" } else { "Every finished essay" }
           </option>
-          for first in desk.work.first_drafts() {
-            theirs = desk.work.drafts_by(first.author())
+          for first in drafts.firsts(desk.work) {
+            theirs = drafts.all_of(desk.work, first.author())
             for at, draft in theirs {
               <option value="{Int(draft.id)}">
                 if theirs.size > 1 { "{draft.student}, draft {at + 1}" } else { {draft.student} }

@@ -118,42 +118,6 @@ pub fn Assignment.essay(self, id: EssayId) -> Essay? {
   @essays.first_where(essay => essay.id == id)
 }
 
-// There's one for each student, in the stack's order.
-pub fn Assignment.first_drafts(self) -> List<Essay> {
-  claim result.all_distinct(first => first.author())
-  claim every essay in @essays { result.any(first => first.author() == essay.author()) }
-
-  @essays.filter(essay => not essay.is_revision())
-}
-
-// The first draft comes first.
-pub fn Assignment.drafts_by(self, student: StudentId) -> List<Essay> {
-  @essays.filter(essay => essay.author() == student)
-}
-
-pub fn Assignment.newest_draft(self, student: StudentId) -> Essay? {
-  claim result == @drafts_by(student).last()
-
-  @essays.last_where(essay => essay.author() == student)
-}
-
-pub fn Assignment.is_newest(self, essay: Essay) -> Bool {
-  @newest_draft(essay.author())?.id == essay.id
-}
-
-// Each student's newest draft, in the stack's order.
-pub fn Assignment.stack(self) -> List<Essay> {
-  @first_drafts().map(first => @newest_draft(first.author()) else panic("it's one of the drafts"))
-}
-
-// The next essay in the stack that isn't done, going round to the top if need be.
-pub fn Assignment.next_waiting(self, after: StudentId? = none) -> EssayId? {
-  stack = @stack()
-  start = (stack.find_where(essay => some(essay.author()) == after) else -1) + 1
-  stack[start..].first_where(essay => not essay.is_done)?.id
-    else stack[..start].first_where(essay => not essay.is_done)?.id
-}
-
 pub fn Assignment.worth(self) -> Points {
   claim result.units == @categories.sum(category => category.worth.units)
   claim result > 0
@@ -301,17 +265,17 @@ pub fn Assignment.add_essay(edit self, student: Str, text: Str) -> ignorable Ess
 }
 
 pub fn Assignment.add_revision(edit self, student: StudentId, text: Str) -> ignorable EssayId {
-  claim succeeds == ((old self).newest_draft(student) is some(newest) and newest.is_done)
+  claim succeeds == (drafts.newest_of(old self, student) is some(newest) and newest.is_done)
   claim identical(self, Assignment { ..old self, essays: @essays, next_id: @next_id })
   claim if fails { identical(self, old self) }
-  claim if succeeds and (old self).newest_draft(student) is some(newest) {
+  claim if succeeds and drafts.newest_of(old self, student) is some(newest) {
     blank = Essay { id: result, student: newest.student, text, marks: [], closing_note: "" }
     @essays == old @essays + [Essay { ..blank, is_done: false, revised_by: student }]
   }
 
   claim if succeeds { Int(result) >= old @next_id }
 
-  newest = @newest_draft(student) else fail Refusal.gone
+  newest = drafts.newest_of(self, student) else fail Refusal.gone
   if not newest.is_done { fail Refusal.unfinished }
   id = EssayId(@next_id)
   @essays.push(Essay { id, student: newest.student, text, revised_by: student })
@@ -320,13 +284,13 @@ pub fn Assignment.add_revision(edit self, student: StudentId, text: Str) -> igno
 }
 
 pub fn Assignment.remove_essay(edit self, id: EssayId) {
-  claim succeeds == (old @essay(id) is some(was) and (old self).is_newest(was))
+  claim succeeds == (old @essay(id) is some(was) and drafts.is_newest(old self, was))
   claim identical(self, Assignment { ..old self, essays: @essays })
   claim if fails { identical(self, old self) }
   claim if succeeds { @essays == (old @essays).filter(essay => essay.id != id) }
 
   at = @position(id)
-  if not @is_newest(@essays[at]) { fail Refusal.has_revision }
+  if not drafts.is_newest(self, @essays[at]) { fail Refusal.has_revision }
   proof removing_is_filtering(@essays, at, essay => essay.id != id)
   _ = @essays.remove(at)
 }
@@ -401,7 +365,8 @@ pub fn Assignment.set_mark_note(edit self, id: EssayId, noted: MarkId, note: Str
 
 pub fn Assignment.set_mark_flag(edit self, id: EssayId, flagged: MarkId, is_flagged: Bool) {
   spec before = (old self).marks_on(id)
-  spec is_praise = (old @bank).any(comment => comment.id == flagged.0 and comment.kind == :praise)
+  spec is_praise =
+    (old @bank).any(comment => comment.id == flagged.comment and comment.kind == :praise)
   claim succeeds == (before.any(mark => mark.id() == flagged) and not (is_flagged and is_praise))
   claim only_marks_differ(id, old self, self)
   claim if fails { identical(self, old self) }
@@ -410,7 +375,7 @@ pub fn Assignment.set_mark_flag(edit self, id: EssayId, flagged: MarkId, is_flag
       == before.map(mark => if mark.id() == flagged { Mark { ..mark, is_flagged } } else { mark })
   }
 
-  comment = @comment(flagged.0) else fail Refusal.gone
+  comment = @comment(flagged.comment) else fail Refusal.gone
   if is_flagged and comment.kind == :praise { fail Refusal.praise }
   edit marks = @essays[@position(id)].marks
   at = marks.find_where(mark => mark.id() == flagged) else fail Refusal.gone

@@ -135,16 +135,17 @@ fn revised_class() -> Assignment {
 test "a revision has its student's name, and nothing else of the draft before" {
   class = revised_class()
   student = class.essays[0].author()
-  expect class.drafts_by(student).map(it => it.text) == ["One two three.", "Four five.", "Six."]
-  expect class.newest_draft(student)
+  expect drafts.all_of(class, student).map(it => it.text)
+    == ["One two three.", "Four five.", "Six."]
+  expect drafts.newest_of(class, student)
     == Essay { id: class.essays[4].id, student: "Ada", text: "Six.", revised_by: student }
-  expect class.first_drafts().map(it => it.student) == ["Ada", "Ben", "Cy"]
+  expect drafts.firsts(class).map(it => it.student) == ["Ada", "Ben", "Cy"]
   expect grades(class) == ["18", "18.5", "20", "20", "20"]
 }
 
 test "a revision is refused until the newest draft is done" {
   var class = revised_class()
-  for first in class.first_drafts() {
+  for first in drafts.firsts(class) {
     expect class.add_revision(first.author(), "Seven.") fails Refusal.unfinished
   }
 

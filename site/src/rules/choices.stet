@@ -1,6 +1,7 @@
 // What the teacher has chosen for the revisions that are waiting. A choice names a student by id,
 // and a backup or Undo can give that id to someone else, so each is checked against the class.
 import ./assignment { Assignment }
+import ./drafts
 import ./essay { Essay }
 import ./pairing { Choice, Pasted }
 
@@ -25,7 +26,7 @@ pub fn Choices.valid_in(self, class: Assignment) -> Map<Pasted, Choice> {
   // A choice never leads to anyone but the writer of the first draft that she saw.
   claim every pasted, choice in result {
     @recorded.any(it => {
-      it.pasted == pasted and it.choice == choice and every first in class.first_drafts() {
+      it.pasted == pasted and it.choice == choice and every first in drafts.firsts(class) {
         choice != Choice.student(first.author()) or it.student?.text == first.text
       }
     })

@@ -7,7 +7,7 @@ import ./points
 // Says which draft a copy is of, if its student has several, and which counts if another does.
 pub fn which_draft(class: Assignment, essay: Essay) -> Text? {
   if not drafts.has_several(class, essay.author()) { return none }
-  (own, counted) = ("Draft {drafts.number(class, essay)}", drafts.counted_beside(class, essay))
+  (own, counted) = ("Draft {drafts.number(class, essay)}", drafts.counted_of(class, essay.author()))
   if counted.id == essay.id { return own }
   standing: Text = if total_of(class, counted) is some(total) {
     "with {total}"

@@ -1,7 +1,8 @@
-// Picks out one of a student's drafts, such as the one that gives their grade.
+// Every question about a student's drafts, such as which is the newest and which gives their grade.
+// An Assignment itself knows its essays only as one list, by their ids.
 import json { Json }
 import ./assignment { Assignment }
-import ./essay { Essay, StudentId }
+import ./essay { Essay, EssayId, StudentId }
 import ./scoring
 
 part proofs/drafts
@@ -13,20 +14,58 @@ pub table Counting | label: Str {
 
 pub Counting is Json
 
+// Each student's first draft, in the stack's order.
+pub fn firsts(class: Assignment) -> List<Essay> {
+  claim result.all_distinct(first => first.author())
+  claim every essay in class.essays { result.any(first => first.author() == essay.author()) }
+
+  class.essays.filter(essay => not essay.is_revision())
+}
+
+// The first draft comes first.
+pub fn all_of(class: Assignment, student: StudentId) -> List<Essay> {
+  class.essays.filter(essay => essay.author() == student)
+}
+
+pub fn first_of(class: Assignment, student: StudentId) -> Essay { all_of(class, student)[0] }
+
+pub fn newest_of(class: Assignment, student: StudentId) -> Essay? {
+  claim result == all_of(class, student).last()
+
+  class.essays.last_where(essay => essay.author() == student)
+}
+
+pub fn is_newest(class: Assignment, essay: Essay) -> Bool {
+  newest_of(class, essay.author())?.id == essay.id
+}
+
+// Each student's newest draft, in the stack's order.
+pub fn stack(class: Assignment) -> List<Essay> {
+  firsts(class).map(first => newest_of(class, first.author()) else panic("it's one of the drafts"))
+}
+
+// The next essay in the stack that isn't done, going round to the top if need be.
+pub fn next_waiting(class: Assignment, after: StudentId? = none) -> EssayId? {
+  newest = stack(class)
+  start = (newest.find_where(essay => some(essay.author()) == after) else -1) + 1
+  newest[start..].first_where(essay => not essay.is_done)?.id
+    else newest[..start].first_where(essay => not essay.is_done)?.id
+}
+
 // The first draft is number 1.
 pub fn number(class: Assignment, essay: Essay) -> Int {
-  at = class.drafts_by(essay.author()).find_where(draft => draft.id == essay.id)
+  at = all_of(class, essay.author()).find_where(draft => draft.id == essay.id)
   (at else panic("the essay is in the class")) + 1
 }
 
 // The same student's draft that came just before this one.
 pub fn previous(class: Assignment, essay: Essay) -> Essay? {
-  spec theirs = class.drafts_by(essay.author())
+  spec theirs = all_of(class, essay.author())
   claim every at, draft in theirs {
     draft.id != essay.id or result == if at == 0 { none } else { some(theirs[at - 1]) }
   }
 
-  class.drafts_by(essay.author()).get(number(class, essay) - 2)
+  all_of(class, essay.author()).get(number(class, essay) - 2)
 }
 
 pub fn has_several(class: Assignment, student: StudentId) -> Bool {
@@ -40,27 +79,24 @@ pub fn noun(class: Assignment, essay: Essay) -> Text {
 
 pub fn has_revisions(class: Assignment) -> Bool { class.essays.any(essay => essay.is_revision()) }
 
-pub fn first_beside(class: Assignment, essay: Essay) -> Essay { class.drafts_by(essay.author())[0] }
-
 // The drafts that give the students their grades, in the stack's order.
 pub fn counted(class: Assignment) -> List<Essay> {
-  claim result.size == class.first_drafts().size
-  claim every i, first in class.first_drafts() { counts_for(first, result[i], class) }
+  claim result.size == firsts(class).size
+  claim every i, first in firsts(class) { counts_for(first, result[i], class) }
 
   // Each student counts once, and never by a revision that isn't finished.
   claim result.all_distinct(draft => draft.author())
   claim every essay in class.essays { result.any(draft => draft.author() == essay.author()) }
   claim every draft in result { draft.is_done or not draft.is_revision() }
 
-  class.first_drafts().map(first => counted_for(class, first))
+  firsts(class).map(first => pick_counted(class, first))
 }
 
-// The draft that counts for this essay's student.
-pub fn counted_beside(class: Assignment, essay: Essay) -> Essay {
-  counted_for(class, first_beside(class, essay))
+pub fn counted_of(class: Assignment, student: StudentId) -> Essay {
+  pick_counted(class, first_of(class, student))
 }
 
-fn counted_for(class: Assignment, first: Essay) -> Essay {
+fn pick_counted(class: Assignment, first: Essay) -> Essay {
   claim counts_for(first, result, class)
   claim result.author() == first.author() and (result.is_done or result == first)
 
@@ -89,7 +125,7 @@ spec fn due(class: Assignment, essay: Essay) -> Int {
 
 // Those of the students who have one, in the stack's order.
 pub fn latest_finished(class: Assignment) -> List<Essay> {
-  class.first_drafts().filter_map(first => finished(class, first.author()).last())
+  firsts(class).filter_map(first => finished(class, first.author()).last())
 }
 
 fn finished(class: Assignment, student: StudentId) -> List<Essay> {

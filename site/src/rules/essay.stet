@@ -31,9 +31,9 @@ pub fn Mark.is_serious_use_of(self, comment: Comment) -> Bool {
 }
 
 // No two marks on an essay have both the same comment and the same passage.
-pub type MarkId = (CommentId, Passage?)
+pub data MarkId { comment: CommentId, passage: Passage? }
 
-pub fn Mark.id(self) -> MarkId { (@comment, @passage) }
+pub fn Mark.id(self) -> MarkId { MarkId { comment: @comment, passage: @passage } }
 
 pub proof fn an_id_names_one_mark(a: Mark, b: Mark) {
   claim (a.id() == b.id()) == (a.comment == b.comment and a.passage == b.passage)

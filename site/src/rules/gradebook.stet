@@ -34,7 +34,7 @@ fn figures_for(class: Assignment, essay: Essay) -> Figures? {
   grade = class.grade(essay)
   earned = grade.earned()
   first_draft_total = if essay.is_revision() {
-    class.total(drafts.first_beside(class, essay))
+    class.total(drafts.first_of(class, essay.author()))
   } else {
     some(earned)
   }

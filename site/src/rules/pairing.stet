@@ -1,6 +1,7 @@
 // Works out whose revision each pasted essay is, and what's in the way of adding them.
 import unicode
 import ./assignment { Assignment }
+import ./drafts
 import ./essay { StudentId }
 import ./intake { Submission }
 import ./prose
@@ -35,7 +36,7 @@ pub fn preview(class: Assignment, found: [Submission], chosen: Map<Pasted, Choic
     (line.obstacle is none) == match line.choice {
       none => false
       some(:student(id)) => result.count(other => other.choice == line.choice) == 1
-        and class.newest_draft(id)?.is_done == true
+        and drafts.newest_of(class, id)?.is_done == true
       some(_) => true
     }
   }
@@ -54,7 +55,7 @@ pub fn preview(class: Assignment, found: [Submission], chosen: Map<Pasted, Choic
 }
 
 fn match_for(class: Assignment, name: Str) -> Choice? {
-  spec matching = class.first_drafts().filter(first => name_key(first.student) == name_key(name))
+  spec matching = drafts.firsts(class).filter(first => name_key(first.student) == name_key(name))
   claim (result is none) == (matching.size != 1 or name == intake.unnamed)
   claim result is none or result == Choice.student(matching[0].author())
 
@@ -66,7 +67,7 @@ fn match_for(class: Assignment, name: Str) -> Choice? {
 fn students_named(class: Assignment, name: Str) -> List<StudentId> {
   if name == intake.unnamed { return [] }
   wanted = name_key(name)
-  class.first_drafts().filter(first => name_key(first.student) == wanted).map(it => it.author())
+  drafts.firsts(class).filter(first => name_key(first.student) == wanted).map(it => it.author())
 }
 
 fn name_key(name: Str) -> Text {
@@ -78,7 +79,7 @@ fn obstacle_to(line: Line, lines: [Line], class: Assignment) -> Obstacle? {
     none if students_named(class, line.pasted.submission.student).is_empty() => :no_match
     none => :several_match
     some(:student(id)) => {
-      newest = class.newest_draft(id) else return :gone
+      newest = drafts.newest_of(class, id) else return :gone
       if not newest.is_done { return :unfinished }
       if lines.count(other => other.choice == line.choice) > 1 { :doubled } else { none }
     }
@@ -112,7 +113,7 @@ pub data Candidate { key id: StudentId, label: Text }
 
 // The students to choose from. Those who share a name are told apart by place and by first words.
 pub fn candidates(class: Assignment) -> List<Candidate> {
-  firsts = class.first_drafts()
+  firsts = drafts.firsts(class)
   keys = firsts.map(first => name_key(first.student))
   List.filled_by(firsts.size, at => {
     var label = copy firsts[at].student

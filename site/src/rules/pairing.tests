@@ -58,7 +58,7 @@ test "a student with several drafts is one match" {
     class.set_done(class.essays[class.essays.size - 1].id, true)
   }
 
-  expect class.drafts_by(StudentId(2)).map(it => it.student) == List.filled(3, "Zoë  King")
+  expect drafts.all_of(class, StudentId(2)).map(it => it.student) == List.filled(3, "Zoë  King")
 }
 
 expect candidates(small_class())[..4].map(it => it.label) == [

@@ -3,7 +3,7 @@ import csv
 import json
 import ./assignment { Assignment }
 import ./drafts { Counting }
-import ./essay { EssayId, Mark, Passage }
+import ./essay { EssayId, Mark, MarkId, Passage }
 import ./gradebook
 import ./handing_back
 import ./helpers { empty_class, mistake }
@@ -53,7 +53,7 @@ fn take_step(step: Step, edit class: Assignment, edit model: List<List<Draft>>) 
     _ if model.is_empty() => {}
     :revise(student) => {
       edit theirs = model[student % model.size]
-      author = class.first_drafts()[student % class.first_drafts().size].author()
+      author = drafts.firsts(class)[student % drafts.firsts(class).size].author()
       class.set_done(theirs[theirs.size - 1].id, true)
       theirs[theirs.size - 1].is_done = true
       theirs.push(Draft { id: class.add_revision(author, "Words.") })
@@ -72,7 +72,8 @@ fn take_step(step: Step, edit class: Assignment, edit model: List<List<Draft>>) 
       } else if step is :toggle_flag(_, _) {
         if draft.marks == 0 { return }
         draft.has_flag = not draft.has_flag
-        class.set_mark_flag(draft.id, (splice.id, Passage { start: 0, end: 1 }), draft.has_flag)
+        first_mark = MarkId { comment: splice.id, passage: Passage { start: 0, end: 1 } }
+        class.set_mark_flag(draft.id, first_mark, draft.has_flag)
       } else if step is :toggle_done(_, _) {
         draft.is_done = not draft.is_done
         class.set_done(draft.id, draft.is_done)
@@ -114,7 +115,7 @@ test "the CSV, Reteach and Hand back agree with a plain model" (steps: List<Step
     expect problems.first()?.students
       == if marked >= 2 and marked * 3 >= read { some(marked) } else { none }
 
-    expect class.stack().map(it => it.id) == model.filter_map(theirs => theirs.last()?.id)
+    expect drafts.stack(class).map(it => it.id) == model.filter_map(theirs => theirs.last()?.id)
     for skipped in [0, 1] {
       expect handing_back.to_hand_back(class, none, skipped == 1).map(it => it.id)
         == model.filter_map(theirs => theirs[skipped..].last_where(it => it.is_done)?.id)

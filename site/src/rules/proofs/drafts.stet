@@ -10,8 +10,8 @@ pub proof fn unfinished_revisions_change_nothing(a: Assignment, b: Assignment) {
   // Both have the same first drafts, since those are among the drafts that may count.
   narrowing(a.essays, may_count, essay => not essay.is_revision())
   narrowing(b.essays, may_count, essay => not essay.is_revision())
-  prove a.first_drafts() == b.first_drafts()
-  prove every i, first in a.first_drafts() { counted(a)[i] == counted(b)[i] } by {
+  prove firsts(a) == firsts(b)
+  prove every i, first in firsts(a) { counted(a)[i] == counted(b)[i] } by {
     same_draft_counts(a, b, first, counted(a)[i], counted(b)[i])
   }
 }
