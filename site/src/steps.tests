@@ -42,6 +42,16 @@ pub fn toggle_flag(tab: BrowserTab, number: Int) {
   tab.press("escape")
 }
 
+// Adds the category Voice, worth 10, with the comment Flat voice at 1 point, and goes back to Mark.
+pub fn add_flat_voice(tab: BrowserTab) {
+  for button in ["Bank", "New category"] { tab.click(button) }
+  tab.type("Name", "Voice")
+  for button in ["Save", "New comment"] { tab.click(button) }
+  tab.type("Name", "Flat voice")
+  tab.type("Rubric category", "Voice")
+  for button in ["Save comment", "Mark"] { tab.click(button) }
+}
+
 pub const slot_key = "assignment"
 
 // The text that this tab's browser has saved.

@@ -1,9 +1,10 @@
 import json
-import test_tabs { BrowserTab, open_tab }
+import test_tabs { BrowserTab, css, open_tab }
 import ../presets/sample
 import ../rules/assignment { Assignment }
 import ../steps {
-  add_revision, open_essay, open_sample, save_from_elsewhere, saved_work, shown, word,
+  add_flat_voice, add_revision, mark_word, open_draft, open_essay, open_sample, save_from_elsewhere,
+  saved_work, shown, word,
 }
 
 with test_tabs
@@ -274,4 +275,22 @@ test "a category with no name is refused" {
   tab = open_bank()
   for button in ["New category", "Save"] { tab.click(button) }
   expect tab.is_visible("Give the category a name.") and tab.is_visible("50 points")
+}
+
+test "each screen that shows a comment outlasts its category, when another tab takes both away" {
+  set_time_limit(120s)
+  tab = open_sample()
+  add_revision(tab, "Maya Okafor")
+  earlier = saved_work(tab)
+  add_flat_voice(tab)
+  open_essay(tab, "Daniel Reyes")
+  mark_word(tab, 0, "Flat voice")
+  open_essay(tab, "Maya Okafor")
+  open_draft(tab, 1)
+  for at in 0..3 { mark_word(tab, at, "Flat voice") }
+
+  tab.click(each("Mark", css(".draft", text: "Draft 2"), "Hand back", "Reteach"))
+  expect tab.screen().contains("Flat voice")
+  save_from_elsewhere(tab, earlier)
+  expect tab.screen().contains("Comma splice") and not tab.screen().contains("Flat voice")
 }

@@ -2,6 +2,7 @@
 import icons { Icon }
 import router
 import widgets/toasts
+import ../addresses
 import ../desk/desk
 import ../desk/history
 import ../parts/figures { Total }
@@ -48,7 +49,7 @@ view DraftLinks(open: Essay) {
 
   <div class="drafts row" role="navigation" aria-label="Drafts">
     for at, draft in drafts.all_of(desk.work, open.author()) {
-      <a href="/essays/{Int(draft.id)}" aria-current={if draft.id == open.id { "page" }}>
+      <a href={addresses.of_essay(draft.id)} aria-current={if draft.id == open.id { "page" }}>
         <span class="draft">"Draft {at + 1}"</span>
         if draft.id == @counted { " " <span class="badge success">"counts"</span> }
         if not draft.is_done { " " <span class="badge">"not done"</span> }
@@ -70,7 +71,7 @@ view Ending(essay: Essay) {
     (id, author) = (essay.id, essay.author())
     desk.change("finishing {essay.student}'s {@noun}", work => work.set_done(id, true))
     if drafts.next_waiting(desk.work, after: author) is some(next) {
-      return router.push("/essays/{Int(next)}")
+      return router.push(addresses.of_essay(next))
     }
 
     toasts.show("That's the whole stack marked.", kind: :success)
@@ -87,7 +88,7 @@ view Ending(essay: Essay) {
     earlier = drafts.previous(desk.work, essay)?.id
     if not desk.change("deleting {name}", work => work.remove_essay(id)) { return }
     toasts.show("Deleted {name}.{if history.can_undo { " Undo brings it back." } else { "" }}")
-    if earlier is some(next) { router.replace("/essays/{Int(next)}") }
+    if earlier is some(next) { router.replace(addresses.of_essay(next)) }
   }
 
   <footer>
@@ -107,7 +108,7 @@ view Ending(essay: Essay) {
       } else {
         <small class="muted">"Only the newest draft can be deleted."</small>
       }
-      <a class="button ghost end" href="/copies?essay={Int(essay.id)}">"Student's copy"</a>
+      <a class="button ghost end" href={addresses.of_copy(essay.id)}>"Student's copy"</a>
       if essay.is_done {
         <button on.click={reopen()}>"Mark as not done"</button>
       } else {

@@ -1,5 +1,6 @@
 // The screen for marking: the stack of essays, the one that's open, and its grade.
 import router
+import ../addresses
 import ../desk/desk
 import ../frame { Frame }
 import ../rules/drafts
@@ -21,7 +22,7 @@ view Home() at "/" in Frame {
   task open_first {
     restart on @first
 
-    if @first is some(id) { router.replace("/essays/{Int(id)}") }
+    if @first is some(id) { router.replace(addresses.of_essay(id)) }
   }
 
   <title>"Essay Feedback Marker"</title>

@@ -3,6 +3,7 @@ import icons { Icon }
 import router
 import uploads
 import widgets/dialog
+import ../addresses
 import ../desk/desk
 import ../parts/unsaved { Unsaved }
 import ../rules/intake { Submission }
@@ -22,7 +23,7 @@ pub view PasteDialog(on.close) {
     first = desk.work.essays.size
     if not waiting.add() { return }
     on.close()
-    if desk.work.essays.get(first) is some(essay) { router.push("/essays/{Int(essay.id)}") }
+    if desk.work.essays.get(first) is some(essay) { router.push(addresses.of_essay(essay.id)) }
   }
 
   <dialog.AlertDialog class="paste" aria-label="Add essays to the stack" on.close={on.close()}>

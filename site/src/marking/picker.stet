@@ -72,13 +72,13 @@ pub view Picker(
 }
 
 view Offer(comment: Comment, essay: Essay) {
-  live category = desk.work.category(comment.category)
+  live category = desk.work.category_of(comment)
   live so_far = scoring.capped(comment, essay.uses(comment.id), essay.serious_uses(comment))
   live is_at_cap = 0 < @so_far and @so_far == comment.effect.cap
 
-  <span class="offer" data-color={@category?.color}>
+  <span class="offer" data-color={@category.color}>
     <span class="title">{comment.title}</span>
-    <span class="tag">{@category?.name else ""}</span>
+    <span class="tag">{@category.name}</span>
     <span class="effect" class.success={comment.kind == :praise}>
       if @is_at_cap { "at cap" } else { {comment.kind.signed(comment.effect.points)} }
     </span>

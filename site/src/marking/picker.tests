@@ -1,7 +1,7 @@
 import test_tabs
 import ../steps {
-  attach, mark_word, open_essay, open_sample, open_unmarked, save_from_elsewhere, saved_work, shown,
-  word,
+  add_flat_voice, attach, mark_word, open_essay, open_sample, open_unmarked, save_from_elsewhere,
+  saved_work, shown, word,
 }
 
 with test_tabs
@@ -43,12 +43,7 @@ test "the open picker outlasts a category that another tab takes away with its c
   set_time_limit(120s)
   tab = open_sample()
   untouched = saved_work(tab)
-  for button in ["Bank", "New category"] { tab.click(button) }
-  tab.type("Name", "Voice")
-  for button in ["Save", "New comment"] { tab.click(button) }
-  tab.type("Name", "Flat voice")
-  tab.type("Rubric category", "Voice")
-  for button in ["Save comment", "Mark"] { tab.click(button) }
+  add_flat_voice(tab)
   open_essay(tab, "Omar Haddad")
   mark_word(tab, 0, "Flat voice")
   tab.click(word(1))

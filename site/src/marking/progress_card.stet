@@ -16,7 +16,7 @@ pub view ProgressCard(earlier: Essay, revision: Essay) {
     if @outcomes.is_empty() { <p class="muted">"No mistakes are marked on that draft."</p> }
     <ol class="bare-list">
       for outcome in @outcomes key outcome.comment.id {
-        <li data-color={desk.work.category(outcome.comment.category)?.color}>
+        <li data-color={desk.work.category_of(outcome.comment).color}>
           <div class="asked">
             <span class="title">{outcome.comment.title}</span>
             <VerdictBadge verdict={outcome.verdict}/>

@@ -1,5 +1,6 @@
 // The stack of essays, with a row for each student, and how far the marking has got.
 import icons { Icon }
+import ../addresses
 import ../assignment_menu
 import ../desk/desk
 import ../parts/unsaved { InPlaceField }
@@ -61,7 +62,7 @@ pub view Roster(open: StudentId) {
 view RosterRow(essay: Essay, counted: Essay, is_open: Bool) {
   <li id="essay-{Int(essay.author())}">
     <a
-      href="/essays/{Int(essay.id)}"
+      href={addresses.of_essay(essay.id)}
       aria-current={if is_open { "page" }}
       class.done={essay.is_done}
     >

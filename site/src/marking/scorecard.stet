@@ -40,7 +40,7 @@ pub view Scorecard(grade: Grade) {
 view Groups(groups: [Group], is_ranked: Bool = false) {
   <ol class="bare-list">
     for at, group in groups key group.comment.id {
-      <li class="group" data-color={desk.work.category(group.comment.category)?.color}>
+      <li class="group" data-color={desk.work.category_of(group.comment).color}>
         if is_ranked { <span class="rank">{at + 1}</span> } else { <span class="dot"></span> }
         <span>
           <span class="title">{group.comment.title}</span><small>{wording.working(group)}</small>

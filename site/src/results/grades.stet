@@ -3,11 +3,13 @@ import browser
 import fields
 import icons { Icon }
 import extra/data_table
+import ../addresses
 import ../desk/desk
 import ../frame { Frame }
 import ../parts/figures { CategoryBar, Total }
 import ../parts/nothing_yet { NothingYet }
 import ../rules/drafts { Counting }
+import ../rules/essay { EssayId }
 import ../rules/gradebook
 import ../rules/points { Points }
 import ../rules/statistics
@@ -103,7 +105,7 @@ view Averages(earned: Points) {
     <div>
       <h2>"Class average"</h2>
       <small class="muted">
-        "{statistics.started(desk.work).size.with_noun("essay", "essays")} read so far"
+        "{statistics.read_drafts(desk.work).size.with_noun("essay", "essays")} read so far"
       </small>
     </div>
     <ul class="bare-list">
@@ -124,7 +126,9 @@ view GradeTable() {
     <data_table.Table table={@table} label="Grades">
       view cell(row, field) {
         match field {
-          "student" => <a class="row-link" href="/essays/{row.id}">{row.student}</a>
+          "student" => <a class="row-link" href={addresses.of_essay(EssayId(row.id))}>
+            {row.student}
+          </a>
           "earned" => if row.earned is some(earned) { <strong>{points.plain(earned)}</strong> }
           "percent" => if row.percent is some(percent) { <span class="percent">"{percent}%"</span> }
           "first_draft" => if row.first_draft is some(total) { {points.plain(total)} }

@@ -65,7 +65,7 @@ test "a revision counts once it's done, and the table and the CSV say which draf
   expect csv_rows(tab)[1].ends_with(",3,45") and shown(tab, ".total") == ["43.1 / 50"]
 }
 
-test "the new columns go with the last revision, even if the table is sorted by one" {
+test "the columns for drafts go with the last revision, even if the table is sorted by one" {
   tab = open_sample()
   add_revision(tab, "Maya Okafor")
   for button in ["Grades", "First draft", "Undo"] { tab.click(button) }

@@ -71,7 +71,7 @@ view Since(earlier: Essay, revision: Essay) {
 }
 
 view Priority(rank: Int, group: Group, essay: Essay) {
-  <li data-color={desk.work.category(group.comment.category)?.color}>
+  <li data-color={desk.work.category_of(group.comment).color}>
     <h4><span class="rank">{rank}</span><span class="title">{group.comment.title}</span></h4>
     <p>{group.comment.advice}</p>
     if excerpt.first_in(essay, group.comment.id) is some(quoted) { <Quotation quoted={quoted}/> }

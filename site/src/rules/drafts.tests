@@ -45,7 +45,7 @@ expect which_count([]) == ""
 
 test "the class's figures have one draft of each student" {
   class = ada_with([(1, true), (2, true), (4, false)], :latest)
-  expect statistics.started(class).size == 1 and statistics.mean_total(class) == 18
+  expect statistics.read_drafts(class).size == 1 and statistics.mean_total(class) == 18
   expect statistics.mean_in(class, class.categories[0]) == 18
   expect statistics.cost_to_class(class, slip.id) == 2
 

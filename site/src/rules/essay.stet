@@ -90,12 +90,12 @@ pub fn Essay.serious_uses(self, comment: Comment) -> Int {
   @marks.count(mark => mark.is_serious_use_of(comment))
 }
 
-// An essay that hasn't been looked at has full points, so it's left out of the class's figures.
-pub fn Essay.is_started(self) -> Bool { @is_done or not @marks.is_empty() }
+// An essay that hasn't been read would have full points, so it's given no grade.
+pub fn Essay.is_read(self) -> Bool { @is_done or not @marks.is_empty() }
 
 // A student's copy takes one of these, so it can't give a grade to an essay that hasn't been read.
 pub type ReadEssay = Essay where it.is_done or it.marks.size > 0
 
 pub fn Essay.status(self) -> Text {
-  if @is_done { "Done" } else if @is_started() { "In progress" } else { "Waiting" }
+  if @is_done { "Done" } else if @is_read() { "In progress" } else { "Waiting" }
 }

@@ -30,7 +30,7 @@ pub fn rows(class: Assignment) -> List<Row> {
 }
 
 fn figures_for(class: Assignment, essay: Essay) -> Figures? {
-  if not essay.is_started() { return none }
+  if not essay.is_read() { return none }
   grade = class.grade(essay)
   earned = grade.earned()
   first_draft_total = if essay.is_revision() {

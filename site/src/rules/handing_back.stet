@@ -14,7 +14,7 @@ pub fn to_hand_back(class: Assignment, chosen: EssayId?, only_revisions: Bool) -
     is_due = if chosen is none {
       latest == essay and (essay.is_revision() or not only_revisions)
     } else {
-      essay.id == chosen and essay.is_started()
+      essay.id == chosen and essay.is_read()
     }
 
     result.any(it => it.id == essay.id) == is_due

@@ -27,14 +27,14 @@ pub fn problems(bank: [Comment], essays: [Essay], threshold: Threshold) -> List<
 
   claim every comment in bank {
     students = students_with(comment, essays)
-    looked_at = essays.count(essay => essay.is_done or essay.marks.size > 0)
-    is_common = students >= 2 and students * threshold.one_in >= looked_at
+    read_count = essays.count(essay => essay.is_done or essay.marks.size > 0)
+    is_common = students >= 2 and students * threshold.one_in >= read_count
     result.any(problem => problem.comment == comment) == (comment.kind == :mistake and is_common)
   }
 
   claim every i in 1..result.size { result[i - 1].students >= result[i].students }
 
-  needed = students_needed(essays.count(essay => essay.is_started()), threshold)
+  needed = students_needed(essays.count(essay => essay.is_read()), threshold)
   var found = List<Problem>()
   for comment in bank {
     students = essays.count(essay => essay.uses(comment.id) > 0)
@@ -50,10 +50,10 @@ spec fn students_with(comment: Comment, essays: [Essay]) -> Int {
 }
 
 // One student's problem is never the class's, however few essays have been marked.
-pub fn students_needed(started: Size, threshold: Threshold) -> Int {
+pub fn students_needed(read_count: Size, threshold: Threshold) -> Int {
   claim every students: Size {
-    (students >= result) == (students >= 2 and students * threshold.one_in >= started)
+    (students >= result) == (students >= 2 and students * threshold.one_in >= read_count)
   }
 
-  max(started.ceil_div(threshold.one_in), 2)
+  max(read_count.ceil_div(threshold.one_in), 2)
 }

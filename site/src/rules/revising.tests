@@ -110,7 +110,7 @@ test "the CSV, Reteach and Hand back agree with a plain model" (steps: List<Step
 
     (read, marked) = (counted.count(it => it.total() != ""), counted.count(it => it.marks > 0))
     problems = reteach.problems(class.bank, drafts.counted(class), :third)
-    expect statistics.started(class).size == read
+    expect statistics.read_drafts(class).size == read
     expect statistics.cost_to_class(class, splice.id).units == counted.sum(it => it.lost()) * 100
     expect problems.first()?.students
       == if marked >= 2 and marked * 3 >= read { some(marked) } else { none }

@@ -114,14 +114,15 @@ spec fn asked(category: CategoryId, kind: Kind, bank: [Comment], essay: Essay) -
   })
 }
 
-// With no flag on a mistake, a category earns what it did before there were flags.
+// With no flag on a mistake, each mark comes to its comment's points just once, flagged praise too.
 pub proof fn only_a_mistakes_flag_counts(category: Category, bank: [Comment], essay: Essay) {
   require every comment in bank {
     comment.kind == :praise or essay.marks.all(it => it.comment != comment.id or not it.is_flagged)
   }
 
-  spec left = max(category.worth.units - asked_without_flags(category.id, :mistake, bank, essay), 0)
-  spec won_back = asked_without_flags(category.id, :praise, bank, essay)
+  spec left =
+    max(category.worth.units - asked_at_plain_points(category.id, :mistake, bank, essay), 0)
+  spec won_back = asked_at_plain_points(category.id, :praise, bank, essay)
   claim due(category, bank, essay) == min(left + won_back, category.worth.units)
 
   prove every comment in bank {
@@ -132,7 +133,7 @@ pub proof fn only_a_mistakes_flag_counts(category: Category, bank: [Comment], es
   }
 }
 
-spec fn asked_without_flags(
+spec fn asked_at_plain_points(
   category: CategoryId,
   kind: Kind,
   bank: [Comment],

@@ -1,5 +1,5 @@
 // Figures about the whole class. They have the one draft that counts for each student, and leave
-// out those that nobody has looked at yet.
+// out those that haven't been read yet.
 import ./assignment { Assignment }
 import ./drafts
 import ./essay { Essay }
@@ -7,10 +7,10 @@ import ./points { Points }
 import ./rubric { Category, CommentId }
 import ./scoring
 
-pub fn started(class: Assignment) -> List<Essay> {
+pub fn read_drafts(class: Assignment) -> List<Essay> {
   claim result == drafts.counted(class).filter(essay => essay.is_done or essay.marks.size > 0)
 
-  drafts.counted(class).filter(essay => essay.is_started())
+  drafts.counted(class).filter(essay => essay.is_read())
 }
 
 // This has every draft, since deleting the comment takes it off them all.
@@ -21,7 +21,7 @@ pub fn essays_using(class: Assignment, comment: CommentId) -> Int {
 }
 
 pub fn cost_to_class(class: Assignment, comment: CommentId) -> Points {
-  mistakes = started(class).flat_map(essay => class.grade(essay).mistakes())
+  mistakes = read_drafts(class).flat_map(essay => class.grade(essay).mistakes())
   mistakes.filter(group => group.comment.id == comment).sum(group => group.points)
 }
 
@@ -32,21 +32,21 @@ pub fn mean_total(class: Assignment) -> Points? {
 }
 
 fn totals(class: Assignment) -> List<Points> {
-  claim result.size == started(class).size
-  claim every i, essay in started(class) {
+  claim result.size == read_drafts(class).size
+  claim every i, essay in read_drafts(class) {
     result[i].units == class.categories.sum(category => scoring.due(category, class.bank, essay))
   }
 
-  started(class).map(essay => class.grade(essay).earned())
+  read_drafts(class).map(essay => class.grade(essay).earned())
 }
 
 pub fn mean_in(class: Assignment, category: Category) -> Points? {
   claim is_mean(
     result,
-    started(class).map(essay => scoring.score(category, class.bank, essay).earned),
+    read_drafts(class).map(essay => scoring.score(category, class.bank, essay).earned),
   )
 
-  mean(started(class).map(essay => scoring.score(category, class.bank, essay).earned))
+  mean(read_drafts(class).map(essay => scoring.score(category, class.bank, essay).earned))
 }
 
 // There's a mean if there are any values, and it's right to the nearest hundredth.

@@ -1,13 +1,15 @@
 // Looks things up by id, and grades an essay. The questions about drafts are in drafts.stet.
 part of assignment
 
-pub fn Assignment.category(self, id: CategoryId) -> Category? {
+fn Assignment.category(self, id: CategoryId) -> Category? {
   claim every category in @categories { category.id != id or result == category }
   claim if result is some(found) { found.id == id and @categories.has(found) }
 
   @categories.first_where(category => category.id == id)
 }
 
+// The comment has to be one of this assignment's. A view may rely on that, since it's drawn only
+// after its parent has passed it a comment from the work as it is now.
 pub fn Assignment.category_of(self, comment: Comment) -> Category {
   @category(comment.category) else panic("every comment's category is in the rubric")
 }
@@ -68,5 +70,5 @@ pub fn Assignment.total(self, essay: Essay) -> Points? {
     earned.units == @categories.sum(category => scoring.due(category, @bank, essay))
   }
 
-  if essay.is_started() { @grade(essay).earned() } else { none }
+  if essay.is_read() { @grade(essay).earned() } else { none }
 }
