@@ -1,7 +1,35 @@
 import test_tabs { BrowserTab, css, open_tab }
-import ./steps { open_essay, open_mayas_revision, open_sample, paste_revisions, toggle_flag }
+import ./steps {
+  attach, mark_word, open_essay, open_mayas_revision, open_sample, paste_revisions, shown,
+  toggle_flag, word,
+}
 
 with test_tabs
+
+test "the example in README.md runs as it's shown" {
+  set_time_limit(120s)
+  tab = open_tab("/")
+  tab.click("Paste your essays")
+  tab.type(
+    "Pasted essays",
+    """
+      Ada King
+      School should start later, we are tired. Everyone agrees. Its a big problem.
+      """,
+  )
+  tab.click("Add 1 essay")
+  mark_word(tab, 3, "comma")
+  tab.double_click(word(7))
+  attach(tab, "claim needs")
+  mark_word(tab, 9, "spelling")
+  tab.click("Done with this essay")
+
+  expect shown(tab, "article h2") == ["Ada King"] and shown(tab, ".total") == ["46.5 / 50"]
+  expect shown(tab, ".priorities .title")
+    == ["Claim needs evidence", "Comma splice", "Spelling or wrong word"]
+  expect shown(tab, ".priorities .cost") == ["−2 (once)", "−1 (once)", "−0.5 (once)"]
+  expect shown(tab, ".priorities mark") == ["Everyone agrees.", "later,", "Its"]
+}
 
 test "an unknown address leads back to the essays" {
   tab = open_tab("/nowhere")
